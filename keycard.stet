@@ -1,0 +1,3 @@
+// Decodes a magnetic key card that's swiped by hand.
+
+pub module
