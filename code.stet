@@ -50,6 +50,8 @@ pub spec fn is_data_word(word: u8) -> Bool {
 
 // Returns none for a character that a card can't hold.
 pub fn value_of_character(character: u8) -> Value? {
+  claim if result is some(value) { character_of(value) == character }
+
   Value.of(try alphabet.bytes.find(character) + 1)
 }
 

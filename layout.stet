@@ -55,21 +55,44 @@ Unwritable is Shown {
 pub type Flaw = bad_character(Slot) | final_check(Slot)
 
 pub fn write(text: [u8]) -> Words fails Unwritable {
+  claim succeeds == (text.size <= 40 and text.all(c => code.value_of_character(c) is not none))
+  claim if succeeds { passes_every_check(result) and spells(result, text) }
+
   if text.size > max_text_size { fail :too_long }
 
-  var words = [code.word_of(padding); slot_count], sum = 0, weighted_sum = 0
-  for at, character in text {
-    value = code.value_of_character(character) else fail :unknown_character(at)
-    words[at + 1] = code.word_of(value)
+  var words = [mark; slot_count], sum = 0, weighted_sum = 0
+  for slot in 1..first_check_slot {
+    invariant words[0] == mark and words[last_slot] == mark
+    invariant every done in 1..slot { code.value_of(words[done]) == value_to_write(text, done) }
+    invariant every done in 1..slot { value_to_write(text, done) is not none }
+    invariant sum == sum_before(words, slot) and weighted_sum == weighted_sum_before(words, slot)
+
+    value = value_to_write(text, slot) else fail :unknown_character(slot - 1)
+    put(edit words, slot, value)
     sum += value
-    weighted_sum += (at + 1) * value
+    weighted_sum += slot * value
   }
 
-  words[0] = mark
-  words[first_check_slot] = code.word_of(reduced(weighted_sum - (first_check_slot + 1) * sum))
-  words[first_check_slot + 1] = code.word_of(reduced(first_check_slot * sum - weighted_sum))
-  words[last_slot] = mark
+  put(edit words, first_check_slot, reduced(weighted_sum - (first_check_slot + 1) * sum))
+  put(edit words, first_check_slot + 1, reduced(first_check_slot * sum - weighted_sum))
   words
+}
+
+fn value_to_write(text: [u8], slot: Slot) -> Value? {
+  character = text.get(slot - 1) else return padding
+  code.value_of_character(character)
+}
+
+fn put(edit words: Words, slot: Slot, value: Value) {
+  claim code.value_of(words[slot]) == value
+  claim every other in 0..slot_count { other == slot or words[other] == (old words)[other] }
+  claim if slot > 0 {
+    sum_before(words, slot + 1) == sum_before(old words, slot) + value
+      and weighted_sum_before(words, slot + 1)
+        == weighted_sum_before(old words, slot) + slot * value
+  }
+
+  words[slot] = code.word_of(value)
 }
 
 // The check on one character.
@@ -79,11 +102,17 @@ pub fn fits_slot(word: u8, slot: Slot) -> Bool {
 
 // This is the only way to get a CardText.
 pub fn read(words: Words) -> CardText fails Flaw {
+  claim succeeds == (passes_every_check(words) and has_padding_last(words))
+  claim if succeeds { spells(words, result.bytes()) }
+
   if words[0] != mark { fail :bad_character(0) }
   if words[last_slot] != mark { fail :bad_character(last_slot) }
 
   var values = [padding; last_slot], sum = 0, weighted_sum = 0
   for slot in 1..last_slot {
+    invariant every done in 1..slot { code.value_of(words[done]) == values[done] }
+    invariant sum == sum_before(words, slot) and weighted_sum == weighted_sum_before(words, slot)
+
     value = code.value_of(words[slot]) else fail :bad_character(slot)
     values[slot] = value
     sum += value
@@ -95,7 +124,11 @@ pub fn read(words: Words) -> CardText fails Flaw {
   }
 
   var characters = [u8(0); max_text_size], size = 0
-  for slot in 1..=max_text_size {
+  for slot in 1..first_check_slot {
+    invariant 0 <= size < slot
+    invariant every at in 0..size { code.character_of(values[at + 1]) == characters[at] }
+    invariant every done in size + 1..slot { values[done] == padding }
+
     character = code.character_of(values[slot]) else continue
 
     // No writer puts text after padding, and either keeping it or dropping it would be a guess.
@@ -118,3 +151,44 @@ fn wrong_slot(sum: Value, weighted_sum: Value) -> Slot {
 }
 
 fn reduced(number: Int) -> Value { u8(number.floor_mod(value_count)) }
+
+pub proof fn reading_undoes_writing(words: Words, text: [u8]) {
+  require passes_every_check(words), spells(words, text)
+
+  claim read(words).bytes() == text
+}
+
+// The rest of this file is the terms that claims use.
+
+pub spec fn passes_every_check(words: Words) -> Bool {
+  words[0] == mark
+    and words[last_slot] == mark
+    and (every slot in 1..last_slot { code.is_data_word(words[slot]) })
+    and sum_before(words, last_slot) % 67 == 0
+    and weighted_sum_before(words, last_slot) % 67 == 0
+}
+
+// Whether the words hold this text, and then only padding.
+pub spec fn spells(words: Words, text: [u8]) -> Bool {
+  text.size <= max_text_size
+    and (every at in 0..text.size { code.character_of(value_at(words, at + 1)) == text[at] })
+    and (every at in text.size..max_text_size { value_at(words, at + 1) == padding })
+}
+
+spec fn has_padding_last(words: Words) -> Bool {
+  every slot in 1..max_text_size {
+    if value_at(words, slot) == padding { value_at(words, slot + 1) == padding }
+  }
+}
+
+spec fn sum_before(words: Words, end: Int) -> Int {
+  range_list(1, end).sum(slot => value_at(words, slot))
+}
+
+spec fn weighted_sum_before(words: Words, end: Int) -> Int {
+  range_list(1, end).sum(slot => slot * value_at(words, slot))
+}
+
+spec fn value_at(words: Words, slot: Int) -> Value {
+  code.value_of(words.get(slot) else mark) else padding
+}
