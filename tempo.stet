@@ -1,0 +1,95 @@
+// Turns the intervals between reversals into bits, and follows the hand's speed as it does.
+//
+// Every cell ends with a reversal, and a one has another in its middle. So a zero is one interval
+// about as long as a cell, and a one is two that add up to that. How long a cell is has to be
+// learned from the cells before it.
+
+// Times are kept in sixteenths of a microsecond, so that averaging doesn't round a short cell away.
+const fine_per_micro = 16
+
+type FineTime = Int where 0 <= it < 1 << 40
+
+pub type Tempo {
+  // How long the next cell should take. Each cell moves this halfway to its own length: faster
+  // would chase jitter, and slower would lose a hand that's speeding up.
+  cell: FineTime,
+  // The first half of a one, while its second half is awaited.
+  first_half: u32?,
+}
+
+// What an interval turned out to be. A `gap` ran past the end of its cell, and an `off_beat` one
+// came too soon or didn't pair up with the half before it.
+pub type Beat = half | zero | one | gap | off_beat
+
+// Takes the interval to be a zero.
+pub fn Tempo.new(interval: u32) -> Tempo {
+  Tempo { cell: Int(interval) * fine_per_micro, first_half: none }
+}
+
+// A cell is accepted if it takes from 3/4 to 11/8 of the time expected. The lower limit is halfway
+// between a half and a whole. The upper one is short of 3/2, which is what one lost reversal
+// between a zero and a one leaves. A gap or an off beat changes nothing.
+pub fn Tempo.step(edit self, interval: u32) -> Beat {
+  time = Int(interval) * fine_per_micro
+  if 8 * time > 11 * @cell { return :gap }
+
+  is_short = 4 * time < 3 * @cell
+  if @first_half is some(first_half) {
+    whole = Int(first_half) * fine_per_micro + time
+    if not is_short or 4 * whole < 3 * @cell or 8 * whole > 11 * @cell { return :off_beat }
+    @end_cell(whole)
+    :one
+  } else if is_short {
+    @first_half = interval
+    :half
+  } else {
+    @end_cell(time)
+    :zero
+  }
+}
+
+inline fn Tempo.end_cell(edit self, time: FineTime) {
+  @cell = (@cell + time) / 2
+  @first_half = none
+}
+
+// One cell as it passes the head: how many microseconds it takes, and for a one, when its middle
+// reversal comes.
+pub data Cell { micros: u32, middle: u32? } where middle is not some(at) or at <= micros
+
+// The law of this module: however far the speed drifts, every bit is read right, as long as each
+// cell is within a tenth of the one before it, and each middle reversal is within a tenth of a cell
+// of its place.
+pub fn reads_every_bit(first_micros: u32, cells: [Cell]) -> Bool {
+  proved require first_micros >= 20
+  proved require every at, cell in cells {
+    is_smooth(if at == 0 { first_micros } else { cells[at - 1].micros }, cell)
+  }
+
+  claim result
+
+  var tempo = Tempo.new(first_micros)
+  spec var previous = Int(first_micros)
+  for at, cell in cells {
+    invariant previous == if at == 0 { first_micros } else { cells[at - 1].micros }
+    invariant tempo.first_half is none
+    invariant 90 * 16 * previous <= 100 * tempo.cell <= 115 * 16 * previous
+
+    if cell.middle is some(middle) {
+      if tempo.step(middle) != :half or tempo.step(cell.micros - middle) != :one { return false }
+    } else if tempo.step(cell.micros) != :zero {
+      return false
+    }
+
+    spec previous = cell.micros
+  }
+
+  true
+}
+
+pub spec fn is_smooth(previous_micros: u32, cell: Cell) -> Bool {
+  micros = Int(cell.micros)
+  micros >= 20
+    and 9 * Int(previous_micros) <= 10 * micros <= 11 * Int(previous_micros)
+    and (cell.middle is not some(middle) or 4 * micros <= 10 * Int(middle) <= 6 * micros)
+}
