@@ -2,7 +2,7 @@
 
 ## Open questions
 - **How many swipes are "repeated", and how near is "the same place"?** Two, in the same character,
-  which is 1.7 mm of stripe.
+  which is 1.6 mm of stripe.
 - **What about a card that never shows a mark,** such as one that a magnet has wiped? It has no
   place to fail at, so it's never called worn. The advice says what to try, and when to give up.
 - **How much text does a card hold?** 40 characters, so that a reader fits in a few hundred bytes.

@@ -20,11 +20,15 @@ pub const margin_cells = 32
 pub const max_text_size = 40
 pub const slot_count = max_text_size + 4
 pub const last_slot = slot_count - 1
+pub const stripe_cells = 2 * margin_cells + slot_count * code.word_bits
 
 const first_check_slot = max_text_size + 1
 
 // A place on the stripe.
 pub type Slot = Int where 0 <= it < slot_count
+
+// A forward swipe meets slot 0 first.
+pub type Direction = forward | backward
 
 pub type Words = [u8; slot_count]
 

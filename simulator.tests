@@ -1,0 +1,33 @@
+test "a steady swipe, worked by hand" {
+  // At 200 mm a second a cell takes 1,000 microseconds, and the mark is 1101_0001.
+  intervals = swipe(Card.new("Room 412"), Hand { speeds: [200] })
+  expect intervals[..32].all(interval => interval == 1000)
+  expect intervals[32..44] == [500, 500, 500, 500, 1000, 500, 500, 1000, 1000, 1000, 500, 500]
+  expect intervals.size == 2 * 32 + 44 * 12
+}
+
+test "a steady swipe backward gives the same intervals in reverse" {
+  card = Card.new("Room 412")
+  forward = swipe(card, Hand { speeds: [200] })
+  expect swipe(card, Hand { direction: :backward, speeds: [200] }) == forward.reversed()
+}
+
+test "a hand that speeds up steadily takes the time that its mean speed does" {
+  intervals = swipe(Card.new(""), Hand { speeds: [100, 300] })
+  expect intervals.sum(interval => Int(interval)) == 416_000
+  expect intervals[0] == 1990 and intervals.last() == 667
+}
+
+test "jitter stays within its limit, and repeats with its seed" (seed: Int) {
+  card = Card.new("")
+  hand = Hand { speeds: [200], jitter_percent: 5, seed }
+  intervals = swipe(card, hand)
+  expect intervals == swipe(card, hand) and intervals != swipe(card, Hand { speeds: [200] })
+  expect intervals[..32].all(interval => 900 <= interval <= 1100)
+}
+
+test "the reader senses nothing from a crawl, and no middle reversals from a whip" {
+  card = Card.new("")
+  expect swipe(card, Hand { speeds: [19] }).is_empty()
+  expect swipe(card, Hand { speeds: [4000] }) == List.filled(stripe_cells, u32(50))
+}
