@@ -10,10 +10,8 @@ import ./code { word_bits }
 import ./layout { margin_cells, stripe_cells }
 
 pub type Direction = layout.Direction
-
-pub type Unwritable = layout.Unwritable
-
 pub type Slot = layout.Slot
+pub type Unwritable = layout.Unwritable
 
 const cell_millimeters = 0.2
 

@@ -1,0 +1,130 @@
+// Decodes one swipe, an interval at a time, in a fixed amount of memory.
+
+import ./code { mark, word_bits }
+import ./diagnosis { Diagnosis, Fault, Place }
+import ./layout { CardText, Direction, Slot, Words, last_slot, slot_count }
+import ./tempo { Beat, Tempo }
+
+// The data never has this many zeros in a row, so it can't be mistaken for a margin.
+const zeros_to_lock = 8
+
+const mark_backward = mark.reverse_bits()
+
+type Zeros = Int where 0 <= it <= zeros_to_lock
+type BitCount = Int where 0 <= it < word_bits
+
+// The phases of a swipe, in order. Trouble before the data isn't a failure, since a hand is still
+// settling then, so the first two start over. In the data, the first trouble ends the swipe.
+type Phase = margin(Zeros) | opening_mark | reading(Place) | complete(Direction) | failed(Diagnosis)
+
+pub type Decoder {
+  phase: Phase = :margin(0),
+  // This makes the first interval a gap, and so the first guess at the speed.
+  tempo: Tempo = Tempo.new(0),
+  // The word that's coming in, with its latest bit lowest.
+  word: u8 = 0,
+  bit_count: BitCount = 0,
+  // In the stripe's order, whichever way it's moving.
+  words: Words = [0; slot_count],
+  interval_count: Size = 0,
+}
+
+pub fn Decoder.new() -> Decoder { Decoder {} }
+
+pub fn Decoder.push(edit self, interval: u32) {
+  match @phase {
+    :reading(place) => @read_data(interval, place)
+    :margin(zeros) => @read_margin(interval, zeros)
+    :opening_mark => @read_opening_mark(interval)
+    :complete(_) | :failed(_) => {}
+  }
+
+  @interval_count += 1
+}
+
+// Returns the card's text, once the swipe's last interval has been pushed.
+pub fn Decoder.finish(self) -> CardText fails Diagnosis {
+  claim if succeeds {
+    layout.passes_every_check(@words) and layout.spells(@words, result.bytes())
+  }
+
+  match @phase {
+    :margin(_) | :opening_mark => {
+      fail @diagnose(if @interval_count < zeros_to_lock { :no_signal } else { :no_mark }, none)
+    }
+    :reading(place) => fail @diagnose(:cut_short, place)
+    :failed(found) => fail found
+    :complete(direction) => layout.read(@words) catch flaw {
+      fail match flaw {
+        :bad_character(slot) => @diagnose(:bad_character, Place { slot, direction })
+        :final_check(slot) => @diagnose(:final_check, Place { slot, direction })
+      }
+    }
+  }
+}
+
+fn Decoder.read_margin(edit self, interval: u32, zeros: Zeros) {
+  match @tempo.step(interval) {
+    :zero => @phase = :margin(min(zeros + 1, zeros_to_lock))
+
+    // Any sooner, this could be a zero after too long a guess at the cell.
+    :half if zeros == zeros_to_lock => @phase = :opening_mark
+    else => @start_over(interval)
+  }
+}
+
+fn Decoder.read_opening_mark(edit self, interval: u32) {
+  beat = @tempo.step(interval)
+  if beat is :gap | :off_beat { return @start_over(interval) }
+  word = @collect(beat) else return
+  if word == mark {
+    @keep(word, Place { slot: 0, direction: :forward })
+  } else if word == mark_backward {
+    @keep(word, Place { slot: last_slot, direction: :backward })
+  } else {
+    @start_over(interval)
+  }
+}
+
+inline fn Decoder.read_data(edit self, interval: u32, place: Place) {
+  match @tempo.step(interval) {
+    :gap => @stop(:gap, place)
+    :off_beat => @stop(:off_beat, place)
+    beat => if @collect(beat) is some(word) { @keep(word, place) }
+  }
+}
+
+// Adds the bit that a beat ends, if any, and returns the word if that completes it.
+inline fn Decoder.collect(edit self, beat: Beat) -> u8? {
+  if beat is :half { return none }
+  @word = (@word <<% 1) | u8(beat is :one)
+  @bit_count = (@bit_count + 1) % word_bits
+  if @bit_count == 0 { @word } else { none }
+}
+
+// Checks and stores a word as it arrived, and moves on to the next slot.
+fn Decoder.keep(edit self, arrived: u8, place: Place) {
+  Place { slot, direction } = place
+  word = if direction is :forward { arrived } else { arrived.reverse_bits() }
+  if not layout.fits_slot(word, slot) { return @stop(:bad_character, place) }
+
+  @words[slot] = word
+  next = Slot.of(if direction is :forward { slot + 1 } else { slot - 1 })
+  @phase = if next is some(s) {
+    :reading(Place { slot: s, direction })
+  } else {
+    :complete(direction)
+  }
+}
+
+fn Decoder.start_over(edit self, interval: u32) {
+  @phase = :margin(0)
+  @tempo = Tempo.new(interval)
+  @bit_count = 0
+}
+
+fn Decoder.stop(edit self, fault: Fault, place: Place) { @phase = :failed(@diagnose(fault, place)) }
+
+fn Decoder.diagnose(self, fault: Fault, place: Place?) -> Diagnosis {
+  Diagnosis { fault, place, interval: @interval_count }
+}

@@ -1,0 +1,104 @@
+import ./code { Value }
+import ./simulator { Card, Hand, first_cell, swipe }
+
+type Values = List<Value> where it.size <= 40
+type HandSpeed = Int where 100 <= it <= 1500
+type Jitter = u8 where it <= 4
+
+const sample = "Room 412/2027-01-06 15:00"
+
+fn decode(intervals: [u32]) -> Text {
+  var decoder = Decoder.new()
+  for interval in intervals { decoder.push(interval) }
+  "{decoder.finish()}"
+}
+
+// Returns the fault and the slot of a swipe that fails.
+fn trouble(intervals: [u32]) -> (Fault, Slot?) {
+  text = decode(intervals) catch found { return (found.fault, found.place?.slot) }
+  panic("it read as {text}")
+}
+
+test "a clean card gives its text in either direction" (
+  values: Values,
+  speed: HandSpeed,
+  jitter_percent: Jitter,
+  seed: Int,
+) {
+  text = values.filter_map(value => code.character_of(value)).utf8_lossy()
+  for direction in Direction.all {
+    hand = Hand { direction, speeds: [speed], jitter_percent, seed }
+    expect decode(swipe(Card.new(text), hand)) == text
+  }
+}
+
+test "the speed can change many times over in one swipe" {
+  hands: List<List<simulator.Speed>> = [
+    [1, 1500],
+    [1500, 30],
+    [60, 900, 150, 1200, 60],
+    [25],
+    [2000],
+  ]
+  for speeds in hands {
+    for direction in Direction.all {
+      expect decode(swipe(Card.new(sample), Hand { direction, speeds })) == sample
+    }
+  }
+}
+
+test "noise before and after the stripe is ignored" (
+  before: List<u32>,
+  after: List<u32>,
+  direction: Direction,
+) {
+  expect decode(before + swipe(Card.new(sample), Hand { direction }) + after) == sample
+}
+
+test "a flipped bit is found in the same slot from either end" {
+  for slot in 1..last_slot {
+    for bit in 0..word_bits {
+      var card = Card.new(sample)
+      card.flip(first_cell(slot) + bit)
+      for direction in Direction.all {
+        expect trouble(swipe(card, Hand { direction })) == (:bad_character, slot)
+      }
+    }
+  }
+}
+
+test "two flips that pass a character's check are found by the final check" {
+  var card = Card.new("")
+  card.flip(first_cell(7))  // Padding is 0001_0111, and this makes it 1001_0110.
+  card.flip(first_cell(7) + 7)
+  expect trouble(swipe(card, Hand { direction: each(Direction.all) })) == (:final_check, 7)
+}
+
+test "a damaged mark is missed from its own end, and found from the other" {
+  var card = Card.new(sample)
+  card.flip(first_cell(0) + each(0..word_bits))
+  expect trouble(swipe(card)) == (:no_mark, none)
+  expect trouble(swipe(card, Hand { direction: :backward })) == (:bad_character, 0)
+}
+
+test "a swipe that ends early never gives text" {
+  intervals = swipe(Card.new(sample))
+  for size in 0..32 + 44 * 12 {
+    expected: (Fault, Slot?) = match size {
+      0..=7 => (:no_signal, none)
+      8..=43 => (:no_mark, none)
+      else => (:cut_short, (size - 32) / 12)
+    }
+
+    expect trouble(intervals[..size]) == expected
+  }
+
+  expect decode(intervals[..32 + 44 * 12]) == sample
+}
+
+test "a diagnosis says how far the swipe had got" {
+  var intervals = swipe(Card.new(sample), Hand { direction: :backward })
+  intervals[100] = 2000
+  place = Place { slot: 38, direction: :backward }
+  expect decode(intervals) fails found and found == Diagnosis { fault: :gap, place, interval: 100 }
+}
