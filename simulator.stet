@@ -54,6 +54,15 @@ pub fn Card.flip(edit self, cell: Cell) {
   }
 }
 
+// Wipes the reversals inside a run of cells, as a scratch or a magnet does.
+pub fn Card.erase(edit self, first: Cell, last: Cell) {
+  @reversals.retain(place => not (F64(first) < place < F64(last + 1)))
+}
+
+// Something that happens to one swipe, as a cell passes the head. The card is lifted
+// out of the reader, it snags and stops dead for a while, or the reader picks up a stray pulse.
+pub type Mishap = lift(Cell) | snag(Cell, Duration) | spike(Cell)
+
 pub data Hand {
   direction: Direction = :forward,
   // The speeds at evenly spaced points, from where the swipe begins to where it ends. The hand's
@@ -63,6 +72,7 @@ pub data Hand {
   jitter_percent: u8 = 0,
   // The same seed gives the same jitter.
   seed: Int = 0,
+  mishap: Mishap? = none,
 } where not speeds.is_empty()
 
 // Returns the microseconds between the reversals that the reader senses.
@@ -72,6 +82,12 @@ pub fn swipe(card: Card, hand: Hand = Hand {}) -> List<u32> {
   var distances = List<F64>()
   for place in card.reversals {
     distances.push(hand.distance_to(place) + jitter * (2.0 * rng.float() - 1.0))
+  }
+
+  match hand.mishap {
+    some(:lift(cell)) => distances.retain(distance => distance < hand.distance_to_mishap(cell))
+    some(:spike(cell)) => distances.push(hand.distance_to_mishap(cell))
+    some(:snag(_, _)) | none => {}
   }
 
   distances.sort()
@@ -98,6 +114,9 @@ fn Hand.distance_to(self, place: F64) -> F64 {
   if @direction is :forward { place } else { F64(stripe_cells) - place }
 }
 
+// A mishap comes a third of the way through its cell, where no reversal belongs.
+fn Hand.distance_to_mishap(self, cell: Cell) -> F64 { @distance_to(F64(cell) + 1.0 / 3.0) }
+
 // `micros` is a whole number, as the reader's timer would show it.
 type Passing { micros: F64, speed: F64 }
 
@@ -117,5 +136,9 @@ fn Hand.passing(self, distance: F64) -> Passing {
   }
 
   seconds += left * cell_millimeters / speed
+  if @mishap is some(:snag(cell, wait)) and distance > @distance_to_mishap(cell) {
+    seconds += wait.float_seconds()
+  }
+
   Passing { micros: (seconds * 1e6).round(), speed }
 }

@@ -31,3 +31,18 @@ test "the reader senses nothing from a crawl, and no middle reversals from a whi
   expect swipe(card, Hand { speeds: [19] }).is_empty()
   expect swipe(card, Hand { speeds: [4000] }) == List.filled(stripe_cells, u32(50))
 }
+
+test "an erased run is one long interval" {
+  var card = Card.new("")
+  card.erase(2, 4)
+  expect swipe(card, Hand { speeds: [200] })[..4] == [1000, 1000, 3000, 1000]
+}
+
+test "each mishap, worked by hand" {
+  card = Card.new("")
+  steady = Hand { speeds: [200] }
+  expect swipe(card, Hand { ..steady, mishap: :lift(2) }) == [1000, 1000]
+  expect swipe(card, Hand { ..steady, mishap: :spike(1) })[..4] == [1000, 333, 667, 1000]
+  expect swipe(card, Hand { ..steady, mishap: :snag(1, 5ms) })[..3] == [1000, 6000, 1000]
+  expect swipe(card, Hand { ..steady, direction: :backward, mishap: :lift(414) }) == [1000]
+}
