@@ -27,6 +27,8 @@ pub type Decoder {
   // In the stripe's order, whichever way it's moving.
   words: Words = [0; slot_count],
   interval_count: Size = 0,
+  // The first trouble after a margin was found, which is reported if no mark ever is.
+  stumble: Diagnosis? = none,
 }
 
 pub fn Decoder.new() -> Decoder { Decoder {} }
@@ -49,10 +51,8 @@ pub fn Decoder.finish(self) -> CardText fails Diagnosis {
   }
 
   match @phase {
-    :margin(_) | :opening_mark => {
-      fail @diagnose(if @interval_count < zeros_to_lock { :no_signal } else { :no_mark }, none)
-    }
-    :reading(place) => fail @diagnose(:cut_short, place)
+    :margin(_) | :opening_mark => fail @stumble else @diagnose(@why_no_mark(), none)
+    :reading(place) => fail @diagnose(@tempo.hand_fault() else :cut_short, place)
     :failed(found) => fail found
     :complete(direction) => layout.read(@words) catch flaw {
       fail match flaw {
@@ -118,12 +118,23 @@ fn Decoder.keep(edit self, arrived: u8, place: Place) {
 }
 
 fn Decoder.start_over(edit self, interval: u32) {
+  if @stumble is none and @has_speed() { @stumble = @diagnose(@why_no_mark(), none) }
   @phase = :margin(0)
   @tempo = Tempo.new(interval)
   @bit_count = 0
 }
 
-fn Decoder.stop(edit self, fault: Fault, place: Place) { @phase = :failed(@diagnose(fault, place)) }
+// Until a margin has been found, the tempo is only a guess, and says nothing about the hand.
+fn Decoder.has_speed(self) -> Bool { @phase is not :margin(zeros) or zeros == zeros_to_lock }
+
+fn Decoder.why_no_mark(self) -> Fault {
+  if @has_speed() { return @tempo.hand_fault() else :no_mark }
+  if @interval_count < zeros_to_lock { :no_signal } else { :no_mark }
+}
+
+fn Decoder.stop(edit self, symptom: Fault, place: Place) {
+  @phase = :failed(@diagnose(@tempo.hand_fault() else symptom, place))
+}
 
 fn Decoder.diagnose(self, fault: Fault, place: Place?) -> Diagnosis {
   Diagnosis { fault, place, interval: @interval_count }

@@ -102,3 +102,33 @@ test "a diagnosis says how far the swipe had got" {
   place = Place { slot: 38, direction: :backward }
   expect decode(intervals) fails found and found == Diagnosis { fault: :gap, place, interval: 100 }
 }
+
+test "a swipe that's too fast or too slow is blamed on the hand" {
+  card = Card.new(sample)
+  direction = each(Direction.all)
+  expect trouble(swipe(card, Hand { direction, speeds: [3000] })) == (:too_fast, none)
+  expect trouble(swipe(card, Hand { direction, speeds: [500, 3500] })) is (:too_fast, some(_))
+  expect trouble(swipe(card, Hand { direction, speeds: [40, 10] })) is (:too_slow, some(_))
+}
+
+test "a hand that stops partway is blamed, with the place" {
+  card = Card.new(sample)
+  expect trouble(swipe(card, Hand { speeds: [400, 1, 400] })) == (:unsteady, 21)
+  expect trouble(swipe(card, Hand { speeds: [400, 1, 1] })) == (:unsteady, 21)
+}
+
+test "damage isn't blamed on a hand that's moving well" (
+  slot: Slot,
+  speed: HandSpeed,
+  jitter_percent: Jitter,
+  seed: Int,
+) {
+  var card = Card.new(sample)
+  card.erase(first_cell(slot) + 2, first_cell(slot) + 5)
+  for direction in Direction.all {
+    (fault, found) =
+      trouble(swipe(card, Hand { direction, speeds: [speed, 500], jitter_percent, seed }))
+    is_opening = slot == if direction is :forward { 0 } else { last_slot }
+    expect (fault, found) == if is_opening { (:no_mark, none) } else { (:gap, slot) }
+  }
+}

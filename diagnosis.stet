@@ -2,14 +2,18 @@
 
 import ./layout { Direction, Slot }
 
-pub table Fault | description: Str {
-  no_signal     | "nothing was sensed"
-  no_mark       | "the start of the data wasn't found"
-  cut_short     | "the signal ended early"
-  gap           | "reversals are missing"
-  off_beat      | "a reversal is out of place"
-  bad_character | "a character failed its check"
-  final_check   | "the final check failed"
+// Some faults are plainly the hand's. From one swipe, the others could be the card's or bad luck.
+pub table Fault | is_the_hands: Bool | description: Str {
+  too_fast      | true               | "the swipe was too fast"
+  too_slow      | true               | "the swipe was too slow"
+  unsteady      | true               | "the swipe jerked or stopped"
+  no_signal     | false              | "nothing was sensed"
+  no_mark       | false              | "the start of the data wasn't found"
+  cut_short     | false              | "the signal ended early"
+  gap           | false              | "reversals are missing"
+  off_beat      | false              | "a reversal is out of place"
+  bad_character | false              | "a character failed its check"
+  final_check   | false              | "the final check failed"
 }
 
 pub data Place { slot: Slot, direction: Direction }

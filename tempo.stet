@@ -4,8 +4,15 @@
 // about as long as a cell, and a one is two that add up to that. How long a cell is has to be
 // learned from the cells before it.
 
+import ./diagnosis { Fault }
+
 // Times are kept in sixteenths of a microsecond, so that averaging doesn't round a short cell away.
 const fine_per_micro = 16
+
+// The speeds that the reader is made for: 25 to 2,000 mm a second, with cells of 0.2 mm. A swipe
+// outside them is still read if it can be, but if it fails, the hand is blamed.
+const shortest_cell = 100 * fine_per_micro
+const longest_cell = 8000 * fine_per_micro
 
 type FineTime = Int where 0 <= it < 1 << 40
 
@@ -13,6 +20,8 @@ pub type Tempo {
   // How long the next cell should take. Each cell moves this halfway to its own length: faster
   // would chase jitter, and slower would lose a hand that's speeding up.
   cell: FineTime,
+  // The same over the last eight cells or so. The two part when the speed changes sharply.
+  usual_cell: FineTime,
   // The first half of a one, while its second half is awaited.
   first_half: u32?,
 }
@@ -23,7 +32,8 @@ pub type Beat = half | zero | one | gap | off_beat
 
 // Takes the interval to be a zero.
 pub fn Tempo.new(interval: u32) -> Tempo {
-  Tempo { cell: Int(interval) * fine_per_micro, first_half: none }
+  cell = Int(interval) * fine_per_micro
+  Tempo { cell, usual_cell: cell, first_half: none }
 }
 
 // A cell is accepted if it takes from 3/4 to 11/8 of the time expected. The lower limit is halfway
@@ -50,7 +60,17 @@ pub fn Tempo.step(edit self, interval: u32) -> Beat {
 
 inline fn Tempo.end_cell(edit self, time: FineTime) {
   @cell = (@cell + time) / 2
+  @usual_cell = (7 * @usual_cell + time) / 8
   @first_half = none
+}
+
+// Returns what's wrong with how the hand has been moving, if anything. A hand has weight, so it
+// slows for some cells before it stops, while damage to the stripe comes with no warning.
+pub fn Tempo.hand_fault(self) -> Fault? {
+  if @cell < shortest_cell { return :too_fast }
+  if @cell > longest_cell { return :too_slow }
+  if 5 * @cell > 6 * @usual_cell or 6 * @cell < 5 * @usual_cell { return :unsteady }
+  none
 }
 
 // One cell as it passes the head: how many microseconds it takes, and for a one, when its middle
