@@ -8,6 +8,9 @@
 
 pub const word_bits = 8
 
+// Each zero is one interval between reversals, and each one is two.
+pub const word_intervals = 12
+
 // This is prime, which the final check relies on.
 pub const value_count = 67
 

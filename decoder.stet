@@ -1,14 +1,18 @@
 // Decodes one swipe, an interval at a time, in a fixed amount of memory.
 
-import ./code { mark, word_bits }
+import ./aftermath { Aftermath }
+import ./code { mark, word_bits, word_intervals }
 import ./diagnosis { Diagnosis, Fault, Place }
-import ./layout { CardText, Direction, Slot, Words, last_slot, slot_count }
+import ./layout { CardText, Direction, Slot, Words, last_slot, margin_cells, slot_count }
 import ./tempo { Beat, Tempo }
 
 // The data never has this many zeros in a row, so it can't be mistaken for a margin.
 const zeros_to_lock = 8
 
 const mark_backward = mark.reverse_bits()
+
+// From the end of the opening mark to the end of the stripe.
+const intervals_after_mark = last_slot * word_intervals + margin_cells
 
 type Zeros = Int where 0 <= it <= zeros_to_lock
 type BitCount = Int where 0 <= it < word_bits
@@ -27,6 +31,9 @@ pub type Decoder {
   // In the stripe's order, whichever way it's moving.
   words: Words = [0; slot_count],
   interval_count: Size = 0,
+  // The same, from the end of the opening mark.
+  count_after_mark: Size = 0,
+  aftermath: Aftermath = Aftermath.new(),
   // The first trouble after a margin was found, which is reported if no mark ever is.
   stumble: Diagnosis? = none,
 }
@@ -35,12 +42,17 @@ pub fn Decoder.new() -> Decoder { Decoder {} }
 
 pub fn Decoder.push(edit self, interval: u32) {
   match @phase {
-    :reading(place) => @read_data(interval, place)
+    :reading(place) => {
+      @count_after_mark += 1
+      @read_data(interval, place)
+    }
     :margin(zeros) => @read_margin(interval, zeros)
     :opening_mark => @read_opening_mark(interval)
-    :complete(_) | :failed(_) => {}
+    :failed(_) => @count_after_mark += 1
+    :complete(_) => {}
   }
 
+  if @phase is :failed(_) { @aftermath.push(interval) }
   @interval_count += 1
 }
 
@@ -53,7 +65,7 @@ pub fn Decoder.finish(self) -> CardText fails Diagnosis {
   match @phase {
     :margin(_) | :opening_mark => fail @stumble else @diagnose(@why_no_mark(), none)
     :reading(place) => fail @diagnose(@tempo.hand_fault() else :cut_short, place)
-    :failed(found) => fail found
+    :failed(found) => fail @with_hindsight(found)
     :complete(direction) => layout.read(@words) catch flaw {
       fail match flaw {
         :bad_character(slot) => @diagnose(:bad_character, Place { slot, direction })
@@ -134,6 +146,12 @@ fn Decoder.why_no_mark(self) -> Fault {
 
 fn Decoder.stop(edit self, symptom: Fault, place: Place) {
   @phase = :failed(@diagnose(@tempo.hand_fault() else symptom, place))
+}
+
+fn Decoder.with_hindsight(self, found: Diagnosis) -> Diagnosis {
+  miscount = (@count_after_mark - intervals_after_mark).abs()
+  if found.fault.is_the_hands or not @aftermath.shows_jerk(@tempo, miscount) { return found }
+  Diagnosis { ..found, fault: :unsteady }
 }
 
 fn Decoder.diagnose(self, fault: Fault, place: Place?) -> Diagnosis {

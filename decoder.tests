@@ -132,3 +132,31 @@ test "damage isn't blamed on a hand that's moving well" (
     expect (fault, found) == if is_opening { (:no_mark, none) } else { (:gap, slot) }
   }
 }
+
+test "a snag is told from an erased patch that leaves as long a silence" {
+  direction = each(Direction.all)
+  cells = each(8, 30, 150)
+  card = Card.new(sample)
+  snagged = Hand { direction, speeds: [200], mishap: :snag(first_cell(20) + 4, 1ms * cells) }
+  expect trouble(swipe(card, snagged)) == (:unsteady, 20)
+
+  var erased = card
+  erased.erase(first_cell(20) + 4, first_cell(20) + 4 + cells)
+  expect trouble(swipe(erased, Hand { direction, speeds: [200] })) is (:gap, _)
+}
+
+test "a long snag is the hand's even if the last margin is lost too" {
+  intervals = swipe(Card.new(sample), Hand { mishap: :snag(first_cell(9), 200ms) })
+  expect trouble(intervals[..intervals.size - 32]) == (:unsteady, 9)
+}
+
+test "a yank with no warning is blamed on the hand" {
+  var intervals = swipe(Card.new(sample))
+  for edit interval in intervals[32 + 12 * each(1..44)..] { interval /= 3 }
+  expect trouble(intervals) is (:unsteady, some(_))
+}
+
+test "a stray pulse isn't blamed on the hand" {
+  hand = Hand { direction: each(Direction.all), mishap: :spike(first_cell(5) + each(1..7)) }
+  expect trouble(swipe(Card.new(sample), hand)) is (:off_beat | :bad_character, some(5))
+}

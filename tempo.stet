@@ -73,6 +73,14 @@ pub fn Tempo.hand_fault(self) -> Fault? {
   none
 }
 
+// Returns how many cells would pass in some time, to the nearest, or none if a cell takes no time.
+pub fn Tempo.cells_in(self, micros: Int) -> Size? {
+  require 0 <= micros < 1 << 40
+
+  if @cell == 0 { return none }
+  (micros * fine_per_micro + @cell / 2) / @cell
+}
+
 // One cell as it passes the head: how many microseconds it takes, and for a one, when its middle
 // reversal comes.
 pub data Cell { micros: u32, middle: u32? } where middle is not some(at) or at <= micros

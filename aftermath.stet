@@ -1,0 +1,33 @@
+// Tells a sudden snag or yank from damage, by what follows the trouble.
+//
+// A card that stops dead leaves one long interval, just as an erased patch does. But a hand can
+// only change when the reversals come, and not how many there are, and every stripe has the same
+// number. So if the time after the trouble is wrong, and the count can't explain it, it's the hand.
+
+import ./code { word_intervals }
+import ./tempo { Tempo }
+
+type Count = Int where 0 <= it <= word_intervals
+
+// Times a word's worth of intervals, starting with the one that showed the trouble.
+pub type Aftermath { count: Count = 0, micros: Int = 0 } where 0 <= micros <= count * 0xffff_ffff
+
+pub fn Aftermath.new() -> Aftermath { Aftermath {} }
+
+pub fn Aftermath.push(edit self, interval: u32) {
+  if @count < word_intervals {
+    self = Aftermath { count: @count + 1, micros: @micros + interval }
+  }
+}
+
+// `before` is the tempo when the trouble showed, and `miscount` is how many reversals too few or
+// too many the swipe had in all.
+pub fn Aftermath.shows_jerk(self, before: Tempo, miscount: Size) -> Bool {
+  cells = before.cells_in(@micros) else return false
+
+  // On a sound stripe, each interval is half a cell or a whole one.
+  odd_cells = max(cells - word_intervals, word_intervals / 2 - cells)
+
+  // A reversal that's lost or added explains one cell. Allow two, as the speed may have drifted.
+  odd_cells > 2 * miscount
+}
