@@ -1,0 +1,51 @@
+// Decides whether a card is worn, from the swipes of it that have failed.
+
+import ./diagnosis { Diagnosis }
+import ./layout { slot_count }
+
+// Two summaries stand in for the list of failures, so none is ever forgotten for lack of room.
+pub type Wear {
+  has_failed_at: [Bool; slot_count],
+  has_missed_mark: Bool,
+  pub readonly failures: ProofOnly<List<Diagnosis>>,
+}
+  claim every slot in 0..slot_count {
+    @has_failed_at[slot] == any failure in @failures { counts_against(failure, slot) }
+  }
+  claim @has_missed_mark == any failure in @failures { failure.fault is :no_mark }
+
+pub fn Wear.new() -> Wear {
+  claim result.failures.is_empty()
+
+  Wear { has_failed_at: [false; slot_count], has_missed_mark: false, failures: proof_only([]) }
+}
+
+// Notes a failed swipe, and returns whether it shows that the card is worn.
+pub fn Wear.note(edit self, failure: Diagnosis) -> Bool {
+  claim @failures == old @failures + [failure]
+  claim result == shows_wear(old @failures, failure)
+
+  @failures = proof_only(@failures + [failure])
+  if failure.fault is :no_mark { @has_missed_mark = true }
+  if failure.fault.is_the_hands { return false }
+  place = failure.place else return false
+  is_repeat = replace(edit @has_failed_at[place.slot], true)
+
+  // A card that's lifted out early looks just like one whose far end is wiped, and a guest may lift
+  // it at the same point each time. But the wiped one also has no mark to find from its other end.
+  is_repeat and (failure.fault is not :cut_short or @has_missed_mark)
+}
+
+pub spec fn shows_wear(earlier: [Diagnosis], latest: Diagnosis) -> Bool {
+  place = latest.place else return false
+  counts_against(latest, place.slot)
+    and (any failure in earlier { counts_against(failure, place.slot) })
+    and (latest.fault is not :cut_short or any failure in earlier { failure.fault is :no_mark })
+}
+
+// Whether a swipe failed in this slot, and not plainly because of the hand.
+pub spec fn counts_against(failure: Diagnosis, slot: Int) -> Bool {
+  failure.place is some(place)
+    and place.slot == slot
+    and failure.fault is not :too_fast | :too_slow | :unsteady
+}

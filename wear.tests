@@ -1,0 +1,22 @@
+import ./diagnosis { Fault, Place }
+import ./layout { Slot }
+
+// Returns whether each failure in turn shows wear.
+fn verdicts(failures: [(Fault, Slot?)]) -> List<Bool> {
+  var wear = Wear.new()
+  failures.map(((fault, slot)) => {
+    place = slot.map(at => Place { slot: at, direction: :forward })
+    wear.note(Diagnosis { fault, place, interval: 0 })
+  })
+}
+
+test verdicts {
+  [(:gap, 7), (:gap, 7), (:gap, 7)]                    => [false, true, true]
+  [(:gap, 7), (:bad_character, 7)]                     => [false, true]
+  [(:gap, 7), (:gap, 8), (:gap, 6), (:gap, 7)]         => [false, false, false, true]
+  [(:unsteady, 7), (:unsteady, 7), (:gap, 7)]          => [false, false, false]
+  [(:gap, 7), (:too_fast, 7), (:too_slow, 7)]          => [false, false, false]
+  [(:no_mark, none), (:no_mark, none)]                 => [false, false]
+  [(:cut_short, 7), (:cut_short, 7)]                   => [false, false]
+  [(:cut_short, 7), (:no_mark, none), (:cut_short, 7)] => [false, false, true]
+}
