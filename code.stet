@@ -29,7 +29,7 @@ const alphabet = " -/0123456789:ABCDEFGHIJKLMNOPQRSTUVWXYZabcdefghijklmnopqrstuv
 // What `value_by_word` has for a word that stands for no value.
 const no_value: u8 = 0xff
 
-const word_by_value: [u8; value_count] = list_words()
+const word_by_value: List<u8> = list_words()
 const value_by_word: [u8; 256] = list_values()
 
 pub fn word_of(value: Value) -> u8 {
@@ -61,14 +61,11 @@ pub fn value_of_character(character: u8) -> Value? {
 // Returns none for padding.
 pub fn character_of(value: Value) -> u8? { alphabet.get(Int(value) - 1) }
 
-fn list_words() -> [u8; value_count] {
-  var words = [u8(0); value_count], count = 0
+fn list_words() -> List<u8> {
+  var words = List<u8>()
   for number in 0b0001_0000..0b1111_0000 {
     word = u8(number)
-    if word.count_ones() == 4 and word != mark {
-      words[count] = word
-      count += 1
-    }
+    if word.count_ones() == 4 and word != mark { words.push(word) }
   }
 
   words

@@ -29,7 +29,7 @@ pub type Decoder {
   word: u8 = 0,
   bit_count: BitCount = 0,
   // In the stripe's order, whichever way it's moving.
-  words: Words = [0; slot_count],
+  pub readonly words: Words = [0; slot_count],
   interval_count: Size = 0,
   // The same, from the end of the opening mark.
   count_after_mark: Size = 0,

@@ -16,6 +16,17 @@ pub table Fault | is_the_hands: Bool | description: Str {
   final_check   | false              | "the final check failed"
 }
 
+// What to tell the guest before the next swipe.
+pub table advice(fault: Fault) -> Str {
+  :too_fast  => "Swipe again, more slowly."
+  :too_slow  => "Swipe again, a little faster."
+  :unsteady  => "Swipe again, in one smooth movement."
+  :no_signal => "Swipe briskly, with the stripe toward the head. If that fails too, the card is blank."
+  :no_mark   => "Swipe from the other end. If neither end works, it isn't a usable room card."
+  :cut_short => "Swipe from the other end, all the way through."
+  :gap or :off_beat or :bad_character or :final_check => "Swipe again, the same way."
+}
+
 pub data Place { slot: Slot, direction: Direction }
 
 // `place` is none if the swipe failed before it showed a mark. `interval` is how many intervals had

@@ -1,3 +1,111 @@
-// Decodes a magnetic key card that's swiped by hand.
+// Decodes a magnetic key card that's swiped by hand, in either direction and at a changing speed,
+// and says whether a failure came from the card or the swipe.
 
 pub module
+
+// A release has to prove every index and sum here, and in the modules that this one imports.
+must only panic explicitly
+
+import ./decoder { Decoder }
+import ./diagnosis
+import ./layout
+import ./wear { Wear }
+
+pub type CardText = layout.CardText
+pub type Diagnosis = diagnosis.Diagnosis
+pub type Direction = layout.Direction
+pub type Fault = diagnosis.Fault
+pub type Place = diagnosis.Place
+pub type Slot = layout.Slot
+
+// `bad_swipe` is the hand's fault, and `worn` is the card's. `unsure` could be either, and another
+// swipe will help to tell.
+pub type Verdict = read(CardText) | bad_swipe(Diagnosis) | unsure(Diagnosis) | worn(Diagnosis)
+
+// Returns what staff should do next.
+pub fn Verdict.advice(self) -> Str {
+  match self {
+    :read(_) => "The card is good."
+    :bad_swipe(failure) | :unsure(failure) => diagnosis.advice(failure.fault)
+    :worn(_) => "Replace the card."
+  }
+}
+
+pub Verdict is Shown {
+  fn text(self) -> Text {
+    match self {
+      :read(text) => "read: {text}"
+      :bad_swipe(failure) => "bad swipe: {failure}"
+      :unsure(failure) => "unsure: {failure}"
+      :worn(failure) => "worn: {failure}"
+    }
+  }
+}
+
+// Judges the swipes of one card. It remembers where they've failed until one is read, and can't
+// tell that the card has changed, so make a new Reader for each card.
+pub type Reader { decoder: Decoder, wear: Wear }
+
+pub fn Reader.new() -> Reader {
+  claim never allocates
+  claim result.failures().is_empty()
+
+  Reader { decoder: Decoder.new(), wear: Wear.new() }
+}
+
+// Takes the microseconds from one reversal to the next.
+pub fn Reader.push(edit self, interval: u32) {
+  claim never allocates
+  claim terminates
+  claim @failures() == (old self).failures()
+
+  @decoder.push(interval)
+}
+
+// Ends a swipe, once the card has left the reader. The next `push` begins another.
+pub fn Reader.finish(edit self) -> Verdict {
+  spec earlier = (old self).failures()
+  spec words = old @decoder.words
+
+  claim never allocates
+  claim terminates
+  claim match result {
+    :read(text) => {
+      layout.passes_every_check(words)
+        and layout.spells(words, text.bytes())
+        and @failures().is_empty()
+    }
+    :bad_swipe(failure) | :unsure(failure) | :worn(failure) => {
+      @failures() == earlier + [failure]
+        and (result is :worn(_)) == wear.shows_wear(earlier, failure)
+        and (result is :bad_swipe(_)) == failure.fault.is_the_hands
+    }
+  }
+
+  // The harm: nobody loses a card to one bad swipe, or to swipes that were blamed on the hand.
+  claim if result is :worn(latest) {
+    latest.place is some(place) and not latest.fault.is_the_hands and any other in earlier {
+      other.place?.slot == place.slot and not other.fault.is_the_hands
+    }
+  }
+
+  text = replace(edit @decoder, Decoder.new()).finish() catch failure {
+    if @wear.note(failure) { return :worn(failure) }
+    return if failure.fault.is_the_hands { :bad_swipe(failure) } else { :unsure(failure) }
+  }
+
+  @wear = Wear.new()
+  :read(text)
+}
+
+// Pushes all of a swipe's intervals, and finishes it.
+pub fn Reader.swipe(edit self, intervals: [u32]) -> Verdict {
+  claim never allocates
+  claim terminates
+
+  for interval in intervals { @push(interval) }
+  @finish()
+}
+
+// The swipes that have failed since the card was last read.
+spec fn Reader.failures(self) -> [Diagnosis] { @wear.failures }

@@ -54,9 +54,12 @@ pub fn Card.flip(edit self, cell: Cell) {
   }
 }
 
-// Wipes the reversals inside a run of cells, as a scratch or a magnet does.
+// Wipes a run of cells, as a scratch or a magnet does. A reversal at either end of the run is kept
+// if there's a cell beyond it.
 pub fn Card.erase(edit self, first: Cell, last: Cell) {
-  @reversals.retain(place => not (F64(first) < place < F64(last + 1)))
+  @reversals.retain(place => {
+    (first > 0 and place <= F64(first)) or (last + 1 < stripe_cells and place >= F64(last + 1))
+  })
 }
 
 // Something that happens to one swipe, as a cell passes the head. The card is lifted

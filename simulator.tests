@@ -46,3 +46,9 @@ test "each mishap, worked by hand" {
   expect swipe(card, Hand { ..steady, mishap: :snag(1, 5ms) })[..3] == [1000, 6000, 1000]
   expect swipe(card, Hand { ..steady, direction: :backward, mishap: :lift(414) }) == [1000]
 }
+
+test "a run that's erased to the stripe's end leaves nothing there" {
+  var card = Card.new("")
+  card.erase(2, 415)
+  expect swipe(card, Hand { speeds: [200] }) == [1000, 1000]
+}

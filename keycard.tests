@@ -1,0 +1,82 @@
+import ./simulator { Card, Hand, first_cell, swipe }
+
+const sample = "Room 412/2027-01-06 15:00"
+const forward = Hand { speeds: [150, 500, 300], jitter_percent: 3 }
+const backward = Hand { direction: :backward, speeds: [700, 250], jitter_percent: 3 }
+
+fn erased(first: simulator.Cell, last: simulator.Cell) -> Card {
+  var card = Card.new(sample)
+  card.erase(first, last)
+  card
+}
+
+// Swipes one card with each hand in turn.
+fn verdicts(card: Card, hands: [Hand]) -> List<Text> {
+  var reader = Reader.new()
+  hands.map(hand => "{reader.swipe(swipe(card, hand))}")
+}
+
+test "one reader reads a clean card both ways" {
+  expect verdicts(Card.new(sample), [forward, backward]) == ["read: {sample}", "read: {sample}"]
+}
+
+test "a scratch is unsure at first, and worn when it's met again from the other end" {
+  expect verdicts(erased(first_cell(12) + 2, first_cell(12) + 4), [forward, backward]) == [
+    "unsure: reversals are missing at slot 12, going forward",
+    "worn: reversals are missing at slot 12, going backward",
+  ]
+}
+
+test "a wide scuff has two edges, so it takes a third swipe if the card is turned" {
+  expect verdicts(erased(first_cell(12) + 2, first_cell(15) + 4), [forward, backward, forward]) == [
+    "unsure: reversals are missing at slot 12, going forward",
+    "unsure: reversals are missing at slot 15, going backward",
+    "worn: reversals are missing at slot 12, going forward",
+  ]
+}
+
+test "a half-wiped card is found worn by following the advice" {
+  expect verdicts(erased(first_cell(30) + 3, 415), [forward, backward, forward]) == [
+    "unsure: the signal ended early at slot 30, going forward",
+    "unsure: the start of the data wasn't found, after 395 intervals",
+    "worn: the signal ended early at slot 30, going forward",
+  ]
+}
+
+test "a guest who fumbles at the same place each time doesn't lose a good card" {
+  hand = each(
+    Hand { mishap: :lift(200) },
+    Hand { mishap: :snag(200, 50ms) },
+    Hand { speeds: [400, 1, 400] },
+    Hand { speeds: [500, 3500] },
+    Hand { speeds: [40, 10] },
+  )
+  found = verdicts(Card.new(sample), [hand, hand, hand, hand, forward])
+  expect found[..4].all(
+    verdict => verdict.starts_with("bad swipe") or verdict.starts_with("unsure")
+  )
+  expect found[4] == "read: {sample}"
+}
+
+test "noise in different places isn't wear, and a good read forgets it" {
+  hands = [60, 100, 140].map(cell => Hand { mishap: :spike(cell) })
+  found = verdicts(Card.new(sample), hands + [forward] + hands)
+  expect found.map(verdict => verdict.cut(':').0)
+    == ["unsure", "unsure", "unsure", "read", "unsure", "unsure", "unsure"]
+}
+
+test "each verdict has advice" {
+  var reader = Reader.new()
+  scratched = swipe(erased(100, 103))
+  expect reader.swipe(swipe(Card.new(sample))).advice() == "The card is good."
+  expect reader.swipe([]).advice().ends_with("the card is blank.")
+  expect reader.swipe(List.filled(400, u32(50))).advice() == "Swipe again, more slowly."
+  expect reader.swipe(scratched).advice() == "Swipe again, the same way."
+  expect reader.swipe(scratched).advice() == "Replace the card."
+}
+
+test "noise is never text, and doesn't spoil the next swipe" (intervals: List<u32>) {
+  var reader = Reader.new()
+  expect reader.swipe(intervals) is not :read(_)
+  expect reader.swipe(swipe(Card.new(sample))) is :read(text) and text.bytes() == sample
+}
