@@ -20,14 +20,18 @@ pub fn Aftermath.push(edit self, interval: u32) {
   }
 }
 
-// `before` is the tempo when the trouble showed, and `miscount` is how many reversals too few or
-// too many the swipe had in all.
-pub fn Aftermath.shows_jerk(self, before: Tempo, miscount: Size) -> Bool {
+// `before` is the tempo when the trouble showed. `lost` is how many reversals too few the swipe had
+// in all, and is negative if it had too many.
+pub fn Aftermath.shows_jerk(self, before: Tempo, lost: Int) -> Bool {
+  require -(1 << 56) <= lost <= 1 << 56
+
   cells = before.cells_in(@micros) else return false
 
   // On a sound stripe, each interval is half a cell or a whole one.
-  odd_cells = max(cells - word_intervals, word_intervals / 2 - cells)
+  cells_over = cells - word_intervals
+  cells_under = word_intervals / 2 - cells
 
-  // A reversal that's lost or added explains one cell. Allow two, as the speed may have drifted.
-  odd_cells > 2 * miscount
+  // Each lost reversal may explain two cells over, to allow for a speed that has drifted, but none
+  // under. A hand never adds reversals, so each added one casts doubt either way.
+  cells_over > 2 * lost.abs() or cells_under > 2 * max(-lost, 0)
 }

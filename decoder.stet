@@ -149,8 +149,8 @@ fn Decoder.stop(edit self, symptom: Fault, place: Place) {
 }
 
 fn Decoder.with_hindsight(self, found: Diagnosis) -> Diagnosis {
-  miscount = (@count_after_mark - intervals_after_mark).abs()
-  if found.fault.is_the_hands or not @aftermath.shows_jerk(@tempo, miscount) { return found }
+  lost = intervals_after_mark - @count_after_mark
+  if found.fault.is_the_hands or not @aftermath.shows_jerk(@tempo, lost) { return found }
   Diagnosis { ..found, fault: :unsteady }
 }
 

@@ -160,3 +160,9 @@ test "a stray pulse isn't blamed on the hand" {
   hand = Hand { direction: each(Direction.all), mishap: :spike(first_cell(5) + each(1..7)) }
   expect trouble(swipe(Card.new(sample), hand)) is (:off_beat | :bad_character, some(5))
 }
+
+test "a yank is still the hand's if the reader goes on to lose reversals" {
+  intervals = swipe(Card.new(sample), Hand { direction: :backward, speeds: [314, 141, 3941] })
+  expect intervals.size < swipe(Card.new(sample)).size
+  expect trouble(intervals) == (:unsteady, 21)
+}
