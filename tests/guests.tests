@@ -1,0 +1,84 @@
+// Tries the rules on generated guests and damage, through the package's public names.
+
+import keycard { Direction, Reader, Slot, Verdict }
+import keycard/simulator { Card, Cell, Hand, first_cell, swipe }
+
+const sample = "Room 412/2027-01-06 15:00"
+
+type CalmSpeed = Int where 250 <= it <= 1500
+type CalmSpeeds = List<CalmSpeed> where 1 <= it.size <= 4
+type WildSpeed = Int where 1 <= it <= 5000
+type WildSpeeds = List<WildSpeed> where 1 <= it.size <= 30
+type Width = Int where 2 <= it <= 100
+
+fn calm(direction: Direction, speeds: CalmSpeeds, seed: Int) -> Hand {
+  Hand { direction, speeds: speeds.map(speed => speed), jitter_percent: 3, seed }
+}
+
+fn first_verdict(card: Card, hand: Hand) -> Verdict {
+  var reader = Reader.new()
+  reader.swipe(swipe(card, hand))
+}
+
+test "a clean card reads both ways as the speed changes" (speeds: CalmSpeeds, seed: Int) {
+  for direction in Direction.all {
+    expect "{first_verdict(Card.new(sample), calm(direction, speeds, seed))}" == "read: {sample}"
+  }
+}
+
+test "no hand gets the wrong text" (
+  direction: Direction,
+  speeds: WildSpeeds,
+  jitter_percent: u8,
+  seed: Int,
+) {
+  hand = Hand { direction, speeds: speeds.map(speed => speed), jitter_percent, seed }
+  expect first_verdict(Card.new(sample), hand) is not :read(text) or text.bytes() == sample
+}
+
+test "an erased patch is found worn at its near edge, by two different hands" (
+  slot: Slot,
+  width: Width,
+  speeds: CalmSpeeds,
+  seed: Int,
+) {
+  if slot == 0 { return }  // That's the opening mark, which has tests of its own.
+  var card = Card.new(sample), reader = Reader.new()
+  card.erase(first_cell(slot), min(first_cell(slot) + width, 414))
+  expect reader.swipe(swipe(card, Hand { speeds: [200] })) is :unsure(_)
+  expect reader.swipe(swipe(card, calm(:forward, speeds, seed))) is :worn(failure)
+    and failure.place?.slot == slot
+}
+
+test "one lost reversal anywhere in the text is found within a slot, from either end" {
+  intervals = swipe(Card.new(sample), Hand { speeds: [200] })
+  for at in 32 + 12 + 1..32 + 43 * 12 - 1 {
+    damaged = intervals[..at - 1] + [intervals[at - 1] + intervals[at]] + intervals[at + 1..]
+    var reader = Reader.new()
+    expect reader.swipe(damaged) is :unsure(failure) and failure.place?.slot == (at - 33) / 12
+    expect reader.swipe(damaged.reversed()) is :unsure(other) | :worn(other)
+      and other.place?.slot == (at - 32) / 12
+  }
+}
+
+test "a flaw in a margin only matters near the mark, and never from the other end" {
+  for cell in 0..32 {
+    var card = Card.new(sample)
+    card.flip(cell)
+    expect first_verdict(card, Hand { direction: :backward }) is :read(_)
+    if cell < 16 { expect first_verdict(card, Hand {}) is :read(_) }
+  }
+}
+
+test "one wild interval anywhere never gives the wrong text" (at: Cell, interval: u32) {
+  var intervals = swipe(Card.new(sample)), reader = Reader.new()
+  intervals[at] = interval
+  expect reader.swipe(intervals) is not :read(text) or text.bytes() == sample
+}
+
+test "the shortest and longest intervals are safe" {
+  var reader = Reader.new()
+  expect reader.swipe(List.filled(1000, u32(0))) is :bad_swipe(fast) and fast.fault is :too_fast
+  expect reader.swipe(List.filled(1000, u32.max_value())) is :bad_swipe(slow)
+    and slow.fault is :too_slow
+}
