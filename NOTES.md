@@ -1,16 +1,34 @@
 # Notes
 
 ## Open questions
-- **How many swipes are "repeated", and how near is "the same place"?** Two, in the same character,
-  which is 1.6 mm of stripe.
-- **What about a card that never shows a mark,** such as one that a magnet has wiped? It has no
-  place to fail at, so it's never called worn. The advice says what to try, and when to give up.
+- **How many swipes are "repeated", and how near is "the same place"?** Two, in the same slot, which
+  is 1.6 mm of stripe. They needn't be in a row, or in the same direction.
+- **What about a card that never shows a mark,** such as one that a magnet has wiped all over? It
+  has no place to fail at, so it's never called worn. The advice says what to try, and when to give
+  up.
+- **Is a signal that twice ends early in the same slot wear?** Only if some swipe has also found no
+  mark, as a half-wiped card does from its other end. Otherwise it may be a guest who lifts the card
+  out at the same point.
 - **How much text does a card hold?** 40 characters, so that a reader fits in a few hundred bytes.
 
 ## What must always hold
-1. A clean card gives the same text in either direction, at any speed that a hand swipes it.
+1. A clean card gives the same text in either direction, from any smooth swipe at 25 to 2,000 mm a
+   second.
 2. Text is returned only when every character check and the final check pass.
 3. A card is called worn only when repeated swipes fail at the same place on the stripe.
 4. A swipe that's blamed on the hand never counts against the card.
 5. A failure points to where the trouble is, by the same numbers in either direction.
 6. No signal can crash the reader, or make it use more than its few hundred bytes.
+
+## Other rules
+- A swipe is never refused for its speed alone. If it fails while outside 25 to 2,000 mm a second,
+  or while its speed is changing sharply, the hand is blamed.
+- A sudden stop or yank is blamed on the hand if lost or added reversals can't explain it.
+- A diagnosis gives the first trouble that the swipe met in the data. So a wide scuff fails at a
+  different edge from each end, and takes a third swipe if the card is turned.
+- Noise or damage in a margin is ignored, unless it's within 16 cells of the opening mark. Then the
+  mark may be missed, and the card still reads from its other end.
+- When the final check fails, the place is the one slot whose character would explain it, or slot 41
+  if there's none. If several characters are wrong, that may be a sound slot. Nothing is corrected.
+- Text after padding is a bad character, even if the final check passes.
+- A good read forgets the earlier failures. A verdict of worn doesn't.
