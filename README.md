@@ -61,12 +61,13 @@ A character's check is that it has exactly four ones. In rising order, and witho
 digits, `:`, the capitals and the small letters.
 
 ## What's proved
-- Text is returned only if the 44 words that were decoded pass every character check and the final
-  check, and it's the text that they spell.
-- A card is called worn only if an earlier swipe, since it was last read, failed in the same slot,
+- `finish`, which `swipe` calls, returns text only if the 44 words that were decoded pass every
+  character check and the final check, and it's the text that they spell.
+- It calls a card worn only if an earlier swipe, since it was last read, failed in the same slot,
   and neither was blamed on the hand. Two such swipes are always enough, unless the second just
   ended early (NOTES.md).
-- Any text that fits can be written, and its words read back as that text.
+- Any text of up to 40 of the code's characters can be written as words, which read back as that
+  text.
 - Once a cell's length is known, every bit is read right however far the speed drifts, as long as
   each cell takes at least 20 microseconds and is within a tenth of the one before, and each middle
   reversal is within a tenth of a cell of its place.

@@ -82,6 +82,9 @@ pub fn Reader.finish(edit self) -> Verdict {
     }
   }
 
+  // No swipe is judged twice, or mixed with the next.
+  claim identical(@decoder, Decoder.new())
+
   // The harm: nobody loses a card to one bad swipe, or to swipes that were blamed on the hand.
   claim if result is :worn(latest) {
     latest.place is some(place) and not latest.fault.is_the_hands and any other in earlier {

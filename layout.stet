@@ -159,6 +159,7 @@ fn reduced(number: Int) -> Value { u8(number.floor_mod(value_count)) }
 pub proof fn reading_undoes_writing(words: Words, text: [u8]) {
   require passes_every_check(words), spells(words, text)
 
+  claim has_padding_last(words)  // So `read` succeeds.
   claim read(words).bytes() == text
 }
 

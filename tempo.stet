@@ -100,6 +100,8 @@ pub fn reads_every_bit(first_micros: u32, cells: [Cell]) -> Bool {
   spec var previous = Int(first_micros)
   for at, cell in cells {
     invariant previous == if at == 0 { first_micros } else { cells[at - 1].micros }
+
+    // Each cell starts in step, with the tempo trailing the hand by a bounded amount.
     invariant tempo.first_half is none
     invariant 90 * 16 * previous <= 100 * tempo.cell <= 115 * 16 * previous
 
