@@ -22,7 +22,7 @@
 
 ## Other rules
 - A swipe is never refused for its speed alone. If it fails while outside 25 to 2,000 mm a second,
-  or while its speed is changing sharply, the hand is blamed.
+  or while its speed is changing sharply, the hand is blamed, even if the card is damaged there too.
 - A sudden stop or yank is blamed on the hand if lost or added reversals can't explain it.
 - A diagnosis gives the first trouble that the swipe met in the data. So a wide scuff fails at a
   different edge from each end, and takes a third swipe if the card is turned.

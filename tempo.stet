@@ -66,6 +66,9 @@ inline fn Tempo.end_cell(edit self, time: FineTime) {
 
 // Returns what's wrong with how the hand has been moving, if anything. A hand has weight, so it
 // slows for some cells before it stops, while damage to the stripe comes with no warning.
+//
+// A fifth is well short of what `step` can follow, and that's on purpose. Blaming the hand wrongly
+// costs one more swipe, while a third here gets good cards called worn 30 times as often.
 pub fn Tempo.hand_fault(self) -> Fault? {
   if @cell < shortest_cell { return :too_fast }
   if @cell > longest_cell { return :too_slow }

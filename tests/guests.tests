@@ -15,6 +15,21 @@ fn calm(direction: Direction, speeds: CalmSpeeds, seed: Int) -> Hand {
   Hand { direction, speeds: speeds.map(speed => speed), jitter_percent: 3, seed }
 }
 
+// The highest speed over the lowest, in the 16 cells that a forward swipe covers before this one.
+fn speed_ratio_before(cell: Cell, speeds: CalmSpeeds) -> F64 {
+  var lowest = F64.infinity(), highest = 0.0
+  for place in cell - 16..=cell {
+    along = place * (speeds.size - 1)
+    from = F64(speeds[along / 416])
+    to = F64(speeds[along.ceil_div(416)])
+    speed = (from * from + (to * to - from * from) * F64(along % 416) / 416.0).sqrt()
+    lowest = min(lowest, speed)
+    highest = max(highest, speed)
+  }
+
+  highest / lowest
+}
+
 fn first_verdict(card: Card, hand: Hand) -> Verdict {
   var reader = Reader.new()
   reader.swipe(swipe(card, hand))
@@ -46,8 +61,24 @@ test "an erased patch is found worn at its near edge, by two different hands" (
   var card = Card.new(sample), reader = Reader.new()
   card.erase(first_cell(slot), min(first_cell(slot) + width, 414))
   expect reader.swipe(swipe(card, Hand { speeds: [200] })) is :unsure(_)
-  expect reader.swipe(swipe(card, calm(:forward, speeds, seed))) is :worn(failure)
-    and failure.place?.slot == slot
+
+  var verdict = reader.swipe(swipe(card, calm(:forward, speeds, seed)))
+  if verdict is :bad_swipe(doubt) {
+    // The card gets the benefit of the doubt, but only if the hand really was lurching there.
+    expect doubt.fault is :unsteady and doubt.place?.slot == slot
+    expect speed_ratio_before(first_cell(slot), speeds) > 1.15
+    verdict = reader.swipe(swipe(card, Hand { speeds: [600] }))
+  }
+
+  expect verdict is :worn(failure) and failure.place?.slot == slot
+}
+
+test "a hand that brakes hard into a scratch costs one more swipe" {
+  var card = Card.new(sample), reader = Reader.new()
+  card.erase(first_cell(22), first_cell(22) + 2)
+  expect reader.swipe(swipe(card)) is :unsure(_)
+  expect reader.swipe(swipe(card, calm(:forward, [1305, 250, 250], 0))) is :bad_swipe(_)
+  expect reader.swipe(swipe(card)) is :worn(_)
 }
 
 test "one lost reversal anywhere in the text is found within a slot, from either end" {
