@@ -1,7 +1,36 @@
 // Swipes cards that have been wiped in part, and checks that the hand's speed isn't blamed for it.
 
-import keycard { Reader }
-import keycard/simulator { Card, Hand, swipe }
+import keycard { Direction, Fault, Reader }
+import keycard/simulator { Card, Cell, Hand, swipe }
+import ./cards { Letters, card_of }
+
+type SpeedInRange = Int where 25 <= it <= 2000
+type Width = Int where 1 <= it <= 6
+type Count = Int where 1 <= it <= 416
+
+// `stripes` is a row of equal wipes, with just one reversal left between each and the next.
+type Wipe = start(Cell) | end(Cell) | patch(Cell, Cell) | stripes(Cell, Width, Count)
+type Wipes = List<Wipe> where 1 <= it.size <= 4
+
+fn wipe(edit card: Card, how: Wipe) {
+  match how {
+    :start(last) => card.erase(0, last)
+    :end(first) => card.erase(first, 415)
+    :patch(one, other) => card.erase(min(one, other), max(one, other))
+    :stripes(from, width, count) => for first in from..min(from + count * width, 416) by width {
+      card.erase(first, min(first + width - 1, 415))
+    }
+  }
+}
+
+// Returns none if the card is read.
+fn fault_of(card: Card, hand: Hand) -> Fault? {
+  var reader = Reader.new()
+  match reader.swipe(swipe(card, hand)) {
+    :read(_) => none
+    :bad_swipe(failure) | :unsure(failure) | :worn(failure) => failure.fault
+  }
+}
 
 fn verdicts(card: Card, hands: [Hand]) -> List<Text> {
   var reader = Reader.new()
@@ -32,4 +61,53 @@ test "a brisk guest's wiped card is found worn" {
 test "a clean card is read at a brisk speed, and is a bad swipe when it's too fast" {
   expect verdicts(Card.new("Room 504"), [Hand { speeds: [1200] }, Hand { speeds: [3000] }])
     == ["read: Room 504", "bad swipe: the swipe was too fast, after 416 intervals"]
+}
+
+test "no wipe gets a steady swipe in the range called too fast or too slow" (
+  letters: Letters,
+  wipes: Wipes,
+  any_speed: SpeedInRange,
+) {
+  var card = card_of(letters)
+  for how in wipes { wipe(edit card, how) }
+  for direction in Direction.all {
+    for speed in [25, any_speed, 2000] {
+      expect fault_of(card, Hand { direction, speeds: [speed] }) is not some(:too_fast | :too_slow)
+    }
+  }
+}
+
+test "a card that's wiped past its first mark has no start, whatever its text" (
+  letters: Letters,
+  depth: Cell,
+  speed: SpeedInRange,
+) {
+  last = depth.clamp(32, 400)
+  for direction in Direction.all {
+    var card = card_of(letters)
+    wipe(edit card, if direction is :forward { :start(last) } else { :end(415 - last) })
+    expect fault_of(card, Hand { direction, speeds: [speed] }) == :no_mark
+  }
+}
+
+test "any short piece of a stripe is safe at the top speed" {
+  // A 0 and a z have six ones in a row between them, which is the most that the code allows.
+  card = Card.new("Room 0z")
+  for first in 1..100 {
+    for size in 4..=8 {
+      var piece = copy card
+      piece.erase(0, first - 1)
+      piece.erase(first + size, 415)
+      expect fault_of(piece, Hand { speeds: [2000] }) is some(:no_mark | :no_signal)
+    }
+  }
+}
+
+test "a speed outside the range is still blamed when no mark is found" {
+  var flawed = Card.new("Room 504")
+  flawed.flip(33)
+  expect fault_of(flawed, Hand { speeds: [2400] }) == :too_fast
+  expect fault_of(wiped_at_start(), Hand { speeds: [2400] }) == :too_fast
+  expect fault_of(flawed, Hand { speeds: [22] }) == :too_slow
+  expect fault_of(Card.new("Room 504"), Hand { speeds: [21, 1] }) == :too_slow
 }
