@@ -19,10 +19,14 @@
 4. A swipe that's blamed on the hand never counts against the card.
 5. A failure points to where the trouble is, by the same numbers in either direction.
 6. No signal can crash the reader, or make it use more than its few hundred bytes.
+7. A steady swipe inside the range of speeds is never called too fast or too slow, whatever has been
+   wiped from the card.
 
 ## Other rules
 - A swipe is never refused for its speed alone. If it fails while outside 25 to 2,000 mm a second,
   or while its speed is changing sharply, the hand is blamed, even if the card is damaged there too.
+- If no mark is found, the speed is only blamed when no steady swipe of a wiped card could have given
+  the signal. So a scrap of a swipe that really was too fast or too slow may be unsure.
 - A sudden stop or yank is blamed on the hand if lost or added reversals can't explain it.
 - A diagnosis gives the first trouble that the swipe met in the data. So a wide scuff fails at a
   different edge from each end, and takes a third swipe if the card is turned.

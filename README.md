@@ -77,7 +77,8 @@ digits, `:`, the capitals and the small letters.
 ## What's only tested
 - Finding the margin, the mark and the direction, and so that a clean card gives the same text both
   ways. That's tested on generated texts and hands, and against a plain reader.
-- Which slot a failure is in, and whether the hand is to blame.
+- Which slot a failure is in, and whether the hand is to blame. That includes that no wipe gets a
+  steady swipe inside the range called too fast or too slow.
 - That the final check catches any two wrong characters.
 - A `Reader`'s size, and the simulator, which is all that the reader has been tried on.
 

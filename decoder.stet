@@ -4,6 +4,7 @@ import ./aftermath { Aftermath }
 import ./code { mark, word_bits, word_intervals }
 import ./diagnosis { Diagnosis, Fault, Place }
 import ./layout { CardText, Direction, Slot, Words, last_slot, margin_cells, slot_count }
+import ./stumbles { Stumbles, most_halves }
 import ./tempo { Beat, Tempo }
 
 // The data never has this many zeros in a row, so it can't be mistaken for a margin.
@@ -14,7 +15,8 @@ const mark_backward = mark.reverse_bits()
 // From the end of the opening mark to the end of the stripe.
 const intervals_after_mark = last_slot * word_intervals + margin_cells
 
-type Zeros = Int where 0 <= it <= zeros_to_lock
+// A run's first interval isn't counted, so a whole margin has one fewer than the most.
+type Zeros = Int where 0 <= it <= margin_cells
 type BitCount = Int where 0 <= it < word_bits
 
 // The phases of a swipe, in order. Trouble before the data isn't a failure, since a hand is still
@@ -34,8 +36,7 @@ pub type Decoder {
   // The same, from the end of the opening mark.
   count_after_mark: Size = 0,
   aftermath: Aftermath = Aftermath.new(),
-  // The first trouble after a margin was found, which is reported if no mark ever is.
-  stumble: Diagnosis? = none,
+  stumbles: Stumbles = Stumbles.new(),
 }
 
 pub fn Decoder.new() -> Decoder { Decoder {} }
@@ -63,7 +64,7 @@ pub fn Decoder.finish(self) -> CardText fails Diagnosis {
   }
 
   match @phase {
-    :margin(_) | :opening_mark => fail @stumble else @diagnose(@why_no_mark(), none)
+    :margin(_) | :opening_mark => fail @why_no_mark()
     :reading(place) => fail @diagnose(@tempo.hand_fault() else :cut_short, place)
     :failed(found) => fail @with_hindsight(found)
     :complete(direction) => layout.read(@words) catch flaw {
@@ -76,16 +77,18 @@ pub fn Decoder.finish(self) -> CardText fails Diagnosis {
 }
 
 fn Decoder.read_margin(edit self, interval: u32, zeros: Zeros) {
+  @stumbles.push(interval)
   match @tempo.step(interval) {
-    :zero => @phase = :margin(min(zeros + 1, zeros_to_lock))
+    :zero => @phase = :margin(min(zeros + 1, margin_cells))
 
     // Any sooner, this could be a zero after too long a guess at the cell.
-    :half if zeros == zeros_to_lock => @phase = :opening_mark
+    :half if zeros >= zeros_to_lock => @phase = :opening_mark
     else => @start_over(interval)
   }
 }
 
 fn Decoder.read_opening_mark(edit self, interval: u32) {
+  @stumbles.push(interval)
   beat = @tempo.step(interval)
   if beat is :gap | :off_beat { return @start_over(interval) }
   word = @collect(beat) else return
@@ -130,18 +133,30 @@ fn Decoder.keep(edit self, arrived: u8, place: Place) {
 }
 
 fn Decoder.start_over(edit self, interval: u32) {
-  if @stumble is none and @has_speed() { @stumble = @diagnose(@why_no_mark(), none) }
+  @stumbles = @stumbles_so_far()
   @phase = :margin(0)
   @tempo = Tempo.new(interval)
   @bit_count = 0
 }
 
-// Until a margin has been found, the tempo is only a guess, and says nothing about the hand.
-fn Decoder.has_speed(self) -> Bool { @phase is not :margin(zeros) or zeros == zeros_to_lock }
+// Returns the stumbles, as if the run of zeros that's under way had led to no mark.
+fn Decoder.stumbles_so_far(self) -> Stumbles {
+  var stumbles = @stumbles
+  match @phase {
+    // Until a margin has been found, the tempo is only a guess, and says nothing about the hand.
+    :margin(zeros) => if zeros >= zeros_to_lock {
+      stumbles.note(@tempo, zeros + 1 <= most_halves, @interval_count)
+    }
+    :opening_mark => stumbles.note(@tempo, false, @interval_count)
+    else => {}
+  }
 
-fn Decoder.why_no_mark(self) -> Fault {
-  if @has_speed() { return @tempo.hand_fault() else :no_mark }
-  if @interval_count < zeros_to_lock { :no_signal } else { :no_mark }
+  stumbles
+}
+
+fn Decoder.why_no_mark(self) -> Diagnosis {
+  if @stumbles_so_far().diagnosis() is some(first) { return first }
+  @diagnose(if @interval_count < zeros_to_lock { :no_signal } else { :no_mark }, none)
 }
 
 fn Decoder.stop(edit self, symptom: Fault, place: Place) {

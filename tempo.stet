@@ -11,8 +11,10 @@ const fine_per_micro = 16
 
 // The speeds that the reader is made for: 25 to 2,000 mm a second, with cells of 0.2 mm. A swipe
 // outside them is still read if it can be, but if it fails, the hand is blamed.
-const shortest_cell = 100 * fine_per_micro
-const longest_cell = 8000 * fine_per_micro
+pub const shortest_half_micros = 50
+pub const longest_half_micros = 4000
+const shortest_cell = 2 * shortest_half_micros * fine_per_micro
+const longest_cell = 2 * longest_half_micros * fine_per_micro
 
 type FineTime = Int where 0 <= it < 1 << 40
 
@@ -75,6 +77,9 @@ pub fn Tempo.hand_fault(self) -> Fault? {
   if 5 * @cell > 6 * @usual_cell or 6 * @cell < 5 * @usual_cell { return :unsteady }
   none
 }
+
+// A one's two intervals can add up to more than the timer counts, and then this is its limit.
+pub fn Tempo.cell_micros(self) -> u32 { u32(min(@cell / fine_per_micro, 0xffff_ffff)) }
 
 // Returns how many cells would pass in some time, to the nearest, or none if a cell takes no time.
 pub fn Tempo.cells_in(self, micros: Int) -> Size? {

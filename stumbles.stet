@@ -1,0 +1,70 @@
+// Says why a swipe showed no mark, from the runs of zeros that led to none.
+//
+// Only a mark shows that a run's intervals were whole cells. Without one they may be the halves of
+// ones, which look too fast, or evenly spaced wipes, which look too slow. So the hand's speed is
+// only blamed if no steady swipe inside the range could have given the signal.
+
+import ./diagnosis { Diagnosis, Fault }
+import ./layout { stripe_cells }
+import ./tempo { Tempo, longest_half_micros, shortest_half_micros }
+
+// The data has at most six ones in a row, which is this many intervals.
+pub const most_halves = 12
+
+// The timer's rounding can make two equal intervals differ by this much.
+const rounding_micros = 2
+
+pub type Stumbles {
+  // The first run's fault, and how many intervals had been taken when it ended.
+  fault: Fault? = none,
+  interval: Size = 0,
+  // Whether any run was too fast, and can't have been ones.
+  was_too_fast: Bool = false,
+  // The least stripe that the signal takes, at a speed in the range. It stops at its limit, which
+  // is many stripes.
+  half_cells: u16 = 0,
+  // Whether the speed has been seen to change.
+  has_drifted: Bool = false,
+  previous: u32 = 0,
+}
+
+pub fn Stumbles.new() -> Stumbles { Stumbles {} }
+
+// Takes the swipe's intervals. Leaving some out can only spare the hand.
+pub inline fn Stumbles.push(edit self, interval: u32) {
+  // One change of speed settles it.
+  if @has_drifted { return }
+  needed = Int(interval).ceil_div(longest_half_micros)
+  @half_cells = u16(min(Int(@half_cells) + needed, 0xffff))
+
+  // At a steady speed, two intervals are the same, or differ by half a cell or more.
+  change = (Int(interval) - replace(edit @previous, interval)).abs()
+  if rounding_micros < change < shortest_half_micros - rounding_micros { @has_drifted = true }
+}
+
+// Notes a run that has ended. It `may_be_ones` if it had at most `most_halves` intervals, and
+// wasn't ended by a shorter one.
+pub fn Stumbles.note(edit self, tempo: Tempo, may_be_ones: Bool, interval: Size) {
+  fault = tempo.hand_fault() else :no_mark
+  fits_range_as_ones = may_be_ones and tempo.cell_micros() >= shortest_half_micros
+  if fault is :too_fast and not fits_range_as_ones { @was_too_fast = true }
+  if @fault is none {
+    @fault = fault
+    @interval = interval
+  }
+}
+
+// Returns the first run's trouble, if there was a run.
+pub fn Stumbles.diagnosis(self) -> Diagnosis? {
+  fault = try @fault
+  stands = match fault {
+    :too_fast => @was_too_fast
+    :too_slow => @could_be_too_slow()
+    else => true
+  }
+
+  Diagnosis { fault: if stands { fault } else { :no_mark }, place: none, interval: @interval }
+}
+
+// This is false of every steady swipe inside the range, whatever has been wiped.
+fn Stumbles.could_be_too_slow(self) -> Bool { @half_cells > 2 * stripe_cells or @has_drifted }
