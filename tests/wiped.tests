@@ -5,6 +5,7 @@ import keycard/simulator { Card, Cell, Hand, swipe }
 import ./cards { Letters, card_of }
 
 type SpeedInRange = Int where 25 <= it <= 2000
+type FastSpeed = Int where 2100 <= it <= 20_000
 type Width = Int where 1 <= it <= 6
 type Count = Int where 1 <= it <= 416
 
@@ -101,6 +102,18 @@ test "any short piece of a stripe is safe at the top speed" {
       expect fault_of(piece, Hand { speeds: [2000] }) is some(:no_mark | :no_signal)
     }
   }
+}
+
+test "a clean card that fails at too high a speed is a bad swipe" (
+  letters: Letters,
+  direction: Direction,
+  speed: FastSpeed,
+) {
+  expect fault_of(card_of(letters), Hand { direction, speeds: [speed] }) is none | some(:too_fast)
+}
+
+test "a swipe that's too fast to show any run of zeros is a bad swipe" {
+  expect fault_of(Card.new(""), Hand { speeds: [5013] }) == :too_fast
 }
 
 test "a speed outside the range is still blamed when no mark is found" {
