@@ -3,12 +3,11 @@
 import ./aftermath { Aftermath }
 import ./code { mark, word_bits, word_intervals }
 import ./diagnosis { Diagnosis, Fault, Place }
-import ./layout { CardText, Direction, Slot, Words, last_slot, margin_cells, slot_count }
+import ./layout {
+  CardText, Direction, Slot, Words, last_slot, margin_cells, slot_count, zeros_to_lock,
+}
 import ./stumbles { Stumbles, most_halves }
 import ./tempo { Beat, Tempo }
-
-// The data never has this many zeros in a row, so it can't be mistaken for a margin.
-const zeros_to_lock = 8
 
 const mark_backward = mark.reverse_bits()
 
@@ -154,10 +153,7 @@ fn Decoder.stumbles_so_far(self) -> Stumbles {
   stumbles
 }
 
-fn Decoder.why_no_mark(self) -> Diagnosis {
-  if @stumbles_so_far().diagnosis() is some(first) { return first }
-  @diagnose(if @interval_count < zeros_to_lock { :no_signal } else { :no_mark }, none)
-}
+fn Decoder.why_no_mark(self) -> Diagnosis { @stumbles_so_far().diagnosis(@interval_count) }
 
 fn Decoder.stop(edit self, symptom: Fault, place: Place) {
   @phase = :failed(@diagnose(@tempo.hand_fault() else symptom, place))

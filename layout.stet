@@ -22,6 +22,9 @@ pub const slot_count = max_text_size + 4
 pub const last_slot = slot_count - 1
 pub const stripe_cells = 2 * margin_cells + slot_count * code.word_bits
 
+// Sound data never has this many zeros in a row, so a reader takes them for a margin.
+pub const zeros_to_lock = 8
+
 const first_check_slot = max_text_size + 1
 
 // A place on the stripe.

@@ -5,7 +5,7 @@
 // only blamed if no steady swipe inside the range could have given the signal.
 
 import ./diagnosis { Diagnosis, Fault }
-import ./layout { stripe_cells }
+import ./layout { stripe_cells, zeros_to_lock }
 import ./tempo { Tempo, longest_half_micros, shortest_half_micros }
 
 // The data has at most six ones in a row, which is this many intervals.
@@ -20,6 +20,8 @@ pub type Stumbles {
   interval: Size = 0,
   // Whether any run was too fast, and can't have been ones.
   was_too_fast: Bool = false,
+  // Whether any interval was as long as a cell in the range.
+  has_whole_cell: Bool = false,
   // The least stripe that the signal takes, at a speed in the range. It stops at its limit, which
   // is many stripes.
   half_cells: u16 = 0,
@@ -30,9 +32,11 @@ pub type Stumbles {
 
 pub fn Stumbles.new() -> Stumbles { Stumbles {} }
 
-// Takes the swipe's intervals. Leaving some out can only spare the hand.
+// Takes the swipe's intervals. Once there's been a run, some may be left out.
 pub inline fn Stumbles.push(edit self, interval: u32) {
-  // One change of speed settles it.
+  if interval >= 2 * shortest_half_micros { @has_whole_cell = true }
+
+  // One change of speed is all that the rest is looking for.
   if @has_drifted { return }
   needed = Int(interval).ceil_div(longest_half_micros)
   @half_cells = u16(min(Int(@half_cells) + needed, 0xffff))
@@ -54,16 +58,20 @@ pub fn Stumbles.note(edit self, tempo: Tempo, may_be_ones: Bool, interval: Size)
   }
 }
 
-// Returns the first run's trouble, if there was a run.
-pub fn Stumbles.diagnosis(self) -> Diagnosis? {
-  fault = try @fault
-  stands = match fault {
-    :too_fast => @was_too_fast
-    :too_slow => @could_be_too_slow()
-    else => true
+// Returns the trouble with a swipe that has ended after `count` intervals.
+pub fn Stumbles.diagnosis(self, count: Size) -> Diagnosis {
+  fault: Fault = match @fault {
+    none if count < zeros_to_lock => :no_signal
+    some(:too_fast) if @was_too_fast => :too_fast
+    some(:too_slow) if @could_be_too_slow() => :too_slow
+    some(:unsteady) => :unsteady
+
+    // A swipe can be so fast that pulses are lost unevenly, and no run shows its speed.
+    _ if count > most_halves and not @has_whole_cell => :too_fast
+    else => :no_mark
   }
 
-  Diagnosis { fault: if stands { fault } else { :no_mark }, place: none, interval: @interval }
+  Diagnosis { fault, place: none, interval: if @fault is none { count } else { @interval } }
 }
 
 // This is false of every steady swipe inside the range, whatever has been wiped.

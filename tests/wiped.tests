@@ -112,8 +112,8 @@ test "a clean card that fails at too high a speed is a bad swipe" (
   expect fault_of(card_of(letters), Hand { direction, speeds: [speed] }) is none | some(:too_fast)
 }
 
-test "a swipe that's too fast to show any run of zeros is a bad swipe" {
-  expect fault_of(Card.new(""), Hand { speeds: [5013] }) == :too_fast
+test "a swipe that's too fast for any run of zeros to show it is a bad swipe" {
+  expect fault_of(Card.new(""), Hand { speeds: [each(5013, 5103)] }) == :too_fast
 }
 
 test "a speed outside the range is still blamed when no mark is found" {
