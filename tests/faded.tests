@@ -1,9 +1,19 @@
 // Swipes cards whose ones have faded into zeros, which can leave data that looks like a mark.
 
 import keycard { Direction, Reader, Verdict }
-import keycard/simulator { Card, Cell, Hand, swipe }
+import keycard/simulator { Card, Cell, Hand, first_cell, swipe }
+import ./cards { Letters, card_of }
 
 const no_start = "unsure: the start of the data wasn't found"
+
+type SteadySpeed = Int where 25 <= it <= 2000
+type CalmSpeed = Int where 250 <= it <= 1500
+type CalmSpeeds = List<CalmSpeed> where 1 <= it.size <= 4
+type Width = Int where 1 <= it <= 150
+
+// These count from the end of the card that goes in first.
+type DataCell = Int where 40 <= it < 376
+type Depth = Int where 32 <= it < 368
 
 // Erasing one cell only takes the reversal in its middle.
 fn fade(edit card: Card, first: Cell, last: Cell) {
@@ -23,6 +33,28 @@ fn verdicts(card: Card, directions: [Direction]) -> List<Text> {
   var reader = Reader.new()
   directions.map(direction => brief(reader.swipe(swipe(card, Hand { direction }))))
 }
+
+fn first_verdict(intervals: [u32]) -> Text {
+  var reader = Reader.new()
+  brief(reader.swipe(intervals))
+}
+
+// Returns the cell that a swipe meets after so many others.
+fn met(direction: Direction, cell: Cell) -> Cell {
+  if direction is :forward { cell } else { 415 - cell }
+}
+
+fn fade_as_met(edit card: Card, direction: Direction, first: Cell, last: Cell) {
+  (one, other) = (met(direction, first), met(direction, last))
+  fade(edit card, min(one, other), max(one, other))
+}
+
+fn erase_as_met(edit card: Card, direction: Direction, first: Cell, last: Cell) {
+  (one, other) = (met(direction, first), met(direction, last))
+  card.erase(min(one, other), max(one, other))
+}
+
+fn slot_of(cell: Cell) -> Int { (cell - 32) / 8 }
 
 test "a faded first mark counts against no slot, and is found from the other end" {
   expect verdicts(faded(32, 33), [:forward, :forward, :backward, :backward]) == [
@@ -57,4 +89,131 @@ test "a sound mark is believed when the far end is wiped" {
     no_start,
     "worn: the signal ended early at slot 21, going forward",
   ]
+}
+
+test "a card that has faded over its first mark has no start, under any calm hand" (
+  letters: Letters,
+  direction: Direction,
+  depth: Depth,
+  speeds: CalmSpeeds,
+  seed: Int,
+) {
+  var card = card_of(letters)
+  fade_as_met(edit card, direction, 32, depth)
+  hand = Hand { direction, speeds: speeds.map(speed => speed), jitter_percent: 3, seed }
+
+  // A slot's worth of depths puts the fade's edge at every bit of a word.
+  for cell in depth..=depth + 8 {
+    fade_as_met(edit card, direction, cell, cell)
+
+    // A hand that's lurching just then is blamed, but with no place either.
+    verdict = first_verdict(swipe(card, hand))
+    expect verdict == no_start or verdict == "bad swipe: the swipe jerked or stopped"
+  }
+}
+
+test "a faded first mark has no start when the card is wiped or scratched too" (
+  letters: Letters,
+  direction: Direction,
+  depth: Depth,
+  wiped: Cell,
+  scratch: DataCell,
+  width: Width,
+  speed: SteadySpeed,
+) {
+  var card = card_of(letters)
+  fade_as_met(edit card, direction, 32, depth)
+  erase_as_met(edit card, direction, 0, wiped % depth)
+  erase_as_met(edit card, direction, scratch, min(scratch + width, 375))
+  for cell in depth..=min(depth + 8, 375) {
+    fade_as_met(edit card, direction, cell, cell)
+    expect first_verdict(swipe(card, Hand { direction, speeds: [speed] })) == no_start
+  }
+}
+
+test "a wipe that leaves a false mark just a margin's worth of zeros doesn't make it real" {
+  last = each(33, 48, 115, 375)
+  for wiped in max(last - 40, 0)..=last - 24 {
+    var card = faded(32, last)
+    card.erase(0, wiped)
+    expect verdicts(card, [:forward]) == [no_start]
+  }
+}
+
+test "whatever a mark turns into, it's missed from its own end and found from the other" {
+  // After an x, the mark can seem to be just one cell late.
+  text = each("Room 412", "x")
+  slot = each(0, 43)
+  (own, other): (Direction, Direction) = if slot == 0 {
+    (:forward, :backward)
+  } else {
+    (:backward, :forward)
+  }
+
+  for flips in 1..256 {
+    var card = Card.new(text)
+    for bit in 0..8 {
+      if (flips >> bit) & 1 == 1 { card.flip(first_cell(slot) + bit) }
+    }
+
+    expect verdicts(card, [own, other])
+      == [no_start, "unsure: a character failed its check at slot {slot}, going {other.name}"]
+  }
+}
+
+test "noise after the stripe, or a hand that comes to rest, doesn't hide a false mark" {
+  card = faded(32, each(33, 48))
+  expect first_verdict(swipe(card) + [5000, 90, 333]) == no_start
+  expect first_verdict(swipe(card, Hand { speeds: [1, 900, 1] })) == no_start
+}
+
+test "after a sound mark, a fade to the far end is found where it starts" (
+  letters: Letters,
+  direction: Direction,
+  from: DataCell,
+  speed: SteadySpeed,
+) {
+  var card = card_of(letters)
+  hand = Hand { direction, speeds: [speed] }
+  clean = swipe(card, hand)
+  fade_as_met(edit card, direction, from, 415)
+  intervals = swipe(card, hand)
+
+  // Each word is 12 intervals, and the first that differs was half of the first one to fade.
+  var same = 0
+  while intervals[same] == clean[same] { same += 1 }
+  slot = slot_of(met(direction, 32 + (same - 32) / 12 * 8))
+  expect first_verdict(intervals)
+    == "unsure: a character failed its check at slot {slot}, going {direction.name}"
+}
+
+test "after a sound mark, a wiped patch keeps its place, whatever came before the mark" (
+  direction: Direction,
+  from: DataCell,
+  width: Width,
+  speeds: CalmSpeeds,
+  noise: List<u32>,
+) {
+  var card = Card.new("Room 412")
+  erase_as_met(edit card, direction, from, min(from + width, 414))
+  place = "at slot {slot_of(met(direction, from))}, going {direction.name}"
+  hand = Hand { direction, speeds: speeds.map(speed => speed) }
+  expect first_verdict(swipe(card, hand)).ends_with(place)
+
+  // Noise can pass for more of the margin.
+  steady = swipe(card, Hand { direction })
+  expect first_verdict(noise + steady).ends_with(place)
+  expect first_verdict(steady[..5] + steady).ends_with(place)
+
+  erase_as_met(edit card, direction, 0, 9)
+  expect first_verdict(swipe(card, hand)).ends_with(place)
+}
+
+test "after a sound mark, a fade keeps its place wherever the card is lifted out" {
+  // This leaves the padding before it looking like a mark.
+  card = faded(127, 415)
+  for cell in 129..200 {
+    verdict = first_verdict(swipe(card, Hand { mishap: :lift(cell) }))
+    expect verdict.ends_with("at slot 11, going forward")
+  }
 }
