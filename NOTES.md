@@ -9,6 +9,10 @@
 - **Is a signal that twice ends early in the same slot wear?** Only if some swipe has also found no
   mark, as a half-wiped card does from its other end. Otherwise it may be a guest who lifts the card
   out at the same point.
+- **What if the signal can't settle which mark is real?** The first is believed, unless the far end
+  looks at least as sound and contradicts it. Where the same signal could come from a sound first
+  mark or from a worn one with a sound far end, it gets no place, since rule 8 matters more than
+  keeping a place. README.md has the limits.
 - **How much text does a card hold?** 40 characters, so that a reader fits in a few hundred bytes.
 
 ## What must always hold
@@ -21,12 +25,16 @@
 6. No signal can crash the reader, or make it use more than its few hundred bytes.
 7. A steady swipe inside the range of speeds is never called too fast or too slow, whatever has been
    wiped from the card.
+8. If one end of a card is sound and the swipe goes all the way through, a place has the direction
+   that the card really moved in, and wear over the first mark is never reported at a sound slot.
 
 ## Other rules
 - A swipe is never refused for its speed alone. If it fails while outside 25 to 2,000 mm a second,
   or while its speed is changing sharply, the hand is blamed, even if the card is damaged there too.
-- If no mark is found, the speed is only blamed when no steady swipe of a wiped card could have given
-  the signal. So a scrap of a swipe that really was too fast or too slow may be unsure.
+- If no mark is found, the speed is only blamed when no steady swipe of a wiped card could have
+  given the signal. So a scrap of a swipe that really was too fast or too slow may be unsure.
+- A swipe that began at a false mark has no place. It's unsure, with no start found, unless the hand
+  was at fault at that mark or where the data failed.
 - A sudden stop or yank is blamed on the hand if lost or added reversals can't explain it.
 - A diagnosis gives the first trouble that the swipe met in the data. So a wide scuff fails at a
   different edge from each end, and takes a third swipe if the card is turned.

@@ -44,7 +44,22 @@ bench/main.stet times a swipe, at about 3 microseconds. Build one with
 | `:worn(diagnosis)` | A second swipe has failed in the same slot, and neither was blamed on the hand. |
 
 A diagnosis has the `fault`, the `interval` at which it showed, and its `place`, which is a slot and
-a direction. It has no place if the swipe failed before it showed a mark.
+a direction. It has no place if the swipe failed before it showed a real mark.
+
+## Wear over the first mark
+Faded data can look like a margin and a mark. So a swipe that fails is followed to its end, and has
+no place if the mark there contradicts the first, by its direction or its distance, and its margin
+looks at least as sound. The other end of the card then shows the real trouble.
+
+**If the far end doesn't settle it, the first mark is believed.** So a card that's worn over its
+first mark can still get a wrong place and direction in two cases:
+- The far end is damaged too, the card is lifted out early, or noise or a stopping hand blurs that
+  end.
+- The first margin is broken too, and the distance between the marks can't be measured, because of a
+  stray or lost reversal, or a wipe under a changing speed.
+
+The other way round, a fade that's cut off about 32 cells after data that looks like a mark can pass
+for the far end. Then a sound first mark may give no place, which costs another swipe.
 
 ## The stripe
 A cell is 0.2 mm long and ends with a reversal, and another in its middle makes it a one. There are
@@ -77,8 +92,10 @@ digits, `:`, the capitals and the small letters.
 ## What's only tested
 - Finding the margin, the mark and the direction, and so that a clean card gives the same text both
   ways. That's tested on generated texts and hands, and against a plain reader.
+- Telling a false mark from a real one, on generated wear and on every change to a mark's bits.
 - Which slot a failure is in, and whether the hand is to blame. That includes that no wipe gets a
-  steady swipe inside the range called too fast or too slow.
+  steady swipe inside the range called too fast or too slow. One that forges a margin and a mark at
+  twice their size, and takes the far end too, still can.
 - That the final check catches any two wrong characters.
 - A `Reader`'s size, and the simulator, which is all that the reader has been tried on.
 

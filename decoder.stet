@@ -3,20 +3,19 @@
 import ./aftermath { Aftermath }
 import ./code { mark, word_bits, word_intervals }
 import ./diagnosis { Diagnosis, Fault, Place }
+import ./far_end { End, FarEnd, Margin }
 import ./layout {
   CardText, Direction, Slot, Words, last_slot, margin_cells, slot_count, zeros_to_lock,
 }
 import ./stumbles { Stumbles, most_halves }
 import ./tempo { Beat, Tempo }
 
-const mark_backward = mark.reverse_bits()
-
 // From the end of the opening mark to the end of the stripe.
 const intervals_after_mark = last_slot * word_intervals + margin_cells
 
 // A run's first interval isn't counted, so a whole margin has one fewer than the most.
 type Zeros = Int where 0 <= it <= margin_cells
-type BitCount = Int where 0 <= it < word_bits
+type BitCount = u8 where it < word_bits
 
 // The phases of a swipe, in order. Trouble before the data isn't a failure, since a hand is still
 // settling then, so the first two start over. In the data, the first trouble ends the swipe.
@@ -26,8 +25,8 @@ pub type Decoder {
   phase: Phase = :margin(0),
   // This makes the first interval a gap, and so the first guess at the speed.
   tempo: Tempo = Tempo.new(0),
-  // The word that's coming in, with its latest bit lowest.
-  word: u8 = 0,
+  // The latest bits, with the last one lowest.
+  bits: u32 = 0,
   bit_count: BitCount = 0,
   // In the stripe's order, whichever way it's moving.
   pub readonly words: Words = [0; slot_count],
@@ -36,6 +35,9 @@ pub type Decoder {
   count_after_mark: Size = 0,
   aftermath: Aftermath = Aftermath.new(),
   stumbles: Stumbles = Stumbles.new(),
+  opening_margin: Margin = :partial,
+  // This is started afresh when the data fails.
+  far_end: FarEnd = FarEnd.new(Tempo.new(0), 0, 0),
 }
 
 pub fn Decoder.new() -> Decoder { Decoder {} }
@@ -48,7 +50,7 @@ pub fn Decoder.push(edit self, interval: u32) {
     }
     :margin(zeros) => @read_margin(interval, zeros)
     :opening_mark => @read_opening_mark(interval)
-    :failed(_) => @count_after_mark += 1
+    :failed(_) => @follow_failure(interval)
     :complete(_) => {}
   }
 
@@ -75,35 +77,42 @@ pub fn Decoder.finish(self) -> CardText fails Diagnosis {
   }
 }
 
+fn Decoder.follow_failure(edit self, interval: u32) {
+  @count_after_mark += 1
+  @stumbles.push(interval)
+  @far_end.push(interval)
+}
+
 fn Decoder.read_margin(edit self, interval: u32, zeros: Zeros) {
   @stumbles.push(interval)
   match @tempo.step(interval) {
     :zero => @phase = :margin(min(zeros + 1, margin_cells))
 
     // Any sooner, this could be a zero after too long a guess at the cell.
-    :half if zeros >= zeros_to_lock => @phase = :opening_mark
+    :half if zeros >= zeros_to_lock => {
+      @opening_margin = Margin.of(zeros + 1, @interval_count == zeros + 1)
+      @phase = :opening_mark
+    }
     else => @start_over(interval)
   }
 }
 
-fn Decoder.read_opening_mark(edit self, interval: u32) {
+inline fn Decoder.read_opening_mark(edit self, interval: u32) {
   @stumbles.push(interval)
   beat = @tempo.step(interval)
   if beat is :gap | :off_beat { return @start_over(interval) }
   word = @collect(beat) else return
-  if word == mark {
-    @keep(word, Place { slot: 0, direction: :forward })
-  } else if word == mark_backward {
-    @keep(word, Place { slot: last_slot, direction: :backward })
-  } else {
-    @start_over(interval)
-  }
+  direction = layout.direction_of(word) else return @start_over(interval)
+
+  // In case the mark turns out to be false.
+  @stumbles = @stumbles_so_far()
+  @keep(word, Place { slot: if direction is :forward { 0 } else { last_slot }, direction })
 }
 
 inline fn Decoder.read_data(edit self, interval: u32, place: Place) {
   match @tempo.step(interval) {
-    :gap => @stop(:gap, place)
-    :off_beat => @stop(:off_beat, place)
+    :gap => @break_off(:gap, place, interval)
+    :off_beat => @break_off(:off_beat, place, interval)
     beat => if @collect(beat) is some(word) { @keep(word, place) }
   }
 }
@@ -111,16 +120,16 @@ inline fn Decoder.read_data(edit self, interval: u32, place: Place) {
 // Adds the bit that a beat ends, if any, and returns the word if that completes it.
 inline fn Decoder.collect(edit self, beat: Beat) -> u8? {
   if beat is :half { return none }
-  @word = (@word <<% 1) | u8(beat is :one)
+  @bits = (@bits <<% 1) | u32(beat is :one)
   @bit_count = (@bit_count + 1) % word_bits
-  if @bit_count == 0 { @word } else { none }
+  if @bit_count == 0 { u8.wrap(@bits) } else { none }
 }
 
 // Checks and stores a word as it arrived, and moves on to the next slot.
-fn Decoder.keep(edit self, arrived: u8, place: Place) {
+inline fn Decoder.keep(edit self, arrived: u8, place: Place) {
   Place { slot, direction } = place
-  word = if direction is :forward { arrived } else { arrived.reverse_bits() }
-  if not layout.fits_slot(word, slot) { return @stop(:bad_character, place) }
+  word = layout.as_written(arrived, direction)
+  if not layout.fits_slot(word, slot) { return @stop(:bad_character, place, word_bits) }
 
   @words[slot] = word
   next = Slot.of(if direction is :forward { slot + 1 } else { slot - 1 })
@@ -135,6 +144,7 @@ fn Decoder.start_over(edit self, interval: u32) {
   @stumbles = @stumbles_so_far()
   @phase = :margin(0)
   @tempo = Tempo.new(interval)
+  @bits = 0
   @bit_count = 0
 }
 
@@ -155,14 +165,56 @@ fn Decoder.stumbles_so_far(self) -> Stumbles {
 
 fn Decoder.why_no_mark(self) -> Diagnosis { @stumbles_so_far().diagnosis(@interval_count) }
 
-fn Decoder.stop(edit self, symptom: Fault, place: Place) {
+// Stops at an interval that's no part of a bit.
+fn Decoder.break_off(edit self, symptom: Fault, place: Place, interval: u32) {
+  @bits = 0
+  @stop(symptom, place, @bit_count)
+  @far_end.push(interval)
+}
+
+fn Decoder.stop(edit self, symptom: Fault, place: Place, bits_read: Int) {
+  require 0 <= bits_read <= word_bits
+
   @phase = :failed(@diagnose(@tempo.hand_fault() else symptom, place))
+  @far_end = FarEnd.new(@tempo, @bits, slots_before(place) * word_bits + bits_read)
+}
+
+fn slots_before(place: Place) -> Slot {
+  if place.direction is :forward { place.slot } else { last_slot - place.slot }
 }
 
 fn Decoder.with_hindsight(self, found: Diagnosis) -> Diagnosis {
+  if found.place is some(place) and @began_at_false_mark(place) {
+    is_the_hands = if found.fault is :too_slow {
+      @stumbles.could_be_too_slow()
+    } else {
+      found.fault.is_the_hands
+    }
+
+    return if is_the_hands { Diagnosis { ..found, place: none } } else { @why_no_mark() }
+  }
+
   lost = intervals_after_mark - @count_after_mark
   if found.fault.is_the_hands or not @aftermath.shows_jerk(@tempo, lost) { return found }
   Diagnosis { ..found, fault: :unsteady }
+}
+
+fn Decoder.began_at_false_mark(self, trouble: Place) -> Bool {
+  slots_read = slots_before(trouble)
+  if slots_read == last_slot and @lacks_only_mark(trouble.slot) { return false }
+  @far_end.refutes(End {
+    direction: trouble.direction,
+    margin: @opening_margin,
+    has_character: slots_read > 1,
+  })
+}
+
+// Words that pass every check began at a real mark, whatever the closing one has turned into.
+fn Decoder.lacks_only_mark(self, slot: Slot) -> Bool {
+  var words = @words
+  words[slot] = mark
+  _ = layout.read(words) catch _ { return false }
+  true
 }
 
 fn Decoder.diagnose(self, fault: Fault, place: Place?) -> Diagnosis {

@@ -102,6 +102,16 @@ fn put(edit words: Words, slot: Slot, value: Value) {
   words[slot] = code.word_of(value)
 }
 
+// Returns which way the card is moving, if a word that has arrived is the mark.
+pub fn direction_of(arrived: u8) -> Direction? {
+  if arrived == mark { return :forward }
+  if arrived == mark.reverse_bits() { :backward } else { none }
+}
+
+pub fn as_written(arrived: u8, direction: Direction) -> u8 {
+  if direction is :forward { arrived } else { arrived.reverse_bits() }
+}
+
 // The check on one character.
 pub fn fits_slot(word: u8, slot: Slot) -> Bool {
   if slot == 0 or slot == last_slot { word == mark } else { code.value_of(word) is not none }

@@ -32,7 +32,7 @@ pub type Stumbles {
 
 pub fn Stumbles.new() -> Stumbles { Stumbles {} }
 
-// Takes the swipe's intervals. Once there's been a run, some may be left out.
+// Takes the swipe's intervals. Those that are read as data may be left out.
 pub inline fn Stumbles.push(edit self, interval: u32) {
   if interval >= 2 * shortest_half_micros { @has_whole_cell = true }
 
@@ -75,4 +75,4 @@ pub fn Stumbles.diagnosis(self, count: Size) -> Diagnosis {
 }
 
 // This is false of every steady swipe inside the range, whatever has been wiped.
-fn Stumbles.could_be_too_slow(self) -> Bool { @half_cells > 2 * stripe_cells or @has_drifted }
+pub fn Stumbles.could_be_too_slow(self) -> Bool { @half_cells > 2 * stripe_cells or @has_drifted }

@@ -78,6 +78,9 @@ pub fn Tempo.hand_fault(self) -> Fault? {
   none
 }
 
+// Gives up on a one whose second half never came.
+pub fn Tempo.forget_half(edit self) { @first_half = none }
+
 // A one's two intervals can add up to more than the timer counts, and then this is its limit.
 pub fn Tempo.cell_micros(self) -> u32 { u32(min(@cell / fine_per_micro, 0xffff_ffff)) }
 

@@ -140,6 +140,18 @@ test "a wipe that leaves a false mark just a margin's worth of zeros doesn't mak
   }
 }
 
+test "a false mark with a margin's worth of zeros is found out across a scratch" {
+  (text, wiped, first, end): (Str, Cell, Cell, Cell) =
+    each(("b0", 10, 51, 52), ("b0", 10, 51, 200), ("QJ", 2, 367, 369))
+  var card = Card.new(text)
+  card.erase(0, wiped)
+  card.erase(first, end)
+  for last in 32..=42 {
+    fade(edit card, last, last)
+    expect verdicts(card, [:forward]) == [no_start]
+  }
+}
+
 test "whatever a mark turns into, it's missed from its own end and found from the other" {
   // After an x, the mark can seem to be just one cell late.
   text = each("Room 412", "x")

@@ -1,0 +1,149 @@
+// Tells whether a failed swipe began at a real mark, by what it shows of the stripe's far end.
+//
+// Once ones have faded into zeros, the data can look like a margin and a mark, in either direction.
+// But the real marks face the same way and span 44 slots. If the two that a swipe shows don't, one
+// is false, and their margins say which, since only a real mark is 32 cells from the stripe's end.
+
+import ./code { word_bits }
+import ./layout { Direction, margin_cells, slot_count, zeros_to_lock }
+import ./tempo { Tempo }
+
+// How far off a length may be, if it isn't counted exactly. Fading moves a mark by at least four.
+const slack_cells = 2
+
+// The zeros outside a mark. A `whole` margin is just as it was written, and reaches the edge of the
+// signal. Noise beyond it, or a hand that's at rest there, leaves it `nearly_whole`.
+pub type Margin = whole | nearly_whole | partial | overlong
+
+pub fn Margin.of(zeros: Int, reaches_edge: Bool) -> Margin {
+  if zeros > margin_cells { return :overlong }
+  if zeros == margin_cells and reaches_edge { return :whole }
+  if zeros >= margin_cells - slack_cells { :nearly_whole } else { :partial }
+}
+
+// One end of the stripe, as a swipe showed it. `has_character` is whether the word on the mark's
+// inner side passes its check.
+pub data End { direction: Direction, margin: Margin, has_character: Bool }
+
+// Whether two marks can both be real. A gap between them can leave that unknown.
+type Pairing = fits | unknown | clashes
+
+// How the hand has moved since the trouble. After an off beat, the tempo may have `lost` it.
+type Pace = steady | changing | lost
+
+// Follows the rest of a swipe, from its first trouble.
+pub type FarEnd {
+  // The latest bits, with the last one lowest, and what's needed to read the next.
+  bits: u64,
+  previous: u32,
+  is_short: Bool = false,
+  has_first_half: Bool = false,
+  // If not, any closing mark came before the trouble.
+  has_met_one: Bool = false,
+  // How far the swipe has come from the start of its opening mark, and how much of that is a guess
+  // from the time that gaps took. Both stop at their limits, which are far beyond the stripe.
+  half_cells: u16,
+  guessed_half_cells: u16 = 0,
+  tempo: Tempo,
+  // The microseconds that a cell took when the trouble showed.
+  first_cell: u32,
+  pace: Pace = :steady,
+  // The last mark that had a margin after it, and how it pairs by distance alone.
+  closing: (End, Pairing)? = none,
+}
+
+// `bits` are the last that were read, and `cells` is how many were, with the opening mark's.
+pub fn FarEnd.new(tempo: Tempo, bits: u64, cells: Int) -> FarEnd {
+  require 0 <= cells <= slot_count * word_bits
+
+  cell = tempo.cell_micros()
+  FarEnd { bits, previous: cell, half_cells: u16(2 * cells), tempo, first_cell: cell }
+}
+
+pub fn FarEnd.push(edit self, interval: u32) {
+  if edit @closing is some((end, _)) and end.margin is :whole { end.margin = :nearly_whole }
+  @measure(interval)
+  @read(interval)
+  @look_for_mark()
+}
+
+// Whether the far end shows that the swipe didn't begin at a real mark.
+pub fn FarEnd.refutes(self, opening: End) -> Bool {
+  (closing, by_distance) = @closing else return false
+  pairing: Pairing = if closing.direction == opening.direction { by_distance } else { :clashes }
+
+  // The sounder the opening margin, the more it takes to overrule its mark.
+  if pairing is :fits or (pairing is :unknown and opening.margin is not :overlong) { return false }
+
+  match (opening.margin, closing.margin) {
+    // A wipe or a lift can leave just 32 zeros by a false mark too. No place beats a wrong one, so
+    // the opening mark only stands if it alone has a character, and read well up to the other.
+    (:whole, :whole) => closing.has_character or not opening.has_character or @has_met_one
+    (:whole, _) => false
+    (_, :whole) => true
+    (_, :nearly_whole) | (:overlong, :partial) => closing.has_character
+    else => false
+  }
+}
+
+fn FarEnd.measure(edit self, interval: u32) {
+  beat = @tempo.step(interval)
+  var passed: u16 = if beat is :zero { 2 } else { 1 }
+  if beat is :gap | :off_beat {
+    if @tempo.cells_in(2 * Int(interval)) is some(halves) { passed = u16(halves.clamp(1, 0xffff)) }
+    @guessed_half_cells = @guessed_half_cells.saturating_add(passed)
+    @tempo.forget_half()
+  }
+
+  @half_cells = @half_cells.saturating_add(passed)
+  if beat is :off_beat { @pace = :lost }
+  if @pace is :steady and (Int(@first_cell) - @tempo.cell_micros()).abs() > 1 { @pace = :changing }
+}
+
+// The tempo may have lost the hand in a gap, so this only compares an interval with the one before.
+// That can misread the zeros after a gap, but a one puts it right, and a mark begins with one.
+fn FarEnd.read(edit self, interval: u32) {
+  time = Int(interval)
+  before = Int(replace(edit @previous, interval))
+  is_gap = 2 * time > if @is_short { 6 * before } else { 3 * before }
+  if 2 * time > 3 * before { @is_short = false }
+  if 3 * time < 2 * before { @is_short = true }
+  if @is_short { @has_met_one = true }
+
+  @has_first_half = @is_short and not @has_first_half
+  if is_gap { @bits = 0 } else if not @has_first_half { @bits = (@bits <<% 1) | u64(@is_short) }
+}
+
+fn FarEnd.look_for_mark(edit self) {
+  zeros = Int(@bits.trailing_zeros())
+  if @is_short or not (zeros_to_lock <= zeros <= margin_cells + 1) { return }
+  direction = layout.direction_of(u8.wrap(@bits >> zeros)) else return
+  inner = layout.as_written(u8.wrap(@bits >> (zeros + word_bits)), direction)
+  end = End {
+    direction,
+    margin: Margin.of(zeros, true),
+    has_character: code.value_of(inner) is not none,
+  }
+
+  @closing = (end, @pairing(Int(@half_cells) / 2 - zeros))
+}
+
+// `span` is the cells from the start of the opening mark to the end of the closing one.
+fn FarEnd.pairing(self, span: Int) -> Pairing {
+  require span >= -margin_cells - 1
+
+  shortfall = slot_count * word_bits - span
+  if shortfall == 0 { return :fits }
+  if @guessed_half_cells == 0 { return :clashes }
+  if shortfall.abs() <= slack_cells { return :fits }
+
+  // A hand that changes speed may have sped up in a gap, and the wider the gap, the more.
+  guessed = Int(@guessed_half_cells) / 2
+  doubt = match @pace {
+    :steady => 0
+    :changing => guessed + guessed * guessed / 32
+    :lost => return :unknown
+  }
+
+  if shortfall > slack_cells + doubt { :clashes } else { :unknown }
+}
