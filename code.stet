@@ -53,13 +53,36 @@ pub spec fn is_data_word(word: u8) -> Bool {
 
 // Returns none for a character that a card can't hold.
 pub fn value_of_character(character: u8) -> Value? {
+  claim (result is not none) == is_character(character)
   claim if result is some(value) { character_of(value) == character }
 
   Value.of(try alphabet.bytes.find(character) + 1)
 }
 
 // Returns none for padding.
-pub fn character_of(value: Value) -> u8? { alphabet.get(Int(value) - 1) }
+pub fn character_of(value: Value) -> u8? {
+  claim result == plain_character(value)
+
+  alphabet.get(Int(value) - 1)
+}
+
+// What a card can hold, stated without the alphabet.
+pub spec fn is_character(byte: u8) -> Bool {
+  byte is ' ' | '-' | '/' | '0'..='9' | ':' | 'A'..='Z' | 'a'..='z'
+}
+
+spec fn plain_character(value: Value) -> u8? {
+  match value {
+    0 => none
+    1 => ' '
+    2 => '-'
+    3 => '/'
+    4..=13 => '0' + (value - 4)
+    14 => ':'
+    15..=40 => 'A' + (value - 15)
+    else => 'a' + (value - 41)
+  }
+}
 
 fn list_words() -> List<u8> {
   var words = List<u8>()

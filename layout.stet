@@ -62,7 +62,7 @@ Unwritable is Shown {
 pub type Flaw = bad_character(Slot) | final_check(Slot)
 
 pub fn write(text: [u8]) -> Words fails Unwritable {
-  claim succeeds == (text.size <= 40 and text.all(c => code.value_of_character(c) is not none))
+  claim succeeds == (text.size <= 40 and text.all(c => code.is_character(c)))
   claim if succeeds { passes_every_check(result) and spells(result, text) }
 
   if text.size > max_text_size { fail :too_long }
@@ -174,6 +174,20 @@ pub proof fn reading_undoes_writing(words: Words, text: [u8]) {
 
   claim has_padding_last(words)  // So `read` succeeds.
   claim read(words).bytes() == text
+
+  prove has_padding_last(words)
+
+  if read(words) returns found { spells_one_text(words, found.bytes(), text) }
+}
+
+proof fn spells_one_text(words: Words, one: [u8], other: [u8]) {
+  require spells(words, one), spells(words, other)
+
+  claim one == other
+
+  prove one.size >= other.size by { cases value_at(words, one.size + 1) == padding }
+  prove other.size >= one.size by { cases value_at(words, other.size + 1) == padding }
+  prove every at in 0..one.size { one[at] == other[at] }
 }
 
 // The rest of this file is the terms that claims use.
