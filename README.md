@@ -83,6 +83,8 @@ digits, `:`, the capitals and the small letters.
   ended early (NOTES.md).
 - Any text of up to 40 of the code's characters can be written as words, which read back as that
   text.
+- Whatever the text, words with any one or two wrong characters fail a check. With just one, the
+  check names its slot.
 - Once a cell's length is known, every bit is read right however far the speed drifts, as long as
   each cell takes at least 20 microseconds and is within a tenth of the one before, and each middle
   reversal is within a tenth of a cell of its place.
@@ -96,7 +98,6 @@ digits, `:`, the capitals and the small letters.
 - Which slot a failure is in, and whether the hand is to blame. That includes that no wipe gets a
   steady swipe inside the range called too fast or too slow. One that forges a margin and a mark at
   twice their size, and takes the far end too, still can.
-- That the final check catches any two wrong characters.
 - A `Reader`'s size, and the simulator, which is all that the reader has been tried on.
 
 Blame is a judgment from timing, and can be wrong. In a survey, 11 of 60,000 wild swipes that were

@@ -14,6 +14,8 @@
 // 67: the sum of the values, and the sum of each value times its slot. That's a Reed-Solomon code.
 // It catches any two wrong characters, and if there's just one, it says which.
 
+part proofs/layout
+
 import ./code { Value, mark, padding, value_count }
 
 pub const margin_cells = 32
@@ -122,6 +124,15 @@ pub fn read(words: Words) -> CardText fails Flaw {
   claim succeeds == (passes_every_check(words) and has_padding_last(words))
   claim if succeeds { spells(words, result.bytes()) }
 
+  // If putting one slot right would pass every check, that's the slot that's reported.
+  claim if not passes_every_check(words) {
+    fails flaw and every sound: Words, slot: Slot {
+      if passes_every_check(sound) and differs_only_at(words, sound, slot, slot) {
+        flaw.slot() == slot
+      }
+    }
+  }
+
   if words[0] != mark { fail :bad_character(0) }
   if words[last_slot] != mark { fail :bad_character(last_slot) }
 
@@ -137,6 +148,14 @@ pub fn read(words: Words) -> CardText fails Flaw {
   }
 
   if sum % value_count != 0 or weighted_sum % value_count != 0 {
+    prove every sound: Words, slot: Slot {
+      if passes_every_check(sound) and differs_only_at(words, sound, slot, slot) {
+        explains(slot, reduced(sum), reduced(weighted_sum)) and reduced(sum) != 0
+      }
+    } by {
+      one_wrong_word_moves_sums(words, sound, slot)
+    }
+
     fail :final_check(wrong_slot(reduced(sum), reduced(weighted_sum)))
   }
 
@@ -160,8 +179,22 @@ pub fn read(words: Words) -> CardText fails Flaw {
 // One wrong character moves the sum by some amount, and the weighted sum by its slot times that
 // amount. If no slot explains the sums, several are wrong, and this points to the check itself.
 fn wrong_slot(sum: Value, weighted_sum: Value) -> Slot {
+  claim every slot: Slot {
+    if sum != 0 and explains(slot, sum, weighted_sum) { result == slot }
+  }
+
   for slot in 1..last_slot {
-    if reduced(slot * sum) == weighted_sum { return slot }
+    invariant every done in 1..slot { not explains(done, sum, weighted_sum) }
+
+    if reduced(slot * sum) == weighted_sum {
+      prove every other: Slot {
+        if sum != 0 and explains(other, sum, weighted_sum) { other == slot }
+      } by {
+        one_slot_explains(slot, other, sum, weighted_sum)
+      }
+
+      return slot
+    }
   }
 
   first_check_slot
@@ -180,14 +213,13 @@ pub proof fn reading_undoes_writing(words: Words, text: [u8]) {
   if read(words) returns found { spells_one_text(words, found.bytes(), text) }
 }
 
-proof fn spells_one_text(words: Words, one: [u8], other: [u8]) {
-  require spells(words, one), spells(words, other)
+// The final check catches any one or two wrong words, whatever the text.
+pub proof fn catches_two_wrong_words(sound: Words, words: Words, one: Slot, other: Slot) {
+  require passes_every_check(sound), words != sound, differs_only_at(words, sound, one, other)
 
-  claim one == other
+  claim read(words) fails _
 
-  prove one.size >= other.size by { cases value_at(words, one.size + 1) == padding }
-  prove other.size >= one.size by { cases value_at(words, other.size + 1) == padding }
-  prove every at in 0..one.size { one[at] == other[at] }
+  if passes_every_check(words) { two_slots_follow_from_the_rest(words, sound, one, other) }
 }
 
 // The rest of this file is the terms that claims use.
@@ -205,6 +237,16 @@ pub spec fn spells(words: Words, text: [u8]) -> Bool {
   text.size <= max_text_size
     and (every at in 0..text.size { code.character_of(value_at(words, at + 1)) == text[at] })
     and (every at in text.size..max_text_size { value_at(words, at + 1) == padding })
+}
+
+pub spec fn differs_only_at(words: Words, sound: Words, one: Slot, other: Slot) -> Bool {
+  every slot in 0..slot_count { slot == one or slot == other or words[slot] == sound[slot] }
+}
+
+pub spec fn Flaw.slot(self) -> Slot {
+  match self {
+    :bad_character(slot) | :final_check(slot) => slot
+  }
 }
 
 spec fn has_padding_last(words: Words) -> Bool {
