@@ -76,9 +76,10 @@ A character's check is that it has exactly four ones. In rising order, and witho
 digits, `:`, the capitals and the small letters.
 
 ## What's proved
-- `finish`, which `swipe` calls, returns text only if the 44 words that were decoded pass every
-  character check and the final check, and it's the text that they spell.
-- It calls a card worn only if an earlier swipe, since it was last read, failed in the same slot,
+- `swipe` gives the same verdict as `push` and `finish` do. Text is returned only if the 44 words
+  that were decoded pass every character check and the final check, and it's the text that they
+  spell.
+- A reader calls a card worn only if an earlier swipe, since it was last read, failed in the same slot,
   and neither was blamed on the hand. Two such swipes are always enough, unless the second just
   ended early (NOTES.md).
 - Any text of up to 40 of the code's characters can be written as words, which read back as that

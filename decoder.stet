@@ -220,3 +220,16 @@ fn Decoder.lacks_only_mark(self, slot: Slot) -> Bool {
 fn Decoder.diagnose(self, fault: Fault, place: Place?) -> Diagnosis {
   Diagnosis { fault, place, interval: @interval_count }
 }
+
+// The decoder once it has been pushed these intervals, or none if a counter would overflow.
+pub spec fn Decoder.after(self, intervals: [u32]) -> Decoder? {
+  last = intervals.last() else return self
+  (try @after(intervals[..intervals.size - 1])).pushed(last)
+}
+
+// A claim can't call a method that edits, so it calls this.
+pub fn Decoder.pushed(self, interval: u32) -> Decoder? {
+  var next = self
+  next.push(interval)
+  next
+}

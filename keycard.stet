@@ -58,39 +58,22 @@ pub fn Reader.push(edit self, interval: u32) {
   claim never allocates
   claim terminates
   claim @failures() == (old self).failures()
+  claim identical((old @decoder).pushed(interval), @decoder)
 
   @decoder.push(interval)
 }
 
 // Ends a swipe, once the card has left the reader. The next `push` begins another.
 pub fn Reader.finish(edit self) -> Verdict {
-  spec earlier = (old self).failures()
-  spec words = old @decoder.words
-
   claim never allocates
   claim terminates
-  claim match result {
-    :read(text) => {
-      layout.passes_every_check(words)
-        and layout.spells(words, text.bytes())
-        and @failures().is_empty()
-    }
-    :bad_swipe(failure) | :unsure(failure) | :worn(failure) => {
-      @failures() == earlier + [failure]
-        and (result is :worn(_)) == wear.shows_wear(earlier, failure)
-        and (result is :bad_swipe(_)) == failure.fault.is_the_hands
-    }
-  }
+  claim @has_judged(old self, old @decoder, result)
 
   // No swipe is judged twice, or mixed with the next.
   claim identical(@decoder, Decoder.new())
 
   // The harm: nobody loses a card to one bad swipe, or to swipes that were blamed on the hand.
-  claim if result is :worn(latest) {
-    latest.place is some(place) and not latest.fault.is_the_hands and any other in earlier {
-      other.place?.slot == place.slot and not other.fault.is_the_hands
-    }
-  }
+  claim if result is :worn(latest) { (old self).has_seen_before(latest) }
 
   text = replace(edit @decoder, Decoder.new()).finish() catch failure {
     if @wear.note(failure) { return :worn(failure) }
@@ -105,10 +88,48 @@ pub fn Reader.finish(edit self) -> Verdict {
 pub fn Reader.swipe(edit self, intervals: [u32]) -> Verdict {
   claim never allocates
   claim terminates
+  claim (old @decoder).after(intervals) is some(ended) and @has_judged(old self, ended, result)
+  claim identical(@decoder, Decoder.new())
+  claim if result is :worn(latest) { (old self).has_seen_before(latest) }
 
-  for interval in intervals { @push(interval) }
+  for at, interval in intervals {
+    invariant identical((old @decoder).after(intervals[..at]), @decoder)
+    invariant @failures() == (old self).failures()
+
+    @push(interval)
+  }
+
   @finish()
 }
 
 // The swipes that have failed since the card was last read.
 spec fn Reader.failures(self) -> [Diagnosis] { @wear.failures }
+
+// Whether a verdict is the one for a swipe that left the decoder as it `ended`, and this reader has
+// noted it.
+spec fn Reader.has_judged(self, before: Reader, ended: Decoder, verdict: Verdict) -> Bool {
+  earlier = before.failures()
+  match verdict {
+    :read(text) => {
+      ended.finish() returns decoded
+        and decoded == text
+        and layout.passes_every_check(ended.words)
+        and layout.spells(ended.words, text.bytes())
+        and @failures().is_empty()
+    }
+    :bad_swipe(failure) | :unsure(failure) | :worn(failure) => {
+      ended.finish() fails found
+        and found == failure
+        and @failures() == earlier + [failure]
+        and (verdict is :worn(_)) == wear.shows_wear(earlier, failure)
+        and (verdict is :bad_swipe(_)) == failure.fault.is_the_hands
+    }
+  }
+}
+
+// Whether an earlier swipe failed in the same slot, and neither was blamed on the hand.
+spec fn Reader.has_seen_before(self, latest: Diagnosis) -> Bool {
+  latest.place is some(place) and not latest.fault.is_the_hands and any other in @failures() {
+    other.place?.slot == place.slot and not other.fault.is_the_hands
+  }
+}
