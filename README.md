@@ -76,6 +76,7 @@ A character's check is that it has exactly four ones. In rising order, and witho
 digits, `:`, the capitals and the small letters.
 
 ## What's proved
+- A clean card gives its text in either direction, from any smooth swipe (proved.stet).
 - `swipe` gives the same verdict as `push` and `finish` do. Text is returned only if the 44 words
   that were decoded pass every character check and the final check, and it's the text that they
   spell.

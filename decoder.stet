@@ -1,5 +1,7 @@
 // Decodes one swipe, an interval at a time, in a fixed amount of memory.
 
+part proofs/decoder
+
 import ./aftermath { Aftermath }
 import ./code { mark, word_bits, word_intervals }
 import ./diagnosis { Diagnosis, Fault, Place }
@@ -7,8 +9,9 @@ import ./far_end { End, FarEnd, Margin }
 import ./layout {
   CardText, Direction, Slot, Words, last_slot, margin_cells, slot_count, zeros_to_lock,
 }
+import ./signal { Passage }
 import ./stumbles { Stumbles, most_halves }
-import ./tempo { Beat, Tempo }
+import ./tempo { Beat, Cell, Tempo }
 
 // From the end of the opening mark to the end of the stripe.
 const intervals_after_mark = last_slot * word_intervals + margin_cells
@@ -60,6 +63,7 @@ pub fn Decoder.push(edit self, interval: u32) {
 
 // Returns the card's text, once the swipe's last interval has been pushed.
 pub fn Decoder.finish(self) -> CardText fails Diagnosis {
+  claim succeeds == (@completed() is not none and layout.read(@words) succeeds)
   claim if succeeds {
     layout.passes_every_check(@words) and layout.spells(@words, result.bytes())
   }
@@ -219,6 +223,11 @@ fn Decoder.lacks_only_mark(self, slot: Slot) -> Bool {
 
 fn Decoder.diagnose(self, fault: Fault, place: Place?) -> Diagnosis {
   Diagnosis { fault, place, interval: @interval_count }
+}
+
+// Which way the card moved, if all of its words have been read.
+pub spec fn Decoder.completed(self) -> Direction? {
+  if @phase is :complete(direction) { direction } else { none }
 }
 
 // The decoder once it has been pushed these intervals, or none if a counter would overflow.

@@ -48,7 +48,7 @@ pub type Reader { decoder: Decoder, wear: Wear }
 
 pub fn Reader.new() -> Reader {
   claim never allocates
-  claim result.failures().is_empty()
+  claim result.failures().is_empty() and result.is_between_swipes()
 
   Reader { decoder: Decoder.new(), wear: Wear.new() }
 }
@@ -70,7 +70,7 @@ pub fn Reader.finish(edit self) -> Verdict {
   claim @has_judged(old self, old @decoder, result)
 
   // No swipe is judged twice, or mixed with the next.
-  claim identical(@decoder, Decoder.new())
+  claim @is_between_swipes()
 
   // The harm: nobody loses a card to one bad swipe, or to swipes that were blamed on the hand.
   claim if result is :worn(latest) { (old self).has_seen_before(latest) }
@@ -89,7 +89,7 @@ pub fn Reader.swipe(edit self, intervals: [u32]) -> Verdict {
   claim never allocates
   claim terminates
   claim (old @decoder).after(intervals) is some(ended) and @has_judged(old self, ended, result)
-  claim identical(@decoder, Decoder.new())
+  claim @is_between_swipes()
   claim if result is :worn(latest) { (old self).has_seen_before(latest) }
 
   for at, interval in intervals {
@@ -101,6 +101,9 @@ pub fn Reader.swipe(edit self, intervals: [u32]) -> Verdict {
 
   @finish()
 }
+
+// Whether the next `push` begins a swipe.
+pub spec fn Reader.is_between_swipes(self) -> Bool { identical(@decoder, Decoder.new()) }
 
 // The swipes that have failed since the card was last read.
 spec fn Reader.failures(self) -> [Diagnosis] { @wear.failures }

@@ -116,6 +116,8 @@ pub fn as_written(arrived: u8, direction: Direction) -> u8 {
 
 // The check on one character.
 pub fn fits_slot(word: u8, slot: Slot) -> Bool {
+  claim result == is_sound_word(word, slot)
+
   if slot == 0 or slot == last_slot { word == mark } else { code.value_of(word) is not none }
 }
 
@@ -230,6 +232,10 @@ pub spec fn passes_every_check(words: Words) -> Bool {
     and (every slot in 1..last_slot { code.is_data_word(words[slot]) })
     and sum_before(words, last_slot) % 67 == 0
     and weighted_sum_before(words, last_slot) % 67 == 0
+}
+
+pub spec fn is_sound_word(word: u8, slot: Int) -> Bool {
+  if 0 < slot < last_slot { code.is_data_word(word) } else { word == 0b1101_0001 }
 }
 
 // Whether the words hold this text, and then only padding.

@@ -111,10 +111,7 @@ pub fn reads_every_bit(first_micros: u32, cells: [Cell]) -> Bool {
   spec var previous = Int(first_micros)
   for at, cell in cells {
     invariant previous == if at == 0 { first_micros } else { cells[at - 1].micros }
-
-    // Each cell starts in step, with the tempo trailing the hand by a bounded amount.
-    invariant tempo.first_half is none
-    invariant 90 * 16 * previous <= 100 * tempo.cell <= 115 * 16 * previous
+    invariant tempo.follows(previous)
 
     if cell.middle is some(middle) {
       if tempo.step(middle) != :half or tempo.step(cell.micros - middle) != :one { return false }
@@ -126,6 +123,36 @@ pub fn reads_every_bit(first_micros: u32, cells: [Cell]) -> Bool {
   }
 
   true
+}
+
+// The same for one cell, in a form that other proofs can use.
+pub proof fn reads_cell(tempo: Tempo, previous_micros: u32, cell: Cell) {
+  require tempo.follows(previous_micros), is_smooth(previous_micros, cell)
+
+  claim tempo.after_cell(cell).follows(cell.micros)
+  claim if cell.middle is some(middle) {
+    tempo.stepped(middle).1 is :half
+      and tempo.stepped(middle).0.stepped(cell.micros - middle).1 is :one
+  } else {
+    tempo.stepped(cell.micros).1 is :zero
+  }
+}
+
+pub spec fn Tempo.after_cell(self, cell: Cell) -> Tempo {
+  middle = cell.middle else return @stepped(cell.micros).0
+  @stepped(middle).0.stepped(cell.micros - middle).0
+}
+
+// A claim can't call a method that edits, so it calls this.
+pub fn Tempo.stepped(self, interval: u32) -> (Tempo, Beat) {
+  var next = self
+  beat = next.step(interval)
+  (next, beat)
+}
+
+// Whether a cell has just ended, with the tempo trailing the hand by a bounded amount.
+pub spec fn Tempo.follows(self, previous_micros: Int) -> Bool {
+  @first_half is none and 90 * 16 * previous_micros <= 100 * @cell <= 115 * 16 * previous_micros
 }
 
 pub spec fn is_smooth(previous_micros: u32, cell: Cell) -> Bool {
