@@ -77,6 +77,8 @@ digits, `:`, the capitals and the small letters.
 
 ## What's proved
 - A clean card gives its text in either direction, from any smooth swipe (proved.stet).
+- If a smooth swipe begins at a sound mark, any place that it gets has the right direction, and the
+  first word that fails its check is never put in another slot.
 - `swipe` gives the same verdict as `push` and `finish` do. Text is returned only if the 44 words
   that were decoded pass every character check and the final check, and it's the text that they
   spell.

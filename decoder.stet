@@ -64,6 +64,10 @@ pub fn Decoder.push(edit self, interval: u32) {
 // Returns the card's text, once the swipe's last interval has been pushed.
 pub fn Decoder.finish(self) -> CardText fails Diagnosis {
   claim succeeds == (@completed() is not none and layout.read(@words) succeeds)
+  claim if @completed() is some(direction) and layout.read(@words) fails flaw {
+    fails found and found.place == Place { slot: flaw.slot(), direction }
+  }
+
   claim if succeeds {
     layout.passes_every_check(@words) and layout.spells(@words, result.bytes())
   }

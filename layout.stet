@@ -224,6 +224,14 @@ pub proof fn catches_two_wrong_words(sound: Words, words: Words, one: Slot, othe
   if passes_every_check(words) { two_slots_follow_from_the_rest(words, sound, one, other) }
 }
 
+pub proof fn locates_one_wrong_word(sound: Words, words: Words, slot: Slot) {
+  require passes_every_check(sound), words != sound, differs_only_at(words, sound, slot, slot)
+
+  claim read(words) fails flaw and flaw.slot() == slot
+
+  if passes_every_check(words) { two_slots_follow_from_the_rest(words, sound, slot, slot) }
+}
+
 // The rest of this file is the terms that claims use.
 
 pub spec fn passes_every_check(words: Words) -> Bool {

@@ -40,6 +40,21 @@ pub spec fn Passage.is_sound_for(self, count: Int) -> Bool {
   every met in 0..count { layout.is_sound_word(@words[@slot_met(met)], @slot_met(met)) }
 }
 
+// How many of the first `limit` words are met before one that isn't sound.
+pub spec fn Passage.sound_words(self, limit: Int) -> Int {
+  claim 0 <= result <= max(limit, 0) and @is_sound_for(result)
+  claim result >= limit or not @is_sound_for(result + 1)
+
+  if limit <= 0 { 0 } else if @is_sound_for(limit) { limit } else { @sound_words(limit - 1) }
+}
+
+// Whether this slot has passed, after a sound opening mark, and has the first word that isn't
+// sound.
+pub spec fn Passage.first_breaks_at(self, slot: Slot) -> Bool {
+  met = @slot_met(slot)
+  1 <= met < @slots() and @is_sound_for(met) and not @is_sound_for(met + 1)
+}
+
 // Whether the cell that's met after so many others is a one. A slot has its highest bit first.
 pub spec fn Passage.is_one(self, at: Int) -> Bool {
   if at < @margin { return false }

@@ -300,3 +300,111 @@ pub proof fn decodes_sound_words(passage: Passage, intervals: [u32], ended: Deco
     stays_at_end(decoder, rest, ended)
   }
 }
+
+// A smooth swipe fails at the first word that isn't sound, and hindsight can only drop that place.
+pub proof fn stops_at_bad_word(passage: Passage, slot: Slot, intervals: [u32], ended: Decoder) {
+  require passage.begins(intervals), passage.first_breaks_at(slot)
+  require identical(Decoder.new().after(intervals), ended)
+
+  claim ended.finish() fails found
+    and (found.place is none or found.place == Place { slot, direction: passage.direction })
+
+  count = passage.margin + 8 * passage.slot_met(slot) + 7
+  rest = rest_after(passage, count + 1, intervals)
+  cells_begin_signal(passage, count + 1, intervals)
+  after_joined(Decoder.new(), signal.intervals_of(passage.cells[..count + 1]), rest, ended)
+  if after_cells(passage.cells[..count + 1]) is some(stopped) {
+    after_one_more_cell(passage.cells, count, stopped)
+    if after_cells(passage.cells[..count]) is some(before) {
+      keeps_in_step(passage, count, before)
+      stays_in_step(before, passage, count, stopped)
+    }
+
+    stays_at_end(stopped, rest, ended)
+  }
+}
+
+spec fn rest_after(passage: Passage, count: Int, intervals: [u32]) -> [u32] {
+  intervals[
+    min(
+      signal.intervals_of(passage.cells[..count.clamp(0, passage.cells.size)]).size,
+      intervals.size,
+    )..
+  ]
+}
+
+proof fn cells_begin_signal(passage: Passage, count: Int, intervals: [u32]) {
+  require passage.intervals().is_prefix_of(intervals), 0 <= count <= passage.cells.size
+  decreases passage.cells.size - count
+
+  claim signal.intervals_of(passage.cells[..count]).is_prefix_of(intervals)
+
+  if count < passage.cells.size {
+    cells_begin_signal(passage, count + 1, intervals)
+    prove passage.cells[..count + 1][..count] == passage.cells[..count]
+  } else {
+    prove passage.cells[..count] == passage.cells
+  }
+}
+
+// Whether the decoder has read so many slots in this direction, and any trouble came after them.
+spec fn Decoder.is_past(self, direction: Direction, slots: Int) -> Bool {
+  match @phase {
+    :margin(_) | :opening_mark => false
+    :reading(place) => place.direction == direction and slots_before(place) >= slots
+    :failed(found) =>
+      found.place is some(place) and place.direction == direction and slots_before(place) >= slots
+    :complete(moved) => moved == direction
+  }
+}
+
+proof fn push_goes_on(
+  decoder: Decoder,
+  direction: Direction,
+  slots: Int,
+  interval: u32,
+  next: Decoder,
+) {
+  require identical(decoder.pushed(interval), next), decoder.is_past(direction, slots)
+
+  claim next.is_past(direction, slots)
+}
+
+proof fn stays_past(
+  decoder: Decoder,
+  direction: Direction,
+  slots: Int,
+  intervals: [u32],
+  ended: Decoder,
+) {
+  require identical(decoder.after(intervals), ended), decoder.is_past(direction, slots)
+  decreases intervals.size
+
+  claim ended.is_past(direction, slots)
+
+  if intervals.last() is some(last)
+      and decoder.after(intervals[..intervals.size - 1]) is some(before) {
+    stays_past(decoder, direction, slots, intervals[..intervals.size - 1], before)
+    push_goes_on(before, direction, slots, last, ended)
+  }
+}
+
+// After a smooth start over sound words, no signal turns the direction or leads back to them.
+pub proof fn fails_past_sound_words(passage: Passage, intervals: [u32], ended: Decoder) {
+  require passage.begins(intervals), passage.slots() >= 1, passage.is_sound_for(passage.slots())
+  require identical(Decoder.new().after(intervals), ended)
+
+  claim if ended.finish() fails found and found.place is some(place) {
+    place.direction == passage.direction
+      and (passage.slot_met(place.slot) >= passage.slots() or ended.completed() is not none)
+  }
+
+  rest = intervals[passage.intervals().size..]
+  prove intervals == passage.intervals() + rest
+  after_joined(Decoder.new(), passage.intervals(), rest, ended)
+  prove passage.cells[..passage.cells.size] == passage.cells
+  if after_cells(passage.cells) is some(decoder) {
+    keeps_in_step(passage, passage.cells.size, decoder)
+    stays_past(decoder, passage.direction, passage.slots(), rest, ended)
+  }
+}
