@@ -7,6 +7,8 @@ const alphabet = " -/0123456789:ABCDEFGHIJKLMNOPQRSTUVWXYZabcdefghijklmnopqrstuv
 pub type Letter = Int where 0 <= it < 66
 pub type Letters = List<Letter> where it.size <= 40
 
-pub fn card_of(letters: Letters) -> Card {
-  Card.new(letters.map(letter => alphabet[letter..letter + 1]).join(""))
+pub fn text_of(letters: Letters) -> Text {
+  letters.map(letter => alphabet[letter..letter + 1]).join("")
 }
+
+pub fn card_of(letters: Letters) -> Card { Card.new(text_of(letters)) }
