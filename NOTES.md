@@ -33,6 +33,9 @@
   or while its speed is changing sharply, the hand is blamed, even if the card is damaged there too.
 - If no mark is found, the speed is only blamed when no steady swipe of a wiped card could have
   given the signal. So a scrap of a swipe that really was too fast or too slow may be unsure.
+- Nor is a swipe called too slow if it ends in a whole margin at a higher speed, and was never seen
+  to change speed, since wipes can forge that. It's unsure, with no start found. So is a real crawl
+  that does all of its speeding up inside a wide wipe.
 - A swipe that began at a false mark has no place. It's unsure, with no start found, unless the hand
   was at fault at that mark or where the data failed.
 - A sudden stop or yank is blamed on the hand if lost or added reversals can't explain it.

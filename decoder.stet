@@ -202,6 +202,8 @@ fn Decoder.with_hindsight(self, found: Diagnosis) -> Diagnosis {
     return if is_the_hands { Diagnosis { ..found, place: none } } else { @why_no_mark() }
   }
 
+  if found.fault is :too_slow and @could_be_forged() { return @why_no_mark() }
+
   lost = intervals_after_mark - @count_after_mark
   if found.fault.is_the_hands or not @aftermath.shows_jerk(@tempo, lost) { return found }
   Diagnosis { ..found, fault: :unsteady }
@@ -215,6 +217,12 @@ fn Decoder.began_at_false_mark(self, trouble: Place) -> Bool {
     margin: @opening_margin,
     has_character: slots_read > 1,
   })
+}
+
+// Wipes can forge a margin and a mark at twice their size or more. That looks like a slow swipe,
+// until the far margin shows the real cell.
+fn Decoder.could_be_forged(self) -> Bool {
+  @far_end.ends_in_shorter_cells() and not @stumbles.could_be_too_slow()
 }
 
 // Words that pass every check began at a real mark, whatever the closing one has turned into.

@@ -86,6 +86,11 @@ pub fn FarEnd.refutes(self, opening: End) -> Bool {
   }
 }
 
+// Whether the signal ends in a whole margin, with cells too short to be those that were being read.
+pub fn FarEnd.ends_in_shorter_cells(self) -> Bool {
+  Int(@bits.trailing_zeros()) == margin_cells and 4 * Int(@previous) < 3 * Int(@first_cell)
+}
+
 fn FarEnd.measure(edit self, interval: u32) {
   beat = @tempo.step(interval)
   var passed: u16 = if beat is :zero { 2 } else { 1 }

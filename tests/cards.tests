@@ -1,6 +1,7 @@
-// Cards with generated texts, for the other tests.
+// Cards with generated texts, and ways to damage them, for the other tests.
 
-import keycard/simulator { Card }
+import keycard { Direction }
+import keycard/simulator { Card, Cell }
 
 const alphabet = " -/0123456789:ABCDEFGHIJKLMNOPQRSTUVWXYZabcdefghijklmnopqrstuvwxyz"
 
@@ -12,3 +13,23 @@ pub fn text_of(letters: Letters) -> Text {
 }
 
 pub fn card_of(letters: Letters) -> Card { Card.new(text_of(letters)) }
+
+// Erasing one cell only takes the reversal in its middle.
+pub fn fade(edit card: Card, first: Cell, last: Cell) {
+  for cell in first..=last { card.erase(cell, cell) }
+}
+
+// Returns the cell that a swipe meets after so many others.
+pub fn met(direction: Direction, cell: Cell) -> Cell {
+  if direction is :forward { cell } else { 415 - cell }
+}
+
+pub fn fade_as_met(edit card: Card, direction: Direction, first: Cell, last: Cell) {
+  (one, other) = (met(direction, first), met(direction, last))
+  fade(edit card, min(one, other), max(one, other))
+}
+
+pub fn erase_as_met(edit card: Card, direction: Direction, first: Cell, last: Cell) {
+  (one, other) = (met(direction, first), met(direction, last))
+  card.erase(min(one, other), max(one, other))
+}

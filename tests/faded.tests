@@ -2,7 +2,7 @@
 
 import keycard { Direction, Reader, Verdict }
 import keycard/simulator { Card, Cell, Hand, first_cell, swipe }
-import ./cards { Letters, card_of }
+import ./cards { Letters, card_of, erase_as_met, fade, fade_as_met, met }
 
 const no_start = "unsure: the start of the data wasn't found"
 
@@ -14,11 +14,6 @@ type Width = Int where 1 <= it <= 150
 // These count from the end of the card that goes in first.
 type DataCell = Int where 40 <= it < 376
 type Depth = Int where 32 <= it < 368
-
-// Erasing one cell only takes the reversal in its middle.
-fn fade(edit card: Card, first: Cell, last: Cell) {
-  for cell in first..=last { card.erase(cell, cell) }
-}
 
 fn faded(first: Cell, last: Cell) -> Card {
   var card = Card.new("Room 412")
@@ -37,21 +32,6 @@ fn verdicts(card: Card, directions: [Direction]) -> List<Text> {
 fn first_verdict(intervals: [u32]) -> Text {
   var reader = Reader.new()
   brief(reader.swipe(intervals))
-}
-
-// Returns the cell that a swipe meets after so many others.
-fn met(direction: Direction, cell: Cell) -> Cell {
-  if direction is :forward { cell } else { 415 - cell }
-}
-
-fn fade_as_met(edit card: Card, direction: Direction, first: Cell, last: Cell) {
-  (one, other) = (met(direction, first), met(direction, last))
-  fade(edit card, min(one, other), max(one, other))
-}
-
-fn erase_as_met(edit card: Card, direction: Direction, first: Cell, last: Cell) {
-  (one, other) = (met(direction, first), met(direction, last))
-  card.erase(min(one, other), max(one, other))
 }
 
 fn slot_of(cell: Cell) -> Int { (cell - 32) / 8 }
