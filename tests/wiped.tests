@@ -5,6 +5,7 @@ import keycard/simulator { Card, Cell, Hand, swipe }
 import ./cards { Letters, card_of }
 
 type SpeedInRange = Int where 25 <= it <= 2000
+type SpeedWellInRange = Int where 30 <= it <= 1800
 type FastSpeed = Int where 2100 <= it <= 20_000
 type Width = Int where 1 <= it <= 6
 type Count = Int where 1 <= it <= 416
@@ -76,6 +77,31 @@ test "no wipe gets a steady swipe in the range called too fast or too slow" (
       expect fault_of(card, Hand { direction, speeds: [speed] }) is not some(:too_fast | :too_slow)
     }
   }
+}
+
+test "with jitter, it takes a row of wipes to get a speed well inside the range blamed" (
+  letters: Letters,
+  wipes: Wipes,
+  any_speed: SpeedWellInRange,
+  seed: Int,
+) {
+  var card = card_of(letters)
+  for how in wipes { wipe(edit card, how) }
+  has_row = wipes.any(how => how is :stripes(_, _, _))
+  for direction in Direction.all {
+    for speed in [30, any_speed, 1800] {
+      fault = fault_of(card, Hand { direction, speeds: [speed], jitter_percent: 3, seed })
+      expect fault != :too_fast
+      expect fault != :too_slow or has_row
+    }
+  }
+}
+
+test "jitter can't be told from a change of speed, so a row of wipes can then look too slow" {
+  var card = Card.new("Room 504")
+  wipe(edit card, :stripes(1, 2, 20))
+  expect fault_of(card, Hand { speeds: [40] }) == :no_mark
+  expect fault_of(card, Hand { speeds: [40], jitter_percent: 1 }) == :too_slow
 }
 
 test "a card that's wiped past its first mark has no start, whatever its text" (
