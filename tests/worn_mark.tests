@@ -1,0 +1,102 @@
+// A card that's worn over its first mark can still get a wrong place, in the cases that README.md
+// lists. These tests show where those stop, and test/limits.stet counts how often they happen.
+
+import keycard { Direction, Place, Reader }
+import keycard/simulator { Card, Cell, Hand, swipe }
+import ./cards { Letters, card_of, erase_as_met, fade_as_met, met }
+
+type CalmSpeed = Int where 250 <= it <= 1500
+type CalmSpeeds = List<CalmSpeed> where 1 <= it.size <= 4
+type Width = Int where 1 <= it <= 150
+
+// These count from the end of the card that goes in first. The last character is left sound.
+type MarginCell = Int where 0 <= it < 31
+type DataCell = Int where 40 <= it < 368
+
+type Margin = whole | wiped(MarginCell) | nicked(MarginCell)
+
+// What else is met between the marks.
+type Trouble =
+  | flip(DataCell)
+  | wipe(DataCell, Width)
+  | spike(DataCell)
+  | snag(DataCell)
+  | lost_reversal(DataCell)
+
+data Swipe { letters: Letters, direction: Direction, speeds: CalmSpeeds, seed: Int }
+
+fn place_of(intervals: [u32]) -> Place? {
+  var reader = Reader.new()
+  match reader.swipe(intervals) {
+    :read(text) => panic("it read as {text}")
+    :bad_swipe(failure) | :unsure(failure) | :worn(failure) => failure.place
+  }
+}
+
+// Returns the places that are given as a fade spreads over the mark and the three slots after it.
+// Those are the depths that leave most false marks.
+fn places_given(how: Swipe, margin: Margin, trouble: Trouble) -> List<Place> {
+  Swipe { letters, direction, speeds, seed } = how
+  var card = card_of(letters)
+  var hand = Hand { direction, speeds: speeds.map(speed => speed), jitter_percent: 3, seed }
+  match margin {
+    :whole => {}
+    :wiped(last) => erase_as_met(edit card, direction, 0, last)
+    :nicked(first) => erase_as_met(edit card, direction, first, first + 1)
+  }
+
+  match trouble {
+    :flip(cell) => card.flip(met(direction, cell))
+    :wipe(first, width) => erase_as_met(edit card, direction, first, min(first + width, 367))
+    :spike(cell) => hand.mishap = :spike(met(direction, cell))
+    :snag(cell) => hand.mishap = :snag(met(direction, cell), 20ms)
+    :lost_reversal(_) => {}
+  }
+
+  var places = List<Place>()
+  for depth in 32..64 {
+    fade_as_met(edit card, direction, depth, depth)
+    var intervals = swipe(card, hand)
+    if trouble is :lost_reversal(at) {
+      lost = intervals.remove(at + 1)
+      intervals[at] += lost
+    }
+
+    if place_of(intervals) is some(place) { places.push(place) }
+  }
+
+  places
+}
+
+test "with a sound far end, a place always has the real direction" (
+  how: Swipe,
+  margin: Margin,
+  trouble: Trouble,
+) {
+  expect places_given(how, margin, trouble).all(place => place.direction == how.direction)
+}
+
+test "if every cell between the marks can be counted, no place is given" (
+  how: Swipe,
+  margin: Margin,
+  cell: DataCell,
+) {
+  expect places_given(how, margin, :flip(cell)).is_empty()
+}
+
+test "if the first margin is whole, a stray or lost reversal gets no place given" (
+  how: Swipe,
+  cell: DataCell,
+) {
+  expect places_given(how, :whole, :spike(cell)).is_empty()
+  expect places_given(how, :whole, :lost_reversal(cell)).is_empty()
+}
+
+test "if the first margin is whole, eight cells of the far one are enough" {
+  var card = Card.new("Room 412")
+  fade_as_met(edit card, :forward, 32, each(33, 48))
+  expect place_of(swipe(card, Hand { mishap: :lift(391) })) is not none
+  for cell in 392..416 {
+    expect place_of(swipe(card, Hand { mishap: :lift(cell) })) is none
+  }
+}
