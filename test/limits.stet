@@ -1,0 +1,151 @@
+// Counts the wrong diagnoses that README.md admits to, on the same random swipes each time, and
+// fails if any kind has become more common. If one becomes rarer, lower its limit.
+
+import keycard { Diagnosis, Direction, Reader }
+import random { Rng }
+import keycard/simulator { Card, Cell, Hand, Speed, swipe }
+
+const trials = 10_000
+const alphabet = " -/0123456789:ABCDEFGHIJKLMNOPQRSTUVWXYZabcdefghijklmnopqrstuvwxyz"
+
+// What else is wrong, when a card that has faded over its first mark is given a place.
+table Excuse                | limit: Int {
+  nothing                   | 0
+  far_end_wiped             | 215
+  lifted_early              | 215
+  noise_after               | 60
+  hand_at_rest              | 0
+  spike                     | 0
+  snag                      | 3
+  scratch                   | 0
+  broken_margin             | 0
+  broken_margin_and_spike   | 3
+  broken_margin_and_snag    | 15
+  broken_margin_and_scratch | 14
+}
+
+fn main() -> u8 {
+  var is_within = true
+  for excuse in Excuse.all {
+    name = "a faded first mark gets a place, with {excuse.name}"
+    if not check(name, excuse.limit, (edit rng) => places_faded_mark(edit rng, excuse)) {
+      is_within = false
+    }
+  }
+
+  others = [
+    check("a sound first mark gets no place", 0, (edit rng) => loses_sound_mark(edit rng)),
+    check(
+      "a wild swipe gets a good card called worn",
+      136,
+      (edit rng) => wears_good_card(edit rng),
+    ),
+    check("a calm hand is blamed for a scratch", 2, (edit rng) => blames_calm_hand(edit rng)),
+  ]
+  if is_within and not others.has(false) { 0 } else { 1 }
+}
+
+fn check(name: Str, limit: Int, is_wrong: fn(edit Rng) -> Bool) -> Bool {
+  var rng = random.new(1), count = 0
+  for _ in 0..trials { count += Int(is_wrong(edit rng)) }
+  Console.print("{name}: {count} of {trials}, and the limit is {limit}")
+  count <= limit
+}
+
+fn places_faded_mark(edit rng: Rng, excuse: Excuse) -> Bool {
+  var card = random_card(edit rng), hand = calm_hand(edit rng)
+  direction = hand.direction
+  fade(edit card, direction, 32, 32 + rng.below(64))
+  if excuse is :broken_margin | :broken_margin_and_spike | :broken_margin_and_snag
+      | :broken_margin_and_scratch {
+    erase(edit card, direction, 0, rng.below(32))
+  }
+
+  cell = 40 + rng.below(328)
+  var noise = List<u32>()
+  match excuse {
+    :nothing | :broken_margin => {}
+    :far_end_wiped => erase(edit card, direction, 376 + rng.below(40), 415)
+    :lifted_early => hand.mishap = :lift(met(direction, 376 + rng.below(40)))
+    :noise_after => for _ in 0..=rng.below(20) { noise.push(u32(40 + rng.below(3000))) }
+    :hand_at_rest => hand.speeds = [1] + hand.speeds + [1]
+    :spike | :broken_margin_and_spike => hand.mishap = :spike(met(direction, cell))
+    :snag | :broken_margin_and_snag => hand.mishap = :snag(met(direction, cell), 20ms)
+    :scratch | :broken_margin_and_scratch =>
+      erase(edit card, direction, cell, min(cell + 1 + rng.below(150), 367))
+  }
+
+  failure_of(swipe(card, hand) + noise)?.place is not none
+}
+
+// A fade in the data, and then a lift.
+fn loses_sound_mark(edit rng: Rng) -> Bool {
+  var card = random_card(edit rng), hand = calm_hand(edit rng)
+  from = 40 + rng.below(300)
+  fade(edit card, hand.direction, from, 415)
+  hand.mishap = :lift(met(hand.direction, from + rng.below(64)))
+  failure_of(swipe(card, hand))?.place is none
+}
+
+// The same wild swipe, twice.
+fn wears_good_card(edit rng: Rng) -> Bool {
+  var hand = calm_hand(edit rng), reader = Reader.new()
+  count = 1 + rng.below(30)
+  hand.speeds = random_speeds(edit rng, count, 1, 5000)
+  intervals = swipe(random_card(edit rng), hand)
+  _ = reader.swipe(intervals)
+  reader.swipe(intervals) is :worn(_)
+}
+
+fn blames_calm_hand(edit rng: Rng) -> Bool {
+  var card = random_card(edit rng)
+  hand = calm_hand(edit rng)
+  from = 40 + rng.below(328)
+  erase(edit card, hand.direction, from, from + 1 + rng.below(8))
+  failure_of(swipe(card, hand)) is some(failure) and failure.fault.is_the_hands
+}
+
+fn failure_of(intervals: [u32]) -> Diagnosis? {
+  var reader = Reader.new()
+  match reader.swipe(intervals) {
+    :read(_) => none
+    :bad_swipe(failure) | :unsure(failure) | :worn(failure) => failure
+  }
+}
+
+fn random_card(edit rng: Rng) -> Card {
+  var text = ""
+  for _ in 0..rng.below(41) {
+    letter = rng.below(alphabet.size)
+    text.add(alphabet[letter..letter + 1])
+  }
+
+  Card.new(text) catch _ { panic("the alphabet can be written") }
+}
+
+fn calm_hand(edit rng: Rng) -> Hand {
+  direction: Direction = if rng.below(2) == 0 { :forward } else { :backward }
+  count = 1 + rng.below(4)
+  speeds = random_speeds(edit rng, count, 250, 1500)
+  Hand { direction, speeds, jitter_percent: 3, seed: rng.below(1 << 32) }
+}
+
+fn random_speeds(edit rng: Rng, count: Size, lowest: Speed, highest: Speed) -> List<Speed> {
+  var speeds = List<Speed>()
+  for _ in 0..count { speeds.push(lowest + rng.below(highest - lowest + 1)) }
+  speeds
+}
+
+// The cells below count from the end of the card that goes in first.
+fn met(direction: Direction, cell: Cell) -> Cell {
+  if direction is :forward { cell } else { 415 - cell }
+}
+
+fn erase(edit card: Card, direction: Direction, first: Cell, last: Cell) {
+  (one, other) = (met(direction, first), met(direction, last))
+  card.erase(min(one, other), max(one, other))
+}
+
+fn fade(edit card: Card, direction: Direction, first: Cell, last: Cell) {
+  for cell in first..=last { erase(edit card, direction, cell, cell) }
+}
