@@ -166,3 +166,34 @@ test "a yank is still the hand's if the reader goes on to lose reversals" {
   expect intervals.size < swipe(Card.new(sample)).size
   expect trouble(intervals) == (:unsteady, 21)
 }
+
+test "text after padding is a bad character, in the same slot from either end" {
+  // This turns the B into padding, and changes its neighbors so that the final check still passes.
+  var card = Card.new("ABC")
+  for (slot, from, to) in [(1, u8(15), u8(23)), (2, 16, 0), (3, 17, 25)] {
+    flips = code.word_of(from) ^ code.word_of(to)
+    for bit in 0..word_bits {
+      if (flips <<% bit) & 0x80 != 0 { card.flip(first_cell(slot) + bit) }
+    }
+  }
+
+  expect trouble(swipe(card, Hand { direction: each(Direction.all) })) == (:bad_character, 3)
+}
+
+test "a hand that stops in the first margin is blamed, with no place" {
+  margin = List.filled(12, u32(1000))
+  expect trouble(margin + [1200, 1450, 1750]) == (:unsteady, none)
+  expect trouble(margin + [1000, 1000, 1000]) == (:no_mark, none)
+}
+
+test "a run with no mark is only too fast if it can't be ones at a speed in the range" {
+  expect trouble(List.filled(12, u32(50)) + [100]) == (:no_mark, none)
+  expect trouble(List.filled(13, u32(50)) + [100]) == (:too_fast, none)
+  expect trouble(List.filled(12, u32(49)) + [100]) == (:too_fast, none)
+}
+
+test "a steady run with no mark is only too slow if it outlasts a stripe at the lowest speed" {
+  // Each interval is two cells at 25 mm a second, and a stripe has 416.
+  expect trouble(List.filled(208, u32(16_000))) == (:no_mark, none)
+  expect trouble(List.filled(209, u32(16_000))) == (:too_slow, none)
+}

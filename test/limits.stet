@@ -24,25 +24,36 @@ table Excuse                | limit: Int {
   broken_margin_and_scratch | 14
 }
 
+// What's wrong with the first margin, when a card with a sound first mark is given no place.
+table Margin | limit: Int {
+  whole      | 2
+  short      | 6
+  long       | 1833
+}
+
 fn main() -> u8 {
-  var is_within = true
+  var results = List<Bool>()
   for excuse in Excuse.all {
     name = "a faded first mark gets a place, with {excuse.name}"
-    if not check(name, excuse.limit, (edit rng) => places_faded_mark(edit rng, excuse)) {
-      is_within = false
-    }
+    results.push(check(name, excuse.limit, (edit rng) => places_faded_mark(edit rng, excuse)))
   }
 
-  others = [
-    check("a sound first mark gets no place", 0, (edit rng) => loses_sound_mark(edit rng)),
+  for margin in Margin.all {
+    name = "a sound first mark gets no place, after a {margin.name} margin"
+    results.push(check(name, margin.limit, (edit rng) => loses_sound_mark(edit rng, margin)))
+  }
+
+  results.extend([
     check(
       "a wild swipe gets a good card called worn",
       136,
       (edit rng) => wears_good_card(edit rng),
     ),
-    check("a calm hand is blamed for a scratch", 2, (edit rng) => blames_calm_hand(edit rng)),
-  ]
-  if is_within and not others.has(false) { 0 } else { 1 }
+    check("a snag isn't blamed, on a scratched card", 1202, (edit rng) => excuses_snag(edit rng)),
+    check("a crawl isn't blamed, on a faded card", 0, (edit rng) => excuses_crawl(edit rng)),
+    check("a calm hand is blamed for damage or noise", 2, (edit rng) => blames_calm_hand(edit rng)),
+  ])
+  u8(results.has(false))
 }
 
 fn check(name: Str, limit: Int, is_wrong: fn(edit Rng) -> Bool) -> Bool {
@@ -78,13 +89,28 @@ fn places_faded_mark(edit rng: Rng, excuse: Excuse) -> Bool {
   failure_of(swipe(card, hand) + noise)?.place is not none
 }
 
-// A fade in the data, and then a lift.
-fn loses_sound_mark(edit rng: Rng) -> Bool {
+// The data has a fade that's cut off by a lift, or a wide scratch, or a stray pulse.
+fn loses_sound_mark(edit rng: Rng, margin: Margin) -> Bool {
   var card = random_card(edit rng), hand = calm_hand(edit rng)
+  direction = hand.direction
   from = 40 + rng.below(300)
-  fade(edit card, hand.direction, from, 415)
-  hand.mishap = :lift(met(hand.direction, from + rng.below(64)))
-  failure_of(swipe(card, hand))?.place is none
+  match rng.below(3) {
+    0 => {
+      fade(edit card, direction, from, 415)
+      hand.mishap = :lift(met(direction, from + rng.below(64)))
+    }
+    1 => erase(edit card, direction, from, min(from + 1 + rng.below(300), 367))
+    else => hand.mishap = :spike(met(direction, from))
+  }
+
+  var intervals = swipe(card, hand)
+  match margin {
+    :whole => {}
+    :short => intervals.remove_range(0, 1 + rng.below(20))
+    :long => intervals = List.filled(1 + rng.below(20), intervals[0]) + intervals
+  }
+
+  failure_of(intervals) is some(failure) and failure.place is none
 }
 
 // The same wild swipe, twice.
@@ -97,11 +123,32 @@ fn wears_good_card(edit rng: Rng) -> Bool {
   reader.swipe(intervals) is :worn(_)
 }
 
+// The reversals that a scratch takes can explain the time that a short snag adds.
+fn excuses_snag(edit rng: Rng) -> Bool {
+  var card = random_card(edit rng), hand = calm_hand(edit rng)
+  hand.mishap = :snag(met(hand.direction, 40 + rng.below(200)), 1ms * (2 + rng.below(30)))
+  erase(edit card, hand.direction, 250, 251 + rng.below(8))
+  failure_of(swipe(card, hand)) is some(failure) and not failure.fault.is_the_hands
+}
+
+// The card has faded over its first mark, and the whole swipe is too slow.
+fn excuses_crawl(edit rng: Rng) -> Bool {
+  var card = random_card(edit rng), hand = calm_hand(edit rng)
+  count = 1 + rng.below(8)
+  hand.speeds = random_speeds(edit rng, count, 20, 24)
+  fade(edit card, hand.direction, 32, 32 + rng.below(64))
+  failure_of(swipe(card, hand)) is some(failure) and not failure.fault.is_the_hands
+}
+
 fn blames_calm_hand(edit rng: Rng) -> Bool {
-  var card = random_card(edit rng)
-  hand = calm_hand(edit rng)
+  var card = random_card(edit rng), hand = calm_hand(edit rng)
   from = 40 + rng.below(328)
-  erase(edit card, hand.direction, from, from + 1 + rng.below(8))
+  if rng.below(2) == 0 {
+    erase(edit card, hand.direction, from, from + 1 + rng.below(8))
+  } else {
+    hand.mishap = :spike(met(hand.direction, from))
+  }
+
   failure_of(swipe(card, hand)) is some(failure) and failure.fault.is_the_hands
 }
 

@@ -209,3 +209,13 @@ test "after a sound mark, a fade keeps its place wherever the card is lifted out
     expect verdict.ends_with("at slot 11, going forward")
   }
 }
+
+test "after a false mark, the hand is blamed if it was at fault where the data failed" {
+  (speed, percent, fault) = each((1900, 90, "fast"), (26, 110, "slow"))
+  var intervals = swipe(faded(32, 48), Hand { speeds: [speed] })
+  expect first_verdict(intervals) == no_start
+
+  // The hand leaves the range in the word after the false mark.
+  for edit interval in intervals[68..] { interval = interval * u32(percent) / 100 }
+  expect first_verdict(intervals) == "bad swipe: the swipe was too {fault}"
+}
