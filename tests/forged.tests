@@ -118,3 +118,15 @@ test "a hand that crawls at a scratch and then speeds up is still blamed" {
   failure = failure_of(card, Hand { speeds: [22, 22, each(40, 400, 2000)] })
   expect failure.fault is :too_slow and failure.place?.slot == 5
 }
+
+test "a crawl over a scratch is still blamed wherever the card is lifted out" {
+  var card = Card.new("Room 412")
+  card.erase(first_cell(5) + 2, first_cell(5) + 5)
+  for cell in first_cell(6)..416 {
+    intervals = swipe(card, Hand { speeds: [22], mishap: :lift(cell) })
+
+    // Half of a one is shorter than a cell too, but it's no margin.
+    var reader = Reader.new()
+    expect reader.swipe(intervals) is :bad_swipe(failure) and failure.fault is :too_slow
+  }
+}
