@@ -94,7 +94,6 @@ pub fn Reader.swipe(edit self, intervals: [u32]) -> Verdict {
 
   for at, interval in intervals {
     invariant identical((old @decoder).after(intervals[..at]), @decoder)
-    invariant @failures() == (old self).failures()
 
     @push(interval)
   }

@@ -186,8 +186,6 @@ fn wrong_slot(sum: Value, weighted_sum: Value) -> Slot {
   }
 
   for slot in 1..last_slot {
-    invariant every done in 1..slot { not explains(done, sum, weighted_sum) }
-
     if reduced(slot * sum) == weighted_sum {
       prove every other: Slot {
         if sum != 0 and explains(other, sum, weighted_sum) { other == slot }
@@ -210,8 +208,6 @@ pub proof fn reading_undoes_writing(words: Words, text: [u8]) {
   claim has_padding_last(words)  // So `read` succeeds.
   claim read(words).bytes() == text
 
-  prove has_padding_last(words)
-
   if read(words) returns found { spells_one_text(words, found.bytes(), text) }
 }
 
@@ -224,6 +220,7 @@ pub proof fn catches_two_wrong_words(sound: Words, words: Words, one: Slot, othe
   if passes_every_check(words) { two_slots_follow_from_the_rest(words, sound, one, other) }
 }
 
+// If there's just one, its slot is named.
 pub proof fn locates_one_wrong_word(sound: Words, words: Words, slot: Slot) {
   require passes_every_check(sound), words != sound, differs_only_at(words, sound, slot, slot)
 

@@ -1,4 +1,5 @@
-// Follows the decoder through a smooth swipe, a cell at a time.
+// Follows the decoder through a smooth swipe, for the laws in proved.stet. The lemmas build up from
+// one interval to one cell, and then to a whole passage and whatever follows it.
 
 part of decoder
 
@@ -31,6 +32,7 @@ spec fn arriving(passage: Passage, count: Int) -> u8 {
   if passage.direction is :forward { word } else { word.reverse_bits() }
 }
 
+// Whether the latest bits are the first `count` of a word.
 spec fn ends_with_start_of(bits: u32, word: u8, count: Int) -> Bool {
   0 <= count <= 8 and bits & ((u32(1) << count) - 1) == u32(word) >> (8 - count)
 }
@@ -41,7 +43,7 @@ proof fn next_bit(bits: u32, word: u8, count: Int, is_one: Bool) {
   require 0 <= count < 8, ends_with_start_of(bits, word, count)
   require is_one == ((word >> (7 - count)) & 1 == 1)
 
-  claim ends_with_start_of(with_bit(bits, is_one), word, count + 1) by { cases count }
+  claim ends_with_start_of(with_bit(bits, is_one), word, count + 1)
   claim if count == 7 { u8.wrap(with_bit(bits, is_one)) == word }
 }
 
@@ -50,9 +52,7 @@ proof fn bit_arrives(passage: Passage, at: Int) {
 
   spec read = at - passage.margin
 
-  claim passage.is_one(at) == ((arriving(passage, read / 8) >> (7 - read % 8)) & 1 == 1) by {
-    cases read % 8
-  }
+  claim passage.is_one(at) == ((arriving(passage, read / 8) >> (7 - read % 8)) & 1 == 1)
 }
 
 spec fn Decoder.after_cell(self, cell: Cell) -> Decoder? {
@@ -161,6 +161,7 @@ proof fn cell_in_word(decoder: Decoder, previous: u32, cell: Cell, next: Decoder
   claim decoder.tempo.after_cell(cell).follows(cell.micros)
   claim decoder.collects(cell.middle is not none, decoder.tempo.after_cell(cell), next)
 
+  // The tempo gives the right beats, and each beat has its effect.
   tempo.reads_cell(decoder.tempo, previous, cell)
   if cell.middle is some(middle) and decoder.pushed(middle) is some(halfway) {
     push_in_word(decoder, middle, halfway)
@@ -170,6 +171,7 @@ proof fn cell_in_word(decoder: Decoder, previous: u32, cell: Cell, next: Decoder
   }
 }
 
+// One more cell keeps the decoder in step, unless it ends a word that isn't sound.
 proof fn stays_in_step(decoder: Decoder, passage: Passage, count: Int, next: Decoder) {
   require passage.is_smooth(),
     passage.is_sound_for(1),
@@ -192,7 +194,6 @@ proof fn stays_in_step(decoder: Decoder, passage: Passage, count: Int, next: Dec
   previous = passage.cells[count - 1].micros
   read = count - passage.margin
   prove (cell.middle is not none) == passage.is_one(count)
-  prove tempo.is_smooth(previous, cell)
   prove passage.words[passage.slot_met(0)] == mark
   if read >= 0 {
     bit_arrives(passage, count)
@@ -216,7 +217,6 @@ proof fn after_joined(decoder: Decoder, first: [u32], second: [u32], ended: Deco
 
   if second.size > 0 {
     most = second[..second.size - 1]
-    prove (first + second)[..first.size + second.size - 1] == first + most
     if decoder.after(first + most) is some(before) { after_joined(decoder, first, most, before) }
   }
 }
@@ -228,22 +228,10 @@ proof fn after_one_more_cell(cells: [Cell], count: Int, ended: Decoder) {
     and identical(before.after_cell(cells[count]), ended)
 
   last = signal.intervals_in(cells[count])
-  prove cells[..count + 1][..count] == cells[..count]
   after_joined(Decoder.new(), signal.intervals_of(cells[..count]), last, ended)
-  if after_cells(cells[..count]) is some(before) {
-    prove identical(before.after_cell(cells[count]), ended) by { unfold before.after(last) 3 }
-  }
 }
 
 spec fn after_cells(cells: [Cell]) -> Decoder? { Decoder.new().after(signal.intervals_of(cells)) }
-
-proof fn first_cell_sets_tempo(passage: Passage, next: Decoder) {
-  require passage.is_smooth(), identical(Decoder.new().pushed(passage.cells[0].micros), next)
-
-  claim next.is_in_step(passage, 1)
-
-  prove passage.cells[0].micros >= 20
-}
 
 // Once the data has failed or is complete, nothing more is read.
 proof fn push_at_end(decoder: Decoder, interval: u32, next: Decoder) {
@@ -274,11 +262,7 @@ proof fn keeps_in_step(passage: Passage, count: Int, ended: Decoder) {
   claim ended.is_in_step(passage, count)
 
   after_one_more_cell(passage.cells, count - 1, ended)
-  if count == 1 {
-    prove passage.cells[0].middle is none
-    prove identical(after_cells(passage.cells[..0]), Decoder.new())
-    first_cell_sets_tempo(passage, ended)
-  } else if after_cells(passage.cells[..count - 1]) is some(before) {
+  if count > 1 and after_cells(passage.cells[..count - 1]) is some(before) {
     keeps_in_step(passage, count - 1, before)
     stays_in_step(before, passage, count - 1, ended)
   }
@@ -292,9 +276,7 @@ pub proof fn decodes_sound_words(passage: Passage, intervals: [u32], ended: Deco
   claim ended.words == passage.words and ended.completed() == passage.direction
 
   rest = intervals[passage.intervals().size..]
-  prove intervals == passage.intervals() + rest
   after_joined(Decoder.new(), passage.intervals(), rest, ended)
-  prove passage.cells[..passage.cells.size] == passage.cells
   if after_cells(passage.cells) is some(decoder) {
     keeps_in_step(passage, passage.cells.size, decoder)
     stays_at_end(decoder, rest, ended)
@@ -310,9 +292,10 @@ pub proof fn stops_at_bad_word(passage: Passage, slot: Slot, intervals: [u32], e
     and (found.place is none or found.place == Place { slot, direction: passage.direction })
 
   count = passage.margin + 8 * passage.slot_met(slot) + 7
-  rest = rest_after(passage, count + 1, intervals)
   cells_begin_signal(passage, count + 1, intervals)
-  after_joined(Decoder.new(), signal.intervals_of(passage.cells[..count + 1]), rest, ended)
+  start = signal.intervals_of(passage.cells[..count + 1])
+  rest = intervals[start.size..]
+  after_joined(Decoder.new(), start, rest, ended)
   if after_cells(passage.cells[..count + 1]) is some(stopped) {
     after_one_more_cell(passage.cells, count, stopped)
     if after_cells(passage.cells[..count]) is some(before) {
@@ -324,27 +307,14 @@ pub proof fn stops_at_bad_word(passage: Passage, slot: Slot, intervals: [u32], e
   }
 }
 
-spec fn rest_after(passage: Passage, count: Int, intervals: [u32]) -> [u32] {
-  intervals[
-    min(
-      signal.intervals_of(passage.cells[..count.clamp(0, passage.cells.size)]).size,
-      intervals.size,
-    )..
-  ]
-}
-
+// A signal that starts with a passage starts with its first cells.
 proof fn cells_begin_signal(passage: Passage, count: Int, intervals: [u32]) {
   require passage.intervals().is_prefix_of(intervals), 0 <= count <= passage.cells.size
   decreases passage.cells.size - count
 
   claim signal.intervals_of(passage.cells[..count]).is_prefix_of(intervals)
 
-  if count < passage.cells.size {
-    cells_begin_signal(passage, count + 1, intervals)
-    prove passage.cells[..count + 1][..count] == passage.cells[..count]
-  } else {
-    prove passage.cells[..count] == passage.cells
-  }
+  if count < passage.cells.size { cells_begin_signal(passage, count + 1, intervals) }
 }
 
 // Whether the decoder has read so many slots in this direction, and any trouble came after them.
@@ -400,9 +370,7 @@ pub proof fn fails_past_sound_words(passage: Passage, intervals: [u32], ended: D
   }
 
   rest = intervals[passage.intervals().size..]
-  prove intervals == passage.intervals() + rest
   after_joined(Decoder.new(), passage.intervals(), rest, ended)
-  prove passage.cells[..passage.cells.size] == passage.cells
   if after_cells(passage.cells) is some(decoder) {
     keeps_in_step(passage, passage.cells.size, decoder)
     stays_past(decoder, passage.direction, passage.slots(), rest, ended)

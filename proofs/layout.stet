@@ -6,10 +6,6 @@ proof fn spells_one_text(words: Words, one: [u8], other: [u8]) {
   require spells(words, one), spells(words, other)
 
   claim one == other
-
-  prove one.size >= other.size by { cases value_at(words, one.size + 1) == padding }
-  prove other.size >= one.size by { cases value_at(words, other.size + 1) == padding }
-  prove every at in 0..one.size { one[at] == other[at] }
 }
 
 // Whether one wrong character in this slot could leave the sums with these remainders.
@@ -62,9 +58,6 @@ proof fn two_slots_follow_from_the_rest(words: Words, sound: Words, one: Slot, o
   if one != other and 1 <= one < last_slot and 1 <= other < last_slot {
     changes_cancel(one, other, first, second)
   }
-
-  prove first == 0 and second == 0
-  prove words[one] == sound[one] and words[other] == sound[other]
 }
 
 proof fn changes_cancel(one: Slot, other: Slot, first: Int, second: Int) {
@@ -72,8 +65,6 @@ proof fn changes_cancel(one: Slot, other: Slot, first: Int, second: Int) {
   require (first + second) % 67 == 0, (one * first + other * second) % 67 == 0
 
   claim first == 0 and second == 0
-
-  prove ((one - other) * first) % 67 == 0 by { cases other }
 
   if one > other { has_no_factors(one - other, first) } else { has_no_factors(other - one, -first) }
 }
@@ -86,6 +77,5 @@ proof fn one_wrong_word_moves_sums(words: Words, sound: Words, slot: Slot) {
 
   claim if sum != 0 or weighted_sum != 0 { sum != 0 and explains(slot, sum, weighted_sum) } by {
     sums_move(words, sound, slot, slot, last_slot)
-    cases slot
   }
 }
