@@ -1,6 +1,11 @@
 # Notes
 
 ## Open questions
+- **Are the exceptions to rules 7 and 8 acceptable?** The rules stand as they're written, but the
+  reader breaks them in the cases that README.md lists, which tests keep from growing. Some give the
+  very signal that a sound first mark or a slow hand would. Closing them all would mean giving no
+  place, and not blaming the speed, whenever the far end can't confirm the first mark. A half-wiped
+  card could then never be called worn.
 - **How many swipes are "repeated", and how near is "the same place"?** Two, in the same slot, which
   is 1.6 mm of stripe. They needn't be in a row, or in the same direction.
 - **What about a card that never shows a mark,** such as one that a magnet has wiped all over? It

@@ -52,14 +52,27 @@ no place if the mark there contradicts the first, by its direction or its distan
 looks at least as sound. The other end of the card then shows the real trouble.
 
 **If the far end doesn't settle it, the first mark is believed.** So a card that's worn over its
-first mark can still get a wrong place and direction in two cases:
+first mark can still get a wrong place in these cases:
 - The far end is damaged too, the card is lifted out early, or noise or a stopping hand blurs that
-  end.
-- The first margin is broken too, and the distance between the marks can't be measured, because of a
-  stray or lost reversal, or a wipe under a changing speed.
+  end. That end is its margin, its mark and the character beside that. Only in this case can the
+  direction be wrong too.
+- The first margin is broken too, and the distance between the marks can't be measured. That takes a
+  stray or lost reversal, a snag, or a wipe under jitter or a changing speed.
+- A snag, or a wipe under such a hand, happens to make the distance look right.
+- Wipes have forged a margin and a mark at twice their size or more.
 
-The other way round, a fade that's cut off about 32 cells after data that looks like a mark can pass
-for the far end. Then a sound first mark may give no place, which costs another swipe.
+The other way round, a sound first mark may give no place, which costs another swipe. A fade that's
+cut off after data that looks like a mark can pass for the far end. And if noise has passed for more
+of the first margin, a distance that can't be measured counts against the mark.
+
+## Wipes that look like a bad speed
+A swipe that's perfectly steady, free of noise and inside the range isn't called too fast, whatever
+has been wiped. It's only called too slow if wipes forge a margin and a mark whose cells take over
+8 ms, and the far end is damaged or isn't reached. That can be the very signal of a slow swipe
+that's lifted out.
+
+Jitter can't be told from a change of speed. With 3% of it, a swipe can be blamed if it's below 30
+or above 1,800 mm a second, and a row of wipes can get one called too slow between those too.
 
 ## The stripe
 A cell is 0.2 mm long and ends with a reversal, and another in its middle makes it a one. There are
@@ -76,34 +89,58 @@ A character's check is that it has exactly four ones. In rising order, and witho
 digits, `:`, the capitals and the small letters.
 
 ## What's proved
-- A clean card gives its text in either direction, from any smooth swipe (proved.stet).
-- If a smooth swipe begins at a sound mark, any place that it gets has the right direction, and the
-  first word that fails its check is never put in another slot.
+For any intervals:
 - `swipe` gives the same verdict as `push` and `finish` do. Text is returned only if the 44 words
   that were decoded pass every character check and the final check, and it's the text that they
   spell.
-- A reader calls a card worn only if an earlier swipe, since it was last read, failed in the same slot,
-  and neither was blamed on the hand. Two such swipes are always enough, unless the second just
-  ended early (NOTES.md).
-- Any text of up to 40 of the code's characters can be written as words, which read back as that
-  text.
-- Whatever the text, words with any one or two wrong characters fail a check. With just one, the
-  check names its slot.
-- Once a cell's length is known, every bit is read right however far the speed drifts, as long as
-  each cell takes at least 20 microseconds and is within a tenth of the one before, and each middle
-  reversal is within a tenth of a cell of its place.
+- A reader calls a card worn only if an earlier swipe, since it was last read, failed in the same
+  slot, and neither was blamed on the hand. Two such swipes are always enough, unless the second
+  just ended early (NOTES.md).
 - No intervals can make a `Reader` allocate, loop forever, index out of range or overflow, short of
   2^56 of them in one swipe.
 
+For any words:
+- Any text of up to 40 of the code's characters can be written as words, which read back as that
+  text.
+- Words with any one or two wrong characters fail a check. With just one, the check names its slot.
+
+For a smooth swipe (proved.stet). It starts in the margin, at least nine cells before the mark. Each
+cell takes at least 20 microseconds and is within a tenth of the one before, however far the speed
+drifts, and each middle reversal is within a tenth of a cell of its place. No reversal is lost or
+added, and any signal at all may follow.
+- A clean card gives its text in either direction.
+- A card whose first mark is sound is only read if the words that are really on it pass every check,
+  and then it gives their text.
+- After a sound first mark, the first word that fails its own check fails the swipe. If a place is
+  given, it's that slot and the real direction. It's only tested that a place is given.
+- One wrong character that passes its own check is placed in its slot, from either end.
+- Once a swipe has smoothly passed a sound mark, any place has the real direction, whatever happens
+  next. It's not in a sound word that was passed smoothly, unless all 44 words go on to pass their
+  own checks, and the final check or the padding is wrong.
+
 ## What's only tested
-- Finding the margin, the mark and the direction, and so that a clean card gives the same text both
-  ways. That's tested on generated texts and hands, and against a plain reader.
-- Telling a false mark from a real one, on generated wear and on every change to a mark's bits.
-- Which slot a failure is in, and whether the hand is to blame. That includes that no wipe gets a
-  steady swipe inside the range called too fast or too slow. One that forges a margin and a mark at
-  twice their size, and takes the far end too, still can.
+- Swipes that aren't that smooth. Clean cards are read from 25 to 2,000 mm a second with up to 4% of
+  jitter, after noise, and from rest, and are compared with a plain reader.
+- That the simulator's swipes, with 1% of jitter, are smooth as the proofs mean it.
+- Everything about a card whose first mark is damaged, and so telling a false mark from a real one.
+  The tests try generated wear, every change to a mark's bits, and where the cases above stop.
+- The exact slot of a gap or a stray pulse, which fault is named, and whether the hand is to blame.
+  That includes the limits on blaming the speed for wipes.
 - A `Reader`'s size, and the simulator, which is all that the reader has been tried on.
 
-Blame is a judgment from timing, and can be wrong. In a survey, 11 of 60,000 wild swipes that were
-repeated exactly got a good card called worn, and 15 of 80,000 damaged cards were still being blamed
-on the hand after eight swipes. Two stray pulses that happen to hit one slot also look like wear.
+Blame is a judgment from timing, and can be wrong. test/limits.stet counts how often, on 10,000
+random swipes of each kind, and fails if a count grows. Its hands have 3% of jitter.
+
+| The mistake | In 10,000 |
+|-|-|
+| A faded first mark gets a place, and nothing else is wrong | 0 |
+| The same, with the far end wiped or the card lifted out there | 215 |
+| The same, with noise after the stripe | 60 |
+| The same, with a broken first margin and a stray pulse, a snag or a scratch | up to 15 |
+| A damaged card with a sound first mark gets no place | up to 6 |
+| The same, when noise has passed for more of the first margin | 1,833 |
+| A good card is called worn, when a wild swipe of up to 5,000 mm a second is repeated exactly | 136 |
+| A snag isn't blamed on the hand, when the card has a scratch further on | 1,202 |
+| A calm hand is blamed for a scratch or a stray pulse | 2 |
+
+Two stray pulses that happen to hit one slot also look like wear.
