@@ -1,7 +1,34 @@
 // Checks that a swipe is said to have jerked when the hand did, and not for the card's damage.
 
-import keycard { Reader }
+import keycard { Direction, Reader }
 import keycard/simulator { Card, Hand, swipe }
+import ./cards { Letters, card_of, erase_as_met, fade_as_met, met }
+
+type SpeedWellInRange = Int where 30 <= it <= 1800
+type Width = Int where 1 <= it <= 12
+
+// This counts from the end of the card that goes in first.
+type DataCell = Int where 40 <= it < 368
+
+type Damage = flip | fade | scratch(Width)
+
+// A card, and a hand that keeps to one speed apart from its jitter.
+data Guest { letters: Letters, direction: Direction, speed: SpeedWellInRange, seed: Int }
+
+fn Guest.hand(self) -> Hand {
+  Hand { direction: @direction, speeds: [@speed], jitter_percent: 3, seed: @seed }
+}
+
+fn Guest.damaged_card(self, damage: Damage, from: DataCell) -> Card {
+  var card = card_of(@letters)
+  match damage {
+    :flip => card.flip(met(@direction, from))
+    :fade => fade_as_met(edit card, @direction, from, from + 7)
+    :scratch(width) => erase_as_met(edit card, @direction, from, min(from + width, 375))
+  }
+
+  card
+}
 
 // Swipes a card one way, the other way and the first way again, and returns the last verdict.
 fn when_turned_twice(card: Card, hand: Hand) -> Text {
@@ -18,4 +45,16 @@ test "a half-wiped card with a ragged edge is found worn" {
   card.erase(200, 415)
   expect when_turned_twice(card, Hand {})
     == "worn: the signal ended early at slot 20, going forward"
+}
+
+test "a steady hand finds a damaged card worn, however little of the stripe follows the damage" (
+  guest: Guest,
+  damage: Damage,
+  from: DataCell,
+) {
+  var card = guest.damaged_card(damage, from)
+  for edge in reverse from..from + 30 {
+    erase_as_met(edit card, guest.direction, edge, 415)
+    expect when_turned_twice(card, guest.hand()).starts_with("worn")
+  }
 }
