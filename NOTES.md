@@ -44,6 +44,8 @@
 - A swipe that began at a false mark has no place. It's unsure, with no start found, unless the hand
   was at fault at that mark or where the data failed.
 - A sudden stop or yank is blamed on the hand if lost or added reversals can't explain it.
+- If the signal ends within about a slot of the trouble, and the hand isn't to blame, the fault is
+  that it ended early. That may be a wipe's ragged edge, or a hand that stopped for good.
 - A diagnosis gives the first trouble that the swipe met in the data. So a wide scuff fails at a
   different edge from each end, and takes a third swipe if the card is turned.
 - Noise or damage in a margin is ignored, unless it's within 16 cells of the opening mark. Then the

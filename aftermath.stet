@@ -9,7 +9,8 @@ import ./tempo { Tempo }
 
 type Count = Int where 0 <= it <= word_intervals
 
-// Times a word's worth of intervals, starting with the one that showed the trouble.
+// Times a word's worth of intervals, starting with the one that showed the trouble. There are fewer
+// if the signal ends first.
 pub type Aftermath { count: Count = 0, micros: Int = 0 } where 0 <= micros <= count * 0xffff_ffff
 
 pub fn Aftermath.new() -> Aftermath { Aftermath {} }
@@ -20,6 +21,11 @@ pub fn Aftermath.push(edit self, interval: u32) {
   }
 }
 
+// Whether the signal ended close to the trouble, and not beyond a wide gap.
+pub fn Aftermath.is_cut_short(self, before: Tempo) -> Bool {
+  @count < word_intervals and before.cells_in(@micros) is some(cells) and cells < word_intervals
+}
+
 // `before` is the tempo when the trouble showed. `lost` is how many reversals too few the swipe had
 // in all, and is negative if it had too many.
 pub fn Aftermath.shows_jerk(self, before: Tempo, lost: Int) -> Bool {
@@ -28,8 +34,8 @@ pub fn Aftermath.shows_jerk(self, before: Tempo, lost: Int) -> Bool {
   cells = before.cells_in(@micros) else return false
 
   // On a sound stripe, each interval is half a cell or a whole one.
-  cells_over = cells - word_intervals
-  cells_under = word_intervals / 2 - cells
+  cells_over = cells - @count
+  cells_under = @count / 2 - cells
 
   // Each lost reversal may explain two cells over, to allow for a speed that has drifted, but none
   // under. A hand never adds reversals, so each added one casts doubt either way.

@@ -203,10 +203,13 @@ fn Decoder.with_hindsight(self, found: Diagnosis) -> Diagnosis {
   }
 
   if found.fault is :too_slow and @could_be_forged() { return @why_no_mark() }
+  if found.fault.is_the_hands { return found }
 
   lost = intervals_after_mark - @count_after_mark
-  if found.fault.is_the_hands or not @aftermath.shows_jerk(@tempo, lost) { return found }
-  Diagnosis { ..found, fault: :unsteady }
+  if @aftermath.shows_jerk(@tempo, lost) { return Diagnosis { ..found, fault: :unsteady } }
+
+  // A wipe's ragged edge and a hand that stops for good both garble the last few intervals.
+  if @aftermath.is_cut_short(@tempo) { Diagnosis { ..found, fault: :cut_short } } else { found }
 }
 
 fn Decoder.began_at_false_mark(self, trouble: Place) -> Bool {

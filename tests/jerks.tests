@@ -30,12 +30,22 @@ fn Guest.damaged_card(self, damage: Damage, from: DataCell) -> Card {
   card
 }
 
+// Gives one reader the same signal twice, and returns its second verdict.
+fn when_repeated(intervals: [u32]) -> Text {
+  var reader = Reader.new()
+  _ = reader.swipe(intervals)
+  "{reader.swipe(intervals)}"
+}
+
 // Swipes a card one way, the other way and the first way again, and returns the last verdict.
 fn when_turned_twice(card: Card, hand: Hand) -> Text {
   turned = Hand { ..hand, direction: if hand.direction is :forward { :backward } else { :forward } }
   var reader = Reader.new()
   _ = reader.swipe(swipe(card, hand))
-  _ = reader.swipe(swipe(card, turned))
+  if reader.swipe(swipe(card, turned)).advice() == "Swipe again, more slowly." {
+    _ = reader.swipe(swipe(card, Hand { ..turned, speeds: [900] }))
+  }
+
   "{reader.swipe(swipe(card, hand))}"
 }
 
@@ -57,4 +67,9 @@ test "a steady hand finds a damaged card worn, however little of the stripe foll
     erase_as_met(edit card, guest.direction, edge, 415)
     expect when_turned_twice(card, guest.hand()).starts_with("worn")
   }
+}
+
+test "a hand that falters and then stops for good doesn't get a good card called worn" {
+  intervals = swipe(Card.new("Room 412"), Hand { speeds: [200], mishap: :lift(200) }) + [1500]
+  expect when_repeated(intervals) == "unsure: the signal ended early at slot 21, going forward"
 }

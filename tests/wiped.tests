@@ -150,3 +150,11 @@ test "a speed outside the range is still blamed when no mark is found" {
   expect fault_of(flawed, Hand { speeds: [22] }) == :too_slow
   expect fault_of(Card.new("Room 504"), Hand { speeds: [21, 1] }) == :too_slow
 }
+
+test "a flip that makes seven ones in a row can pass for a margin at twice the speed" {
+  var card = Card.new("")
+  card.erase(0, 60)
+  card.flip(372)
+  expect fault_of(card, Hand { speeds: [1000] }) == :no_mark
+  expect fault_of(card, Hand { speeds: [1100] }) == :too_fast
+}
