@@ -73,3 +73,10 @@ test "a hand that falters and then stops for good doesn't get a good card called
   intervals = swipe(Card.new("Room 412"), Hand { speeds: [200], mishap: :lift(200) }) + [1500]
   expect when_repeated(intervals) == "unsure: the signal ended early at slot 21, going forward"
 }
+
+test "a half-wiped card is found worn by a hand that slows as the card leaves" {
+  var card = Card.new("Room 412")
+  card.erase(200, 415)
+  expect when_turned_twice(card, Hand { speeds: [100, 1200, 100] })
+    == "worn: the signal ended early at slot 21, going forward"
+}
