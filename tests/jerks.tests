@@ -1,10 +1,11 @@
 // Checks that a swipe is said to have jerked when the hand did, and not for the card's damage.
 
 import keycard { Direction, Reader }
-import keycard/simulator { Card, Hand, swipe }
+import keycard/simulator { Card, Hand, Speed, swipe }
 import ./cards { Letters, card_of, erase_as_met, fade_as_met, met }
 
 type SpeedWellInRange = Int where 30 <= it <= 1800
+type SpeedInRange = Int where 25 <= it <= 2000
 type Width = Int where 1 <= it <= 12
 
 // This counts from the end of the card that goes in first.
@@ -79,4 +80,18 @@ test "a half-wiped card is found worn by a hand that slows as the card leaves" {
   card.erase(200, 415)
   expect when_turned_twice(card, Hand { speeds: [100, 1200, 100] })
     == "worn: the signal ended early at slot 21, going forward"
+}
+
+test "a wiped start is blamed on no hand for what it does in the far margin" (
+  guest: Guest,
+  depth: DataCell,
+  last_speed: SpeedInRange,
+) {
+  var card = card_of(guest.letters), reader = Reader.new()
+  erase_as_met(edit card, guest.direction, 0, depth)
+
+  // The last of these 13 stretches is the far margin.
+  speeds = List<Speed>.filled(13, guest.speed) + [last_speed]
+  verdict = reader.swipe(swipe(card, Hand { direction: guest.direction, speeds }))
+  expect "{verdict}".starts_with("unsure: the start of the data wasn't found")
 }
