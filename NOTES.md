@@ -41,6 +41,7 @@
 - Nor is a swipe called too slow if it ends in a whole margin at a higher speed, and was never seen
   to change speed, since wipes can forge that. It's unsure, with no start found. So is a real crawl
   that does all of its speeding up inside a wide wipe.
+- A missed mark isn't blamed on a hand that brakes or lurches in the far margin.
 - A swipe that began at a false mark has no place. It's unsure, with no start found, unless the hand
   was at fault at that mark or where the data failed.
 - A sudden stop or yank is blamed on the hand if lost or added reversals can't explain it.

@@ -4,8 +4,9 @@
 // ones, which look too fast, or evenly spaced wipes, which look too slow. So the hand's speed is
 // only blamed if no steady swipe inside the range could have given the signal.
 
+import ./code { word_intervals }
 import ./diagnosis { Diagnosis, Fault }
-import ./layout { stripe_cells, zeros_to_lock }
+import ./layout { margin_cells, stripe_cells, zeros_to_lock }
 import ./tempo { Tempo, longest_half_micros, shortest_half_micros }
 
 // The data has at most six ones in a row, which is this many intervals.
@@ -64,7 +65,7 @@ pub fn Stumbles.diagnosis(self, count: Size) -> Diagnosis {
     none if count < zeros_to_lock => :no_signal
     some(:too_fast) if @was_too_fast => :too_fast
     some(:too_slow) if @could_be_too_slow() => :too_slow
-    some(:unsteady) => :unsteady
+    some(:unsteady) if not @was_far_margin(count) => :unsteady
 
     // A swipe can be so fast that pulses are lost unevenly, and no run shows its speed.
     _ if count > most_halves and not @has_whole_cell => :too_fast
@@ -72,6 +73,12 @@ pub fn Stumbles.diagnosis(self, count: Size) -> Diagnosis {
   }
 
   Diagnosis { fault, place: none, interval: if @fault is none { count } else { @interval } }
+}
+
+// Whether the first run came too late to be the opening margin. A hand often brakes as the card
+// leaves, and that can't be why the mark was missed.
+fn Stumbles.was_far_margin(self, count: Size) -> Bool {
+  @interval >= margin_cells + word_intervals and @interval > count / 2
 }
 
 // This is false of every steady swipe inside the range, whatever has been wiped.
