@@ -95,3 +95,14 @@ test "a wiped start is blamed on no hand for what it does in the far margin" (
   verdict = reader.swipe(swipe(card, Hand { direction: guest.direction, speeds }))
   expect "{verdict}".starts_with("unsure: the start of the data wasn't found")
 }
+
+test "noise after the stripe turns neither a snag into wear, nor a scratch into a snag" {
+  noise: List<u32> = [5000, 90, 333, 2000, 70, 900, 150, 4000, 60, 1200, 300, 2500, 80, 700]
+  var card = Card.new("Room 412")
+  expect when_repeated(swipe(card, Hand { mishap: :snag(200, 20ms) }) + noise)
+    == "bad swipe: the swipe jerked or stopped at slot 21, going forward"
+
+  card.erase(130, 139)
+  expect when_repeated(swipe(card) + noise)
+    == "worn: reversals are missing at slot 12, going forward"
+}
