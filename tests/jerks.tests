@@ -1,8 +1,10 @@
 // Checks that a swipe is said to have jerked when the hand did, and not for the card's damage.
 
 import keycard { Direction, Reader }
-import keycard/simulator { Card, Hand, Speed, swipe }
+import keycard/simulator { Card, Cell, Hand, Speed, swipe }
 import ./cards { Letters, card_of, erase_as_met, fade_as_met, met }
+
+const jerked = "bad swipe: the swipe jerked or stopped"
 
 type SpeedWellInRange = Int where 30 <= it <= 1800
 type SpeedInRange = Int where 25 <= it <= 2000
@@ -18,6 +20,11 @@ data Guest { letters: Letters, direction: Direction, speed: SpeedWellInRange, se
 
 fn Guest.hand(self) -> Hand {
   Hand { direction: @direction, speeds: [@speed], jitter_percent: 3, seed: @seed }
+}
+
+// The card stops dead for as long as so many cells would take.
+fn Guest.snagging_hand(self, at: Cell, cells: Width) -> Hand {
+  Hand { ..@hand(), mishap: :snag(met(@direction, at), 200ms * cells / @speed) }
 }
 
 fn Guest.damaged_card(self, damage: Damage, from: DataCell) -> Card {
@@ -105,4 +112,18 @@ test "noise after the stripe turns neither a snag into wear, nor a scratch into 
   card.erase(130, 139)
   expect when_repeated(swipe(card) + noise)
     == "worn: reversals are missing at slot 12, going forward"
+}
+
+test "nothing beyond eight cells of the far margin moves the blame" (
+  guest: Guest,
+  damage: Damage,
+  from: DataCell,
+  noise: List<u32>,
+) {
+  snagged = swipe(card_of(guest.letters), guest.snagging_hand(from, 10))
+  damaged = swipe(guest.damaged_card(damage, from), guest.hand())
+  for unseen in 0..=24 {
+    expect when_repeated(snagged[..snagged.size - unseen] + noise).starts_with(jerked)
+    expect when_repeated(damaged[..damaged.size - unseen] + noise).starts_with("worn")
+  }
 }
