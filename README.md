@@ -138,7 +138,7 @@ random swipes of each kind, and fails if a count grows. Its hands have 3% of jit
 | The same, with noise after the stripe | 60 |
 | The same, with a broken first margin and a stray pulse, a snag or a scratch | up to 15 |
 | A damaged card with a sound first mark gets no place | up to 6 |
-| The same, when noise has passed for more of the first margin | 1,833 |
+| The same, when noise has passed for more of the first margin | 1,834 |
 | A good card is called worn, when a wild swipe of up to 5,000 mm a second is repeated exactly | 136 |
 | A snag isn't blamed on the hand, when the card has a scratch further on | 1,202 |
 | A calm hand is blamed for a scratch or a stray pulse | 2 |

@@ -27,7 +27,7 @@ pub fn Aftermath.is_cut_short(self, before: Tempo) -> Bool {
 }
 
 // `before` is the tempo when the trouble showed. `lost` is how many reversals too few the swipe had
-// in all, and is negative if it had too many.
+// between its marks, and is negative if it had too many.
 pub fn Aftermath.shows_jerk(self, before: Tempo, lost: Int) -> Bool {
   require -(1 << 56) <= lost <= 1 << 56
 

@@ -13,8 +13,8 @@ import ./signal { Passage }
 import ./stumbles { Stumbles, most_halves }
 import ./tempo { Beat, Cell, Tempo }
 
-// From the end of the opening mark to the end of the stripe.
-const intervals_after_mark = last_slot * word_intervals + margin_cells
+// From the end of the opening mark to the end of the closing one.
+const intervals_after_mark = last_slot * word_intervals
 
 // A run's first interval isn't counted, so a whole margin has one fewer than the most.
 type Zeros = Int where 0 <= it <= margin_cells
@@ -205,7 +205,7 @@ fn Decoder.with_hindsight(self, found: Diagnosis) -> Diagnosis {
   if found.fault is :too_slow and @could_be_forged() { return @why_no_mark() }
   if found.fault.is_the_hands { return found }
 
-  lost = intervals_after_mark - @count_after_mark
+  lost = intervals_after_mark - (@count_after_mark - @far_end.outside_count)
   if @aftermath.shows_jerk(@tempo, lost) { return Diagnosis { ..found, fault: :unsteady } }
 
   // A wipe's ragged edge and a hand that stops for good both garble the last few intervals.

@@ -50,6 +50,9 @@ pub type FarEnd {
   pace: Pace = :steady,
   // The last mark that had a margin after it, and how it pairs by distance alone.
   closing: (End, Pairing)? = none,
+  // How many of the intervals came after that mark, or a margin's worth if there's none. It stops
+  // at its limit.
+  pub readonly outside_count: u16 = margin_cells,
 }
 
 // `bits` are the last that were read, and `cells` is how many were, with the opening mark's.
@@ -61,7 +64,11 @@ pub fn FarEnd.new(tempo: Tempo, bits: u64, cells: Int) -> FarEnd {
 }
 
 pub fn FarEnd.push(edit self, interval: u32) {
-  if edit @closing is some((end, _)) and end.margin is :whole { end.margin = :nearly_whole }
+  if edit @closing is some((end, _)) {
+    if end.margin is :whole { end.margin = :nearly_whole }
+    @outside_count = @outside_count.saturating_add(1)
+  }
+
   @measure(interval)
   @read(interval)
   @look_for_mark()
@@ -123,14 +130,18 @@ fn FarEnd.look_for_mark(edit self) {
   zeros = Int(@bits.trailing_zeros())
   if @is_short or not (zeros_to_lock <= zeros <= margin_cells + 1) { return }
   direction = layout.direction_of(u8.wrap(@bits >> zeros)) else return
-  inner = layout.as_written(u8.wrap(@bits >> (zeros + word_bits)), direction)
-  end = End {
-    direction,
-    margin: Margin.of(zeros, true),
-    has_character: code.value_of(inner) is not none,
+  margin = Margin.of(zeros, true)
+
+  // A mark is only measured when it's first seen, since the rest of its margin may be noise.
+  if zeros > zeros_to_lock and edit @closing is some((seen, _)) {
+    seen.margin = margin
+    return
   }
 
+  inner = layout.as_written(u8.wrap(@bits >> (zeros + word_bits)), direction)
+  end = End { direction, margin, has_character: code.value_of(inner) is not none }
   @closing = (end, @pairing(Int(@half_cells) / 2 - zeros))
+  @outside_count = u16(zeros)
 }
 
 // `span` is the cells from the start of the opening mark to the end of the closing one.

@@ -28,7 +28,7 @@ table Excuse                | limit: Int {
 table Margin | limit: Int {
   whole      | 2
   short      | 6
-  long       | 1833
+  long       | 1834
 }
 
 fn main() -> u8 {

@@ -219,3 +219,9 @@ test "after a false mark, the hand is blamed if it was at fault where the data f
   for edit interval in intervals[68..] { interval = interval * u32(percent) / 100 }
   expect first_verdict(intervals) == "bad swipe: the swipe was too {fault}"
 }
+
+test "after a sound mark, damage keeps its place if the far margin's last cell is early" {
+  var intervals = swipe(faded(40, 47), Hand { speeds: [200] })
+  intervals[intervals.size - 1] = 700
+  expect first_verdict(intervals).ends_with("at slot 1, going forward")
+}
