@@ -127,3 +127,8 @@ test "nothing beyond eight cells of the far margin moves the blame" (
     expect when_repeated(damaged[..damaged.size - unseen] + noise).starts_with("worn")
   }
 }
+
+test "a brief snag doesn't get a good card called worn" {
+  hand = Hand { speeds: [40], mishap: :snag(200, 20ms) }
+  expect when_repeated(swipe(Card.new("Room 412"), hand)) == "{jerked} at slot 21, going forward"
+}
