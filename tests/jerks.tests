@@ -8,6 +8,7 @@ const jerked = "bad swipe: the swipe jerked or stopped"
 
 type SpeedWellInRange = Int where 30 <= it <= 1800
 type SpeedInRange = Int where 25 <= it <= 2000
+type Percent = Int where 30 <= it <= 300
 type Width = Int where 1 <= it <= 12
 
 // This counts from the end of the card that goes in first.
@@ -131,4 +132,37 @@ test "nothing beyond eight cells of the far margin moves the blame" (
 test "a brief snag doesn't get a good card called worn" {
   hand = Hand { speeds: [40], mishap: :snag(200, 20ms) }
   expect when_repeated(swipe(Card.new("Room 412"), hand)) == "{jerked} at slot 21, going forward"
+}
+
+test "on a good card, a snag of a cell or more is blamed on the hand" (
+  guest: Guest,
+  at: DataCell,
+  cells: Width,
+) {
+  intervals = swipe(card_of(guest.letters), guest.snagging_hand(at, cells))
+  expect when_repeated(intervals).starts_with(jerked)
+}
+
+test "on a good card, a sudden change of speed is read or blamed on the hand" (
+  guest: Guest,
+  from: DataCell,
+  percent: Percent,
+) {
+  var intervals = swipe(card_of(guest.letters), guest.hand())
+  for edit interval in intervals[32 + (from - 32) * 3 / 2..] {
+    interval = interval * u32(percent) / 100
+  }
+
+  expect when_repeated(intervals).cut(':').0 is "read" | "bad swipe"
+}
+
+test "a scratch isn't taken for a snag because flips have made up the count of reversals" (
+  guest: Guest,
+  from: DataCell,
+) {
+  var card = guest.damaged_card(:scratch(1), from)
+  for cell in from + 2..min(from + 40, 376) {
+    card.flip(met(guest.direction, cell))
+    expect when_repeated(swipe(card, guest.hand())).starts_with("worn")
+  }
 }
