@@ -141,6 +141,8 @@ random swipes of each kind, and fails if a count grows. Its hands have 3% of jit
 | The same, when noise has passed for more of the first margin | 1,834 |
 | A good card is called worn, when a wild swipe of up to 5,000 mm a second is repeated exactly | 136 |
 | A snag isn't blamed on the hand, when the card has a scratch further on | 1,202 |
+| A sudden change of speed isn't blamed on the hand, on a good card | 134 |
+| A calm hand is blamed for a smear, in which four reversals have moved far | 844 |
 | A calm hand is blamed for a scratch or a stray pulse | 2 |
 
 Two stray pulses that happen to hit one slot also look like wear.

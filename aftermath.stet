@@ -7,23 +7,33 @@
 import ./code { word_intervals }
 import ./tempo { Tempo }
 
-type Count = Int where 0 <= it <= word_intervals
+type Count = u8 where it <= word_intervals
 
 // Times a word's worth of intervals, starting with the one that showed the trouble. There are fewer
 // if the signal ends first.
-pub type Aftermath { count: Count = 0, micros: Int = 0 } where 0 <= micros <= count * 0xffff_ffff
+pub type Aftermath { count: Count = 0, shortest: u32 = u32.max_value(), micros: Int = 0 }
+  where 0 <= micros <= Int(count) * 0xffff_ffff
 
 pub fn Aftermath.new() -> Aftermath { Aftermath {} }
 
 pub fn Aftermath.push(edit self, interval: u32) {
   if @count < word_intervals {
-    self = Aftermath { count: @count + 1, micros: @micros + interval }
+    self = Aftermath {
+      count: @count + 1,
+      shortest: min(@shortest, interval),
+      micros: @micros + interval,
+    }
   }
 }
 
 // Whether the signal ended close to the trouble, and not beyond a wide gap.
 pub fn Aftermath.is_cut_short(self, before: Tempo) -> Bool {
   @count < word_intervals and before.cells_in(@micros) is some(cells) and cells < word_intervals
+}
+
+// Whether two reversals came within a quarter of a cell, which no snag or mild yank makes them do.
+pub fn Aftermath.is_smeared(self, before: Tempo) -> Bool {
+  before.cells_in(2 * Int(@shortest)) == 0
 }
 
 // `before` is the tempo when the trouble showed. `lost` is how many reversals too few the swipe had

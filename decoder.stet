@@ -204,12 +204,19 @@ fn Decoder.with_hindsight(self, found: Diagnosis) -> Diagnosis {
 
   if found.fault is :too_slow and @could_be_forged() { return @why_no_mark() }
   if found.fault.is_the_hands { return found }
-
-  lost = intervals_after_mark - (@count_after_mark - @far_end.outside_count)
-  if @aftermath.shows_jerk(@tempo, lost) { return Diagnosis { ..found, fault: :unsteady } }
+  if @has_jerked() { return Diagnosis { ..found, fault: :unsteady } }
 
   // A wipe's ragged edge and a hand that stops for good both garble the last few intervals.
   if @aftermath.is_cut_short(@tempo) { Diagnosis { ..found, fault: :cut_short } } else { found }
+}
+
+fn Decoder.has_jerked(self) -> Bool {
+  lost = intervals_after_mark - (@count_after_mark - @far_end.outside_count)
+  if @aftermath.shows_jerk(@tempo, lost) { return true }
+
+  // A small jerk doesn't show that plainly. But damage can't change the stripe's length, so if
+  // every reversal arrived and the length seems wrong, it's the hand. A smear can't be measured.
+  lost == 0 and @far_end.is_mistimed and not @aftermath.is_smeared(@tempo)
 }
 
 fn Decoder.began_at_false_mark(self, trouble: Place) -> Bool {

@@ -100,7 +100,8 @@ test "a diagnosis says how far the swipe had got" {
   var intervals = swipe(Card.new(sample), Hand { direction: :backward })
   intervals[100] = 2000
   place = Place { slot: 38, direction: :backward }
-  expect decode(intervals) fails found and found == Diagnosis { fault: :gap, place, interval: 100 }
+  expect decode(intervals) fails found
+    and found == Diagnosis { fault: :unsteady, place, interval: 100 }
 }
 
 test "a swipe that's too fast or too slow is blamed on the hand" {

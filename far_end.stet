@@ -53,6 +53,8 @@ pub type FarEnd {
   // How many of the intervals came after that mark, or a margin's worth if there's none. It stops
   // at its limit.
   pub readonly outside_count: u16 = margin_cells,
+  // Whether the time that gaps took has put that mark a cell or more from where it belongs.
+  pub readonly is_mistimed: Bool = false,
 }
 
 // `bits` are the last that were read, and `cells` is how many were, with the opening mark's.
@@ -60,7 +62,8 @@ pub fn FarEnd.new(tempo: Tempo, bits: u64, cells: Int) -> FarEnd {
   require 0 <= cells <= slot_count * word_bits
 
   cell = tempo.cell_micros()
-  FarEnd { bits, previous: cell, half_cells: u16(2 * cells), tempo, first_cell: cell }
+  half_cells = u16(2 * cells + Int(tempo.is_mid_cell()))
+  FarEnd { bits, previous: cell, half_cells, tempo, first_cell: cell }
 }
 
 pub fn FarEnd.push(edit self, interval: u32) {
@@ -142,6 +145,9 @@ fn FarEnd.look_for_mark(edit self) {
   end = End { direction, margin, has_character: code.value_of(inner) is not none }
   @closing = (end, @pairing(Int(@half_cells) / 2 - zeros))
   @outside_count = u16(zeros)
+
+  half_cells_off = Int(@half_cells) - 2 * (zeros + slot_count * word_bits)
+  @is_mistimed = @guessed_half_cells > 0 and half_cells_off.abs() >= 2
 }
 
 // `span` is the cells from the start of the opening mark to the end of the closing one.

@@ -78,6 +78,9 @@ pub fn Tempo.hand_fault(self) -> Fault? {
   none
 }
 
+// Whether the first half of a one has passed, and its second is awaited.
+pub fn Tempo.is_mid_cell(self) -> Bool { @first_half is not none }
+
 // Gives up on a one whose second half never came.
 pub fn Tempo.forget_half(edit self) { @first_half = none }
 

@@ -50,6 +50,8 @@ fn main() -> u8 {
       (edit rng) => wears_good_card(edit rng),
     ),
     check("a snag isn't blamed, on a scratched card", 1202, (edit rng) => excuses_snag(edit rng)),
+    check("a sudden change of speed isn't blamed", 134, (edit rng) => excuses_lurch(edit rng)),
+    check("a calm hand is blamed for a smear", 844, (edit rng) => blames_smear(edit rng)),
     check("a crawl isn't blamed, on a faded card", 0, (edit rng) => excuses_crawl(edit rng)),
     check("a calm hand is blamed for damage or noise", 2, (edit rng) => blames_calm_hand(edit rng)),
   ])
@@ -129,6 +131,29 @@ fn excuses_snag(edit rng: Rng) -> Bool {
   hand.mishap = :snag(met(hand.direction, 40 + rng.below(200)), 1ms * (2 + rng.below(30)))
   erase(edit card, hand.direction, 250, 251 + rng.below(8))
   failure_of(swipe(card, hand)) is some(failure) and not failure.fault.is_the_hands
+}
+
+// On a good card, every interval from some point in the data takes 30% to 300% of its time.
+fn excuses_lurch(edit rng: Rng) -> Bool {
+  card = random_card(edit rng)
+  var intervals = swipe(card, calm_hand(edit rng))
+  percent = u32(30 + rng.below(271))
+  for edit interval in intervals[44 + rng.below(504)..] { interval = interval * percent / 100 }
+  failure_of(intervals) is some(failure) and not failure.fault.is_the_hands
+}
+
+// Four reversals in a slot's worth of stripe have each moved far toward a neighbor.
+fn blames_smear(edit rng: Rng) -> Bool {
+  card = random_card(edit rng)
+  var intervals = swipe(card, calm_hand(edit rng))
+  from = 44 + rng.below(492)
+  for at in from..from + 12 by 3 {
+    both = intervals[at] + intervals[at + 1]
+    intervals[at] = both * u32(10 + rng.below(81)) / 100
+    intervals[at + 1] = both - intervals[at]
+  }
+
+  failure_of(intervals) is some(failure) and failure.fault.is_the_hands
 }
 
 // The card has faded over its first mark, and the whole swipe is too slow.

@@ -148,6 +148,8 @@ test "on a good card, a sudden change of speed is read or blamed on the hand" (
   from: DataCell,
   percent: Percent,
 ) {
+  // A milder one may leave the stripe's length looking right. test/limits.stet counts those.
+  if 60 < percent < 85 or 125 < percent < 170 { return }
   var intervals = swipe(card_of(guest.letters), guest.hand())
   for edit interval in intervals[32 + (from - 32) * 3 / 2..] {
     interval = interval * u32(percent) / 100
