@@ -6,6 +6,14 @@
   very signal that a sound first mark or a slow hand would. Closing them all would mean giving no
   place, and not blaming the speed, whenever the far end can't confirm the first mark. A half-wiped
   card could then never be called worn.
+- **Are the fumbles that look like wear acceptable?** README.md lists them. The likeliest is a guest
+  who snags and then lifts the card out, twice in one slot. They could be made rarer by asking for a
+  third swipe, or one from each end, which would slow down every real replacement.
+- **Should a snag at the first mark be blamed on the hand?** The rule on sudden stops below says so,
+  but the reader only counts reversals after a mark. So it's unsure, with no start found. The rule
+  is also broken by the smallest snags and lurches, and by a brief snag in the closing mark.
+- **Should rule 7 cover flipped bits too?** Seven ones in a row can get a swipe called too fast
+  (README.md). The advice to slow down gets past that.
 - **How many swipes are "repeated", and how near is "the same place"?** Two, in the same slot, which
   is 1.6 mm of stripe. They needn't be in a row, or in the same direction.
 - **What about a card that never shows a mark,** such as one that a magnet has wiped all over? It
@@ -13,7 +21,7 @@
   up.
 - **Is a signal that twice ends early in the same slot wear?** Only if some swipe has also found no
   mark, as a half-wiped card does from its other end. Otherwise it may be a guest who lifts the card
-  out at the same point.
+  out at the same point. Any swipe with no mark counts, even a fumbled one of a good card.
 - **What if the signal can't settle which mark is real?** The first is believed, unless the far end
   looks at least as sound and contradicts it. Where the same signal could come from a sound first
   mark or from a worn one with a sound far end, it gets no place, since rule 8 matters more than

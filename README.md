@@ -63,7 +63,8 @@ first mark can still get a wrong place in these cases:
 
 The other way round, a sound first mark may give no place, which costs another swipe. A fade that's
 cut off after data that looks like a mark can pass for the far end. And if noise has passed for more
-of the first margin, a distance that can't be measured counts against the mark.
+of the first margin, a distance that can't be measured counts against the mark. A card that's
+pushed in and pulled back out shows its one mark both ways round, and usually gets no place either.
 
 ## Wipes that look like a bad speed
 A swipe that's perfectly steady, free of noise and inside the range isn't called too fast, whatever
@@ -73,6 +74,18 @@ that's lifted out.
 
 Jitter can't be told from a change of speed. With 3% of it, a swipe can be blamed if it's below 30
 or above 1,800 mm a second, and a row of wipes can get one called too slow between those too.
+
+Added reversals aren't covered. If no mark is found, a flipped bit that makes seven ones in a row
+can get a swipe above 1,000 mm a second called too fast.
+
+## Fumbles that look like wear
+A good card can be called worn if two swipes go wrong in the same slot, in any of these ways:
+- A stray pulse hits that slot.
+- The card snags there, and is then lifted out early, or noise or damage hides its closing mark.
+- The card snags for less than a cell's time, or briefly in the closing mark.
+- The hand lurches, mildly or so wildly that reversals are lost.
+- The card is lifted out there. If that's the later swipe, some swipe must also have found no start.
+  A good card has none if it's lifted out before its first mark, snags at it, or is pulled back.
 
 ## The stripe
 A cell is 0.2 mm long and ends with a reversal, and another in its middle makes it a one. There are
@@ -95,7 +108,8 @@ For any intervals:
   spell.
 - A reader calls a card worn only if an earlier swipe, since it was last read, failed in the same
   slot, and neither was blamed on the hand. Two such swipes are always enough, unless the second
-  just ended early (NOTES.md).
+  just ended early (NOTES.md). Blaming the hand is only tested, so it isn't proved that a worn card
+  is ever called worn, or that a good one never is.
 - No intervals can make a `Reader` allocate, loop forever, index out of range or overflow, short of
   2^56 of them in one swipe.
 
@@ -115,8 +129,9 @@ added, and any signal at all may follow.
   given, it's that slot and the real direction. It's only tested that a place is given.
 - One wrong character that passes its own check is placed in its slot, from either end.
 - Once a swipe has smoothly passed a sound mark, any place has the real direction, whatever happens
-  next. It's not in a sound word that was passed smoothly, unless all 44 words go on to pass their
-  own checks, and the final check or the padding is wrong.
+  next.
+- After a sound first mark, a sound word that was passed smoothly is never given as the place,
+  except by the checks on the whole card, which are the final check and the padding.
 
 ## What's only tested
 - Swipes that aren't that smooth. Clean cards are read from 25 to 2,000 mm a second with up to 4% of
@@ -144,5 +159,3 @@ random swipes of each kind, and fails if a count grows. Its hands have 3% of jit
 | A sudden change of speed isn't blamed on the hand, on a good card | 134 |
 | A calm hand is blamed for a smear, in which four reversals have moved far | 844 |
 | A calm hand is blamed for a scratch or a stray pulse | 2 |
-
-Two stray pulses that happen to hit one slot also look like wear.
