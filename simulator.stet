@@ -62,6 +62,14 @@ pub fn Card.erase(edit self, first: Cell, last: Cell) {
   })
 }
 
+// Moves reversals in a row, starting with the one that begins a cell. Each shift is in cells, and
+// is negative toward slot 0's end of the stripe.
+pub fn Card.smear(edit self, first: Cell, shifts: [F64]) {
+  from = @reversals.partition_point(place => place < F64(first))
+  for at, shift in shifts.first_items(@reversals.size - from) { @reversals[from + at] += shift }
+  @reversals.sort()
+}
+
 // Something that happens to one swipe, as a cell passes the head. The card is lifted
 // out of the reader, it snags and stops dead for a while, or the reader picks up a stray pulse.
 pub type Mishap = lift(Cell) | snag(Cell, Duration) | spike(Cell)

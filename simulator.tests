@@ -38,6 +38,12 @@ test "an erased run is one long interval" {
   expect swipe(card, Hand { speeds: [200] })[..4] == [1000, 1000, 3000, 1000]
 }
 
+test "a smear moves reversals, and leaves the stripe's length alone" {
+  var card = Card.new("")
+  card.smear(2, [-0.2, 0.1])
+  expect swipe(card, Hand { speeds: [200] })[..5] == [1000, 800, 1300, 900, 1000]
+}
+
 test "each mishap, worked by hand" {
   card = Card.new("")
   steady = Hand { speeds: [200] }
