@@ -50,8 +50,10 @@ fn main() -> u8 {
       (edit rng) => wears_good_card(edit rng),
     ),
     check("a snag isn't blamed, on a scratched card", 1202, (edit rng) => excuses_snag(edit rng)),
+    check("a one-cell snag isn't blamed", 0, (edit rng) => excuses_brief_snag(edit rng)),
     check("a sudden change of speed isn't blamed", 134, (edit rng) => excuses_lurch(edit rng)),
-    check("a calm hand is blamed for a smear", 844, (edit rng) => blames_smear(edit rng)),
+    check("a calm hand is blamed for a deep smear", 200, (edit rng) => blames_deep_smear(edit rng)),
+    check("a calm hand is blamed for a long smear", 200, (edit rng) => blames_long_smear(edit rng)),
     check("a crawl isn't blamed, on a faded card", 0, (edit rng) => excuses_crawl(edit rng)),
     check("a calm hand is blamed for damage or noise", 2, (edit rng) => blames_calm_hand(edit rng)),
   ])
@@ -133,6 +135,14 @@ fn excuses_snag(edit rng: Rng) -> Bool {
   failure_of(swipe(card, hand)) is some(failure) and not failure.fault.is_the_hands
 }
 
+// A good card stops dead in its data for as long as one cell would take there, and goes through.
+fn excuses_brief_snag(edit rng: Rng) -> Bool {
+  var hand = calm_hand(edit rng)
+  cell = 40 + rng.below(336)
+  hand.mishap = :snag(met(hand.direction, cell), 200ms / speed_at(hand, cell))
+  failure_of(swipe(random_card(edit rng), hand)) is some(failure) and not failure.fault.is_the_hands
+}
+
 // On a good card, every interval from some point in the data takes 30% to 300% of its time.
 fn excuses_lurch(edit rng: Rng) -> Bool {
   card = random_card(edit rng)
@@ -143,7 +153,7 @@ fn excuses_lurch(edit rng: Rng) -> Bool {
 }
 
 // Four reversals in a slot's worth of stripe have each moved far toward a neighbor.
-fn blames_smear(edit rng: Rng) -> Bool {
+fn blames_deep_smear(edit rng: Rng) -> Bool {
   card = random_card(edit rng)
   var intervals = swipe(card, calm_hand(edit rng))
   from = 44 + rng.below(492)
@@ -154,6 +164,14 @@ fn blames_smear(edit rng: Rng) -> Bool {
   }
 
   failure_of(intervals) is some(failure) and failure.fault.is_the_hands
+}
+
+// Twenty reversals in a row have each moved by up to a fifth of a cell.
+fn blames_long_smear(edit rng: Rng) -> Bool {
+  var card = random_card(edit rng), shifts = List<F64>()
+  for _ in 0..20 { shifts.push(0.4 * rng.float() - 0.2) }
+  card.smear(40 + rng.below(322), shifts)
+  failure_of(swipe(card, calm_hand(edit rng))) is some(failure) and failure.fault.is_the_hands
 }
 
 // The card has faded over its first mark, and the whole swipe is too slow.
@@ -211,6 +229,12 @@ fn random_speeds(edit rng: Rng, count: Size, lowest: Speed, highest: Speed) -> L
 // The cells below count from the end of the card that goes in first.
 fn met(direction: Direction, cell: Cell) -> Cell {
   if direction is :forward { cell } else { 415 - cell }
+}
+
+fn speed_at(hand: Hand, cell: Cell) -> Int {
+  along = cell * (hand.speeds.size - 1)
+  (from, to) = (hand.speeds[along / 416], hand.speeds[along.ceil_div(416)])
+  (from * from + (to * to - from * from) * (along % 416) / 416).isqrt()
 }
 
 fn erase(edit card: Card, direction: Direction, first: Cell, last: Cell) {

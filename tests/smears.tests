@@ -1,8 +1,14 @@
 // Swipes cards whose reversals have moved. A smear returns on every swipe, so a card is never
 // replaced if the hand is blamed for it.
 
-import keycard { Reader }
+import keycard { Direction, Reader }
 import keycard/simulator { Card, Hand, swipe }
+import ./cards { Letters, card_of }
+
+// A smear can make the speed seem to be up to a quarter more or less than it is.
+type SpeedWellInRange = Int where 35 <= it <= 1400
+type Percent = Int where -20 <= it <= 20
+type DataCell = Int where 41 <= it < 364
 
 fn twice(card: Card, hand: Hand) -> List<Text> {
   var reader = Reader.new()
@@ -25,4 +31,19 @@ test "a reversal that has moved toward slot 43 gets the card found worn" {
     "unsure: a reversal is out of place at slot 21, going backward",
     "worn: a reversal is out of place at slot 21, going backward",
   ]
+}
+
+test "with any one reversal moved, two steady swipes read the card or find it worn" (
+  letters: Letters,
+  direction: Direction,
+  speed: SpeedWellInRange,
+  from: DataCell,
+  percent: Percent,
+) {
+  // Any eight cells have some reversals that are between cells, and some that are in the middle.
+  for count in 0..12 {
+    var card = card_of(letters)
+    card.smear(from, List.filled(count, 0.0) + [F64(percent) / 100.0])
+    expect twice(card, Hand { direction, speeds: [speed] })[1].cut(':').0 is "read" | "worn"
+  }
 }
