@@ -52,7 +52,10 @@
 - A missed mark isn't blamed on a hand that brakes or lurches in the far margin.
 - A swipe that began at a false mark has no place. It's unsure, with no start found, unless the hand
   was at fault at that mark or where the data failed.
-- A sudden stop or yank is blamed on the hand if lost or added reversals can't explain it.
+- A sudden stop or yank is blamed on the hand if lost, added or moved reversals can't explain it.
+  That takes in any snag of a cell or more in the data of a good card that goes through.
+- Where timing can't tell a smear from a lurch, the hand isn't blamed, since a smear returns on every
+  swipe. A calm hand is blamed for either of README.md's smears in at most 2 swipes in 100.
 - If the signal ends within about a slot of the trouble, and the hand isn't to blame, the fault is
   that it ended early. That may be a wipe's ragged edge, or a hand that stopped for good.
 - A diagnosis gives the first trouble that the swipe met in the data. So a wide scuff fails at a

@@ -78,12 +78,19 @@ or above 1,800 mm a second, and a row of wipes can get one called too slow betwe
 Added reversals aren't covered. If no mark is found, a flipped bit that makes seven ones in a row
 can get a swipe above 1,000 mm a second called too fast.
 
+## Smears
+A smear moves reversals, and can give every sign of a jerk. So if none is lost or added, the hand is
+only said to have jerked if the word with the trouble and its two neighbors differ in time by over a
+fifth, or the trouble was one long interval with no short one to make up for it. A brief or mild
+lurch does neither, and is taken for a smear. A smear can still get a swipe called too fast or too
+slow if it's within about a quarter of that limit.
+
 ## Fumbles that look like wear
 A good card can be called worn if two swipes go wrong in the same slot, in any of these ways:
 - A stray pulse hits that slot.
 - The card snags there, and is then lifted out early, or noise or damage hides its closing mark.
 - The card snags for less than a cell's time, or briefly in the closing mark.
-- The hand lurches, mildly or so wildly that reversals are lost.
+- The hand lurches briefly, mildly or so wildly that reversals are lost.
 - The card is lifted out there. If that's the later swipe, some swipe must also have found no start.
   A good card has none if it's lifted out before its first mark, snags at it, or is pulled back.
 
@@ -156,6 +163,8 @@ random swipes of each kind, and fails if a count grows. Its hands have 3% of jit
 | The same, when noise has passed for more of the first margin | 1,834 |
 | A good card is called worn, when a wild swipe of up to 5,000 mm a second is repeated exactly | 136 |
 | A snag isn't blamed on the hand, when the card has a scratch further on | 1,202 |
+| A snag of one cell in the data isn't blamed on the hand, on a good card | 0 |
 | A sudden change of speed isn't blamed on the hand, on a good card | 134 |
-| A calm hand is blamed for a smear, in which four reversals have moved far | 844 |
+| A calm hand is blamed for a smear, in which four reversals have moved far | 71 |
+| The same, when twenty in a row have each moved by up to a fifth of a cell | 122 |
 | A calm hand is blamed for a scratch or a stray pulse | 2 |

@@ -4,15 +4,19 @@
 // only change when the reversals come, and not how many there are, and every stripe has the same
 // number. So if the time after the trouble is wrong, and the count can't explain it, it's the hand.
 
-import ./code { word_intervals }
+import ./code { word_bits, word_intervals }
 import ./tempo { Tempo }
 
 type Count = u8 where it <= word_intervals
 
 // Times a word's worth of intervals, starting with the one that showed the trouble. There are fewer
 // if the signal ends first.
-pub type Aftermath { count: Count = 0, shortest: u32 = u32.max_value(), micros: Int = 0 }
-  where 0 <= micros <= Int(count) * 0xffff_ffff
+pub type Aftermath {
+  count: Count = 0,
+  first: u32 = 0,
+  shortest: u32 = u32.max_value(),
+  micros: Int = 0,
+} where 0 <= micros <= Int(count) * 0xffff_ffff
 
 pub fn Aftermath.new() -> Aftermath { Aftermath {} }
 
@@ -20,6 +24,7 @@ pub fn Aftermath.push(edit self, interval: u32) {
   if @count < word_intervals {
     self = Aftermath {
       count: @count + 1,
+      first: if @count == 0 { interval } else { @first },
       shortest: min(@shortest, interval),
       micros: @micros + interval,
     }
@@ -36,10 +41,17 @@ pub fn Aftermath.is_smeared(self, before: Tempo) -> Bool {
   before.cells_in(2 * Int(@shortest)) == 0
 }
 
+// Whether the trouble was an interval of over 4/3 of a cell, and none after it is under 3/8. A snag
+// only adds time, while a smear takes from one interval what it gives to another.
+pub fn Aftermath.looks_snagged(self, word_micros: u32) -> Bool {
+  3 * word_bits * Int(@first) > 4 * Int(word_micros)
+    and 8 * word_bits * Int(@shortest) > 3 * Int(word_micros)
+}
+
 // `before` is the tempo when the trouble showed. `lost` is how many reversals too few the swipe had
 // between its marks, and is negative if it had too many.
 pub fn Aftermath.shows_jerk(self, before: Tempo, lost: Int) -> Bool {
-  require -(1 << 56) <= lost <= 1 << 56
+  require -(1 << 57) <= lost <= 1 << 57
 
   cells = before.cells_in(@micros) else return false
 

@@ -12,16 +12,18 @@ import ./layout {
 import ./signal { Passage }
 import ./stumbles { Stumbles, most_halves }
 import ./tempo { Beat, Cell, Tempo }
+import ./word_times { WordTimes }
 
-// From the end of the opening mark to the end of the closing one.
-const intervals_after_mark = last_slot * word_intervals
+// From the start of the opening mark to the end of the closing one.
+const data_intervals = slot_count * word_intervals
 
 // A run's first interval isn't counted, so a whole margin has one fewer than the most.
 type Zeros = Int where 0 <= it <= margin_cells
 type BitCount = u8 where it < word_bits
 
 // The phases of a swipe, in order. Trouble before the data isn't a failure, since a hand is still
-// settling then, so the first two start over. In the data, the first trouble ends the swipe.
+// settling then, so the first two start over. In the data, the first trouble ends the swipe, and
+// `failed` has what was seen there, whoever is to blame.
 type Phase = margin(Zeros) | opening_mark | reading(Place) | complete(Direction) | failed(Diagnosis)
 
 pub type Decoder {
@@ -34,9 +36,10 @@ pub type Decoder {
   // In the stripe's order, whichever way it's moving.
   pub readonly words: Words = [0; slot_count],
   interval_count: Size = 0,
-  // The same, from the end of the opening mark.
-  count_after_mark: Size = 0,
+  // How many of those came before the opening mark.
+  count_before_mark: Size = 0,
   aftermath: Aftermath = Aftermath.new(),
+  word_times: WordTimes = WordTimes.new(0),
   stumbles: Stumbles = Stumbles.new(),
   opening_margin: Margin = :partial,
   // This is started afresh when the data fails.
@@ -47,17 +50,14 @@ pub fn Decoder.new() -> Decoder { Decoder {} }
 
 pub fn Decoder.push(edit self, interval: u32) {
   match @phase {
-    :reading(place) => {
-      @count_after_mark += 1
-      @read_data(interval, place)
-    }
+    :reading(place) => @read_data(interval, place)
     :margin(zeros) => @read_margin(interval, zeros)
     :opening_mark => @read_opening_mark(interval)
     :failed(_) => @follow_failure(interval)
     :complete(_) => {}
   }
 
-  if @phase is :failed(_) { @aftermath.push(interval) }
+  if @phase is :failed(seen) and seen.place is some(place) { @time_trouble(interval, place) }
   @interval_count += 1
 }
 
@@ -75,7 +75,7 @@ pub fn Decoder.finish(self) -> CardText fails Diagnosis {
   match @phase {
     :margin(_) | :opening_mark => fail @why_no_mark()
     :reading(place) => fail @diagnose(@tempo.hand_fault() else :cut_short, place)
-    :failed(found) => fail @with_hindsight(found)
+    :failed(seen) => fail @with_hindsight(seen)
     :complete(direction) => layout.read(@words) catch flaw {
       fail match flaw {
         :bad_character(slot) => @diagnose(:bad_character, Place { slot, direction })
@@ -86,9 +86,16 @@ pub fn Decoder.finish(self) -> CardText fails Diagnosis {
 }
 
 fn Decoder.follow_failure(edit self, interval: u32) {
-  @count_after_mark += 1
   @stumbles.push(interval)
   @far_end.push(interval)
+}
+
+// Takes the interval that showed the trouble, and each one after it.
+fn Decoder.time_trouble(edit self, interval: u32, trouble: Place) {
+  slots = slots_before(trouble)
+  since_sound_word = @interval_count - @count_before_mark - slots * word_intervals
+  @word_times.follow(interval, since_sound_word, slots == last_slot)
+  @aftermath.push(interval)
 }
 
 fn Decoder.read_margin(edit self, interval: u32, zeros: Zeros) {
@@ -99,6 +106,8 @@ fn Decoder.read_margin(edit self, interval: u32, zeros: Zeros) {
     // Any sooner, this could be a zero after too long a guess at the cell.
     :half if zeros >= zeros_to_lock => {
       @opening_margin = Margin.of(zeros + 1, @interval_count == zeros + 1)
+      @count_before_mark = @interval_count
+      @word_times = WordTimes.new(interval)
       @phase = :opening_mark
     }
     else => @start_over(interval)
@@ -109,19 +118,23 @@ inline fn Decoder.read_opening_mark(edit self, interval: u32) {
   @stumbles.push(interval)
   beat = @tempo.step(interval)
   if beat is :gap | :off_beat { return @start_over(interval) }
-  word = @collect(beat) else return
+  word = @collect(beat) else return @word_times.push(interval)
   direction = layout.direction_of(word) else return @start_over(interval)
 
   // In case the mark turns out to be false.
   @stumbles = @stumbles_so_far()
-  @keep(word, Place { slot: if direction is :forward { 0 } else { last_slot }, direction })
+  slot = if direction is :forward { 0 } else { last_slot }
+  @keep(word, Place { slot, direction }, interval)
 }
 
 inline fn Decoder.read_data(edit self, interval: u32, place: Place) {
   match @tempo.step(interval) {
     :gap => @break_off(:gap, place, interval)
     :off_beat => @break_off(:off_beat, place, interval)
-    beat => if @collect(beat) is some(word) { @keep(word, place) }
+    beat => {
+      word = @collect(beat) else return @word_times.push(interval)
+      @keep(word, place, interval)
+    }
   }
 }
 
@@ -134,12 +147,13 @@ inline fn Decoder.collect(edit self, beat: Beat) -> u8? {
 }
 
 // Checks and stores a word as it arrived, and moves on to the next slot.
-inline fn Decoder.keep(edit self, arrived: u8, place: Place) {
+inline fn Decoder.keep(edit self, arrived: u8, place: Place, last_interval: u32) {
   Place { slot, direction } = place
   word = layout.as_written(arrived, direction)
   if not layout.fits_slot(word, slot) { return @stop(:bad_character, place, word_bits) }
 
   @words[slot] = word
+  @word_times.end_word(last_interval)
   next = Slot.of(if direction is :forward { slot + 1 } else { slot - 1 })
   @phase = if next is some(s) {
     :reading(Place { slot: s, direction })
@@ -183,7 +197,7 @@ fn Decoder.break_off(edit self, symptom: Fault, place: Place, interval: u32) {
 fn Decoder.stop(edit self, symptom: Fault, place: Place, bits_read: Int) {
   require 0 <= bits_read <= word_bits
 
-  @phase = :failed(@diagnose(@tempo.hand_fault() else symptom, place))
+  @phase = :failed(@diagnose(symptom, place))
   @far_end = FarEnd.new(@tempo, @bits, slots_before(place) * word_bits + bits_read)
 }
 
@@ -191,7 +205,8 @@ fn slots_before(place: Place) -> Slot {
   if place.direction is :forward { place.slot } else { last_slot - place.slot }
 }
 
-fn Decoder.with_hindsight(self, found: Diagnosis) -> Diagnosis {
+fn Decoder.with_hindsight(self, seen: Diagnosis) -> Diagnosis {
+  found = Diagnosis { ..seen, fault: @tempo.hand_fault() else seen.fault }
   if found.place is some(place) and @began_at_false_mark(place) {
     is_the_hands = if found.fault is :too_slow {
       @stumbles.could_be_too_slow()
@@ -203,20 +218,27 @@ fn Decoder.with_hindsight(self, found: Diagnosis) -> Diagnosis {
   }
 
   if found.fault is :too_slow and @could_be_forged() { return @why_no_mark() }
-  if found.fault.is_the_hands { return found }
-  if @has_jerked() { return Diagnosis { ..found, fault: :unsteady } }
+  if found.fault is :too_fast | :too_slow { return found }
+  if @has_jerked() { return Diagnosis { ..seen, fault: :unsteady } }
 
   // A wipe's ragged edge and a hand that stops for good both garble the last few intervals.
-  if @aftermath.is_cut_short(@tempo) { Diagnosis { ..found, fault: :cut_short } } else { found }
+  if @aftermath.is_cut_short(@tempo) { Diagnosis { ..seen, fault: :cut_short } } else { seen }
 }
 
 fn Decoder.has_jerked(self) -> Bool {
-  lost = intervals_after_mark - (@count_after_mark - @far_end.outside_count)
-  if @aftermath.shows_jerk(@tempo, lost) { return true }
+  lost = data_intervals - (@interval_count - @count_before_mark - @far_end.outside_count)
+  if lost == 0 and @could_be_smear() { return false }
+  if @tempo.hand_fault() is some(:unsteady) or @aftermath.shows_jerk(@tempo, lost) { return true }
 
   // A small jerk doesn't show that plainly. But damage can't change the stripe's length, so if
-  // every reversal arrived and the length seems wrong, it's the hand. A smear can't be measured.
+  // every reversal arrived and the length seems wrong, it's the hand. A deep smear spoils that.
   lost == 0 and @far_end.is_mistimed and not @aftermath.is_smeared(@tempo)
+}
+
+// A smear drags the tempo with it, and so can give every sign of a jerk. But it returns on every
+// swipe, and blaming the hand would keep the card in use, so the words' times have to agree.
+fn Decoder.could_be_smear(self) -> Bool {
+  @word_times.steady_micros() is some(micros) and not @aftermath.looks_snagged(micros)
 }
 
 fn Decoder.began_at_false_mark(self, trouble: Place) -> Bool {

@@ -1,23 +1,24 @@
 // Decides whether a card is worn, from the swipes of it that have failed.
 
 import ./diagnosis { Diagnosis }
-import ./layout { slot_count }
+import ./layout { Slot, slot_count }
 
 // Two summaries stand in for the list of failures, so none is ever forgotten for lack of room.
 pub type Wear {
-  has_failed_at: [Bool; slot_count],
+  // A bit for each slot.
+  failed_slots: u64,
   has_missed_mark: Bool,
   pub readonly failures: ProofOnly<List<Diagnosis>>,
 }
   claim every slot in 0..slot_count {
-    @has_failed_at[slot] == any failure in @failures { counts_against(failure, slot) }
+    has_slot(@failed_slots, slot) == any failure in @failures { counts_against(failure, slot) }
   }
   claim @has_missed_mark == any failure in @failures { failure.fault is :no_mark }
 
 pub fn Wear.new() -> Wear {
   claim result.failures.is_empty()
 
-  Wear { has_failed_at: [false; slot_count], has_missed_mark: false, failures: proof_only([]) }
+  Wear { failed_slots: 0, has_missed_mark: false, failures: proof_only([]) }
 }
 
 // Notes a failed swipe, and returns whether it shows that the card is worn.
@@ -29,12 +30,15 @@ pub fn Wear.note(edit self, failure: Diagnosis) -> Bool {
   if failure.fault is :no_mark { @has_missed_mark = true }
   if failure.fault.is_the_hands { return false }
   place = failure.place else return false
-  is_repeat = replace(edit @has_failed_at[place.slot], true)
+  is_repeat = has_slot(@failed_slots, place.slot)
+  @failed_slots |= u64(1) << place.slot
 
   // A card that's lifted out early looks just like one whose far end is wiped, and a guest may lift
   // it at the same point each time. But the wiped one also has no mark to find from its other end.
   is_repeat and (failure.fault is not :cut_short or @has_missed_mark)
 }
+
+fn has_slot(slots: u64, slot: Slot) -> Bool { (slots >> slot) & 1 == 1 }
 
 pub spec fn shows_wear(earlier: [Diagnosis], latest: Diagnosis) -> Bool {
   place = latest.place else return false

@@ -52,8 +52,8 @@ fn main() -> u8 {
     check("a snag isn't blamed, on a scratched card", 1202, (edit rng) => excuses_snag(edit rng)),
     check("a one-cell snag isn't blamed", 0, (edit rng) => excuses_brief_snag(edit rng)),
     check("a sudden change of speed isn't blamed", 134, (edit rng) => excuses_lurch(edit rng)),
-    check("a calm hand is blamed for a deep smear", 200, (edit rng) => blames_deep_smear(edit rng)),
-    check("a calm hand is blamed for a long smear", 200, (edit rng) => blames_long_smear(edit rng)),
+    check("a calm hand is blamed for a deep smear", 71, (edit rng) => blames_deep_smear(edit rng)),
+    check("a calm hand is blamed for a long smear", 122, (edit rng) => blames_long_smear(edit rng)),
     check("a crawl isn't blamed, on a faded card", 0, (edit rng) => excuses_crawl(edit rng)),
     check("a calm hand is blamed for damage or noise", 2, (edit rng) => blames_calm_hand(edit rng)),
   ])
