@@ -1,11 +1,42 @@
 // Checks that a card is only called worn once some swipe of it has gone through.
 
-import keycard { Reader }
-import keycard/simulator { Card, Cell, Hand, swipe }
+import keycard { Direction, Reader }
+import keycard/simulator { Card, Cell, Hand, Mishap, swipe }
+import ./cards { Letters, card_of, erase_as_met, met }
 
 const turn = "Swipe from the other end, all the way through."
 const missing_at_12 = "reversals are missing at slot 12, going forward"
 const no_start = "unsure: the start of the data wasn't found"
+const noise: List<u32> = [5000, 90, 333, 2000, 70, 900, 150, 4000, 60, 1200, 300, 2500, 80, 700]
+
+type CalmSpeed = Int where 250 <= it <= 1500
+type CalmSpeeds = List<CalmSpeed> where 1 <= it.size <= 4
+type SnagMillis = Int where 1 <= it <= 100
+
+// This counts from the end of the card that goes in first.
+type DataCell = Int where 40 <= it < 376
+
+type Stumble = snag(SnagMillis) | spike
+
+data Guest { direction: Direction, speeds: CalmSpeeds, seed: Int }
+
+fn Guest.hand(self) -> Hand {
+  Hand {
+    direction: @direction,
+    speeds: @speeds.map(speed => speed),
+    jitter_percent: 3,
+    seed: @seed,
+  }
+}
+
+fn Guest.stumbling_hand(self, stumble: Stumble, at: Cell) -> Hand {
+  mishap: Mishap = match stumble {
+    :snag(millis) => :snag(met(@direction, at), 1ms * millis)
+    :spike => :spike(met(@direction, at))
+  }
+
+  Hand { ..@hand(), mishap }
+}
 
 // Gives one reader each signal in turn, and returns its verdicts, without their counts of
 // intervals. The advice to turn the card is shown as ", so turn".
@@ -64,4 +95,71 @@ test "a card with a scratched closing mark goes through, since its far margin is
   expect "{first}" == "unsure: reversals are missing at slot 43, going forward"
   expect first.advice() == "Swipe again, the same way."
   expect "{reader.swipe(intervals)}" == "worn: reversals are missing at slot 43, going forward"
+}
+
+test "a good card that's lifted out in its data is never worn, whatever came before the lift" (
+  letters: Letters,
+  guest: Guest,
+  stumble: Stumble,
+  at: DataCell,
+) {
+  card = card_of(letters)
+  for lift in at..376 by 23 {
+    fumble = with_lift(card, guest.stumbling_hand(stumble, at), met(guest.direction, lift))
+    for verdict in verdicts([fumble, fumble, fumble + noise]) {
+      expect verdict.starts_with("bad swipe") or verdict.ends_with("so turn")
+    }
+  }
+}
+
+test "after any trouble, a swipe goes through at the eighth cell beyond a sound mark" {
+  var card = Card.new("Room 412")
+  match each("scratch", "flip", "final check") {
+    "scratch" => card.erase(130, 133)
+    "flip" => card.flip(130)
+
+    // This turns padding into another character.
+    else => for cell in [128, 135] { card.flip(cell) }
+  }
+
+  for cell in 260..416 {
+    for after in [noise[..0], noise[..]] {
+      second = verdicts([swipe(card), lifted(card, cell) + after])[1]
+      if cell < 392 {
+        expect not second.starts_with("worn")
+      } else {
+        expect second.starts_with("worn")
+      }
+    }
+  }
+}
+
+test "whatever has become of the closing mark, it takes the whole far margin to go through" {
+  for last in 376..384 {
+    for first in [200, 375, last] {
+      var card = erased(130, 133)
+      if first == last { card.flip(last) } else { card.erase(first, last) }
+      expect verdicts([swipe(card), lifted(card, 415), swipe(card) + noise])
+        == ["unsure: {missing_at_12}", "unsure: {missing_at_12}, so turn", "worn: {missing_at_12}"]
+    }
+  }
+}
+
+test "a card that's wiped from anywhere in its data to one end is found worn by three calm swipes" (
+  letters: Letters,
+  guest: Guest,
+  from: DataCell,
+) {
+  steady = Hand { ..guest.hand(), speeds: [guest.speeds[0]] }
+  turned = Hand {
+    ..guest.hand(),
+    direction: if guest.direction is :forward { :backward } else { :forward },
+  }
+
+  for edge in [40, 41, 42, 43, 44, from] {
+    var card = card_of(letters)
+    erase_as_met(edit card, guest.direction, edge, 415)
+    found = verdicts([swipe(card, steady), swipe(card, turned), swipe(card, steady)])
+    expect found[1] == no_start and found[2].starts_with("worn")
+  }
 }
