@@ -6,9 +6,6 @@
   very signal that a sound first mark or a slow hand would. Closing them all would mean giving no
   place, and not blaming the speed, whenever the far end can't confirm the first mark. A half-wiped
   card could then never be called worn.
-- **Are the fumbles that look like wear acceptable?** README.md lists them. The likeliest is a guest
-  who snags and then lifts the card out, twice in one slot. They could be made rarer by asking for a
-  third swipe, or one from each end, which would slow down every real replacement.
 - **Should a snag at the first mark be blamed on the hand?** The rule on sudden stops below says so,
   but the reader only counts reversals after a mark. So it's unsure, with no start found. The rule
   is also broken by the smallest snags and lurches, and by a brief snag in the closing mark.
@@ -58,6 +55,12 @@
   swipe. A calm hand is blamed for either of README.md's smears in at most 2 swipes in 100.
 - If the signal ends within about a slot of the trouble, and the hand isn't to blame, the fault is
   that it ended early. That may be a wipe's ragged edge, or a hand that stopped for good.
+- A swipe has *gone through* if it shows the stripe's far end, whatever noise follows, and its fault
+  isn't that it ended early. Any other swipe has *stopped short*. README.md says what shows that end.
+- A swipe that has a place, isn't blamed on the hand and stopped short keeps its fault and its place.
+  It makes the card worn only if one earlier swipe counted against that slot and another found no
+  start. Otherwise it's unsure, and the advice is to swipe from the other end, all the way through.
+  It still counts as the earlier failure for a later swipe that goes through.
 - A diagnosis gives the first trouble that the swipe met in the data. So a wide scuff fails at a
   different edge from each end, and takes a third swipe if the card is turned.
 - Noise or damage in a margin is ignored, unless it's within 16 cells of the opening mark. Then the

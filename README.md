@@ -46,6 +46,21 @@ bench/main.stet times a swipe, at about 3 microseconds. Build one with
 A diagnosis has the `fault`, the `interval` at which it showed, and its `place`, which is a slot and
 a direction. It has no place if the swipe failed before it showed a real mark.
 
+## Going through
+A good card that snags and is lifted out looks like a scratched one with a wiped end. So a diagnosis
+also says whether the swipe `has_stopped_short`. Such a swipe only makes a card worn once an earlier
+one has found no start, and until then the advice is to turn the card.
+
+A swipe has stopped short if its fault is that it ended early, or if it doesn't show the far end.
+That end is a sound mark and then eight cells of margin, or else 28 intervals in a row that are
+alike, which is a whole margin less what a misread mark can take. Until a mark has been found, the
+first 32 intervals don't count toward those 28, since they may be the first margin. So:
+- A card that's lifted out in its closing mark or the seven cells after it has stopped short.
+- Damage can hide the far end, if it breaks the margin and also the mark or the eight cells after
+  it. That card has to be turned before it's called worn.
+- Damage can imitate the far end, if a fade or a row of equal wipes leaves 28 intervals alike, or
+  eight zeros after what looks like a mark. That card can be called worn though it was lifted out.
+
 ## Wear over the first mark
 Faded data can look like a margin and a mark. So a swipe that fails is followed to its end, and has
 no place if the mark there contradicts the first, by its direction or its distance, and its margin
@@ -88,7 +103,8 @@ slow if it's within about a quarter of that limit.
 ## Fumbles that look like wear
 A good card can be called worn if two swipes go wrong in the same slot, in any of these ways:
 - A stray pulse hits that slot.
-- The card snags there, and is then lifted out early, or noise or damage hides its closing mark.
+- The card snags there, and is then lifted out early, or noise or damage hides its closing mark. If
+  the later swipe stopped short, some swipe must also have found no start.
 - The card snags for less than a cell's time, or briefly in the closing mark.
 - The hand lurches briefly, mildly or so wildly that reversals are lost.
 - The card is lifted out there. If that's the later swipe, some swipe must also have found no start.
@@ -115,7 +131,7 @@ For any intervals:
   spell.
 - A reader calls a card worn only if an earlier swipe, since it was last read, failed in the same
   slot, and neither was blamed on the hand. Two such swipes are always enough, unless the second
-  just ended early (NOTES.md). Blaming the hand is only tested, so it isn't proved that a worn card
+  stopped short. Blaming the hand is only tested, so it isn't proved that a worn card
   is ever called worn, or that a good one never is.
 - No intervals can make a `Reader` allocate, loop forever, index out of range or overflow, short of
   2^56 of them in one swipe.

@@ -42,8 +42,8 @@ pub type Decoder {
   word_times: WordTimes = WordTimes.new(0),
   stumbles: Stumbles = Stumbles.new(),
   opening_margin: Margin = :partial,
-  // This is started afresh when the data fails.
-  far_end: FarEnd = FarEnd.new(Tempo.new(0), 0, 0),
+  // This is started afresh when the data fails or is complete.
+  far_end: FarEnd = FarEnd.before_mark(),
 }
 
 pub fn Decoder.new() -> Decoder { Decoder {} }
@@ -54,7 +54,7 @@ pub fn Decoder.push(edit self, interval: u32) {
     :margin(zeros) => @read_margin(interval, zeros)
     :opening_mark => @read_opening_mark(interval)
     :failed(_) => @follow_failure(interval)
-    :complete(_) => {}
+    :complete(_) => @far_end.watch(interval, false)
   }
 
   if @phase is :failed(seen) and seen.place is some(place) { @time_trouble(interval, place) }
@@ -73,16 +73,27 @@ pub fn Decoder.finish(self) -> CardText fails Diagnosis {
   }
 
   match @phase {
-    :margin(_) | :opening_mark => fail @why_no_mark()
-    :reading(place) => fail @diagnose(@tempo.hand_fault() else :cut_short, place)
-    :failed(seen) => fail @with_hindsight(seen)
+    :margin(_) | :opening_mark => fail @conclude(@why_no_mark())
+    :reading(place) => fail @conclude(@diagnose(@tempo.hand_fault() else :cut_short, place))
+    :failed(seen) => fail @conclude(@with_hindsight(seen))
     :complete(direction) => layout.read(@words) catch flaw {
-      fail match flaw {
+      fail @conclude(match flaw {
         :bad_character(slot) => @diagnose(:bad_character, Place { slot, direction })
         :final_check(slot) => @diagnose(:final_check, Place { slot, direction })
-      }
+      })
     }
   }
+}
+
+// Adds how far the swipe went.
+fn Decoder.conclude(self, found: Diagnosis) -> Diagnosis {
+  Diagnosis { ..found, has_stopped_short: found.fault is :cut_short or not @far_end.has_passed }
+}
+
+// A swipe that never finds a mark may still go through, as a half-wiped card's does.
+fn Decoder.follow_search(edit self, interval: u32) {
+  @stumbles.push(interval)
+  @far_end.watch(interval, may_be_first_margin: @interval_count < margin_cells)
 }
 
 fn Decoder.follow_failure(edit self, interval: u32) {
@@ -99,7 +110,7 @@ fn Decoder.time_trouble(edit self, interval: u32, trouble: Place) {
 }
 
 fn Decoder.read_margin(edit self, interval: u32, zeros: Zeros) {
-  @stumbles.push(interval)
+  @follow_search(interval)
   match @tempo.step(interval) {
     :zero => @phase = :margin(min(zeros + 1, margin_cells))
 
@@ -115,7 +126,7 @@ fn Decoder.read_margin(edit self, interval: u32, zeros: Zeros) {
 }
 
 inline fn Decoder.read_opening_mark(edit self, interval: u32) {
-  @stumbles.push(interval)
+  @follow_search(interval)
   beat = @tempo.step(interval)
   if beat is :gap | :off_beat { return @start_over(interval) }
   word = @collect(beat) else return @word_times.push(interval)
@@ -155,10 +166,11 @@ inline fn Decoder.keep(edit self, arrived: u8, place: Place, last_interval: u32)
   @words[slot] = word
   @word_times.end_word(last_interval)
   next = Slot.of(if direction is :forward { slot + 1 } else { slot - 1 })
-  @phase = if next is some(s) {
-    :reading(Place { slot: s, direction })
+  if next is some(s) {
+    @phase = :reading(Place { slot: s, direction })
   } else {
-    :complete(direction)
+    @phase = :complete(direction)
+    @far_end = FarEnd.new(@tempo, @bits, slot_count * word_bits)
   }
 }
 

@@ -17,7 +17,7 @@ pub table Fault | is_the_hands: Bool | description: Str {
 }
 
 // What to tell the guest before the next swipe.
-pub table advice(fault: Fault) -> Str {
+table advice_for(fault: Fault) -> Str {
   :too_fast  => "Swipe again, more slowly."
   :too_slow  => "Swipe again, a little faster."
   :unsteady  => "Swipe again, in one smooth movement."
@@ -30,8 +30,15 @@ pub table advice(fault: Fault) -> Str {
 pub data Place { slot: Slot, direction: Direction }
 
 // `place` is none if the swipe failed before it showed a mark. `interval` is how many intervals had
-// been taken before the trouble showed.
-pub data Diagnosis { fault: Fault, place: Place?, interval: Size }
+// been taken before the trouble showed. A swipe `has_stopped_short` unless it went through, which
+// is to show the stripe's far end and not have ended early.
+pub data Diagnosis { fault: Fault, place: Place?, interval: Size, has_stopped_short: Bool = false }
+
+pub fn advice(failure: Diagnosis) -> Str {
+  // The other end tells a card that was lifted out from one whose far end is wiped.
+  needs_turn = failure.has_stopped_short and failure.place is not none
+  advice_for(if needs_turn and not failure.fault.is_the_hands { :cut_short } else { failure.fault })
+}
 
 pub Diagnosis is Shown {
   fn text(self) -> Text {

@@ -1,4 +1,5 @@
-// Tells whether a failed swipe began at a real mark, by what it shows of the stripe's far end.
+// Tells whether a failed swipe went through, and whether it began at a real mark, by what it shows
+// of the stripe's far end.
 //
 // Once ones have faded into zeros, the data can look like a margin and a mark, in either direction.
 // But the real marks face the same way and span 44 slots. If the two that a swipe shows don't, one
@@ -10,6 +11,10 @@ import ./tempo { Tempo }
 
 // How far off a length may be, if it isn't counted exactly. Fading moves a mark by at least four.
 const slack_cells = 2
+
+// This many intervals that are alike pass for a whole margin. A closing mark that's misread as all
+// ones takes four of the margin's.
+const least_margin = margin_cells - 4
 
 // The zeros outside a mark. A `whole` margin is just as it was written, and reaches the edge of the
 // signal. Noise beyond it, or a hand that's at rest there, leaves it `nearly_whole`.
@@ -38,6 +43,10 @@ pub type FarEnd {
   previous: u32,
   is_short: Bool = false,
   has_first_half: Bool = false,
+  // How many intervals in a row have been alike. After a gap, zeros may be read as ones.
+  alike_count: u8 = 0,
+  // Whether there has been a mark and then eight cells of margin, or a whole margin.
+  pub readonly has_passed: Bool = false,
   // If not, any closing mark came before the trouble.
   has_met_one: Bool = false,
   // How far the swipe has come from the start of its opening mark, and how much of that is a guess
@@ -66,6 +75,9 @@ pub fn FarEnd.new(tempo: Tempo, bits: u64, cells: Int) -> FarEnd {
   FarEnd { bits, previous: cell, half_cells, tempo, first_cell: cell }
 }
 
+// With no cell to go by, the first interval is taken for a half, since a one puts that right.
+pub fn FarEnd.before_mark() -> FarEnd { FarEnd.new(Tempo.new(u32.max_value()), 0, 0) }
+
 pub fn FarEnd.push(edit self, interval: u32) {
   if edit @closing is some((end, _)) {
     if end.margin is :whole { end.margin = :nearly_whole }
@@ -75,6 +87,13 @@ pub fn FarEnd.push(edit self, interval: u32) {
   @measure(interval)
   @read(interval)
   @look_for_mark()
+}
+
+// Takes the place of `push` if the data hasn't failed, when all that matters is `has_passed`.
+pub fn FarEnd.watch(edit self, interval: u32, may_be_first_margin: Bool) {
+  if @has_passed { return }
+  @read(interval)
+  if may_be_first_margin { @alike_count = 0 }
 }
 
 // Whether the far end shows that the swipe didn't begin at a real mark.
@@ -121,18 +140,31 @@ fn FarEnd.read(edit self, interval: u32) {
   time = Int(interval)
   before = Int(replace(edit @previous, interval))
   is_gap = 2 * time > if @is_short { 6 * before } else { 3 * before }
-  if 2 * time > 3 * before { @is_short = false }
-  if 3 * time < 2 * before { @is_short = true }
+  is_longer = 2 * time > 3 * before
+  is_shorter = 3 * time < 2 * before
+  if is_longer { @is_short = false }
+  if is_shorter { @is_short = true }
   if @is_short { @has_met_one = true }
 
   @has_first_half = @is_short and not @has_first_half
   if is_gap { @bits = 0 } else if not @has_first_half { @bits = (@bits <<% 1) | u64(@is_short) }
+
+  @alike_count = if is_longer or is_shorter { 1 } else { @alike_count.saturating_add(1) }
+  if @alike_count >= least_margin or @mark_before_margin() is not none { @has_passed = true }
+}
+
+// If the latest bits are a mark and then enough zeros for a margin, returns which way it faces.
+fn FarEnd.mark_before_margin(self) -> Direction? {
+  claim result is none or zeros_to_lock <= @bits.trailing_zeros() <= margin_cells + 1
+
+  zeros = Int(@bits.trailing_zeros())
+  if @is_short or not (zeros_to_lock <= zeros <= margin_cells + 1) { return none }
+  layout.direction_of(u8.wrap(@bits >> zeros))
 }
 
 fn FarEnd.look_for_mark(edit self) {
+  direction = @mark_before_margin() else return
   zeros = Int(@bits.trailing_zeros())
-  if @is_short or not (zeros_to_lock <= zeros <= margin_cells + 1) { return }
-  direction = layout.direction_of(u8.wrap(@bits >> zeros)) else return
   margin = Margin.of(zeros, true)
 
   // A mark is only measured when it's first seen, since the rest of its margin may be noise.

@@ -26,7 +26,7 @@ pub type Verdict = read(CardText) | bad_swipe(Diagnosis) | unsure(Diagnosis) | w
 pub fn Verdict.advice(self) -> Str {
   match self {
     :read(_) => "The card is good."
-    :bad_swipe(failure) | :unsure(failure) => diagnosis.advice(failure.fault)
+    :bad_swipe(failure) | :unsure(failure) => diagnosis.advice(failure)
     :worn(_) => "Replace the card."
   }
 }

@@ -27,6 +27,7 @@ pub fn Wear.note(edit self, failure: Diagnosis) -> Bool {
   claim result == shows_wear(old @failures, failure)
 
   @failures = proof_only(@failures + [failure])
+  had_missed_mark = @has_missed_mark
   if failure.fault is :no_mark { @has_missed_mark = true }
   if failure.fault.is_the_hands { return false }
   place = failure.place else return false
@@ -35,7 +36,7 @@ pub fn Wear.note(edit self, failure: Diagnosis) -> Bool {
 
   // A card that's lifted out early looks just like one whose far end is wiped, and a guest may lift
   // it at the same point each time. But the wiped one also has no mark to find from its other end.
-  is_repeat and (failure.fault is not :cut_short or @has_missed_mark)
+  is_repeat and (not failure.has_stopped_short or had_missed_mark)
 }
 
 fn has_slot(slots: u64, slot: Slot) -> Bool { (slots >> slot) & 1 == 1 }
@@ -44,7 +45,7 @@ pub spec fn shows_wear(earlier: [Diagnosis], latest: Diagnosis) -> Bool {
   place = latest.place else return false
   counts_against(latest, place.slot)
     and (any failure in earlier { counts_against(failure, place.slot) })
-    and (latest.fault is not :cut_short or any failure in earlier { failure.fault is :no_mark })
+    and (not latest.has_stopped_short or any failure in earlier { failure.fault is :no_mark })
 }
 
 // Whether a swipe failed in this slot, and not plainly because of the hand.

@@ -6,7 +6,7 @@ fn verdicts(failures: [(Fault, Slot?)]) -> List<Bool> {
   var wear = Wear.new()
   failures.map(((fault, slot)) => {
     place = slot.map(at => Place { slot: at, direction: :forward })
-    wear.note(Diagnosis { fault, place, interval: 0 })
+    wear.note(Diagnosis { fault, place, interval: 0, has_stopped_short: fault is :cut_short })
   })
 }
 

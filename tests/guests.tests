@@ -62,6 +62,13 @@ test "an erased patch is found worn at its near edge, by two different hands" (
   card.erase(first_cell(slot), min(first_cell(slot) + width, 414))
   expect reader.swipe(swipe(card, Hand { speeds: [200] })) is :unsure(_)
 
+  // A patch that leaves under 28 cells of margin hides the far end, so the card has to be turned
+  // too.
+  if 415 - (first_cell(slot) + width) < 28 {
+    expect reader.swipe(swipe(card, Hand { direction: :backward })) is :unsure(turned)
+      and turned.fault is :no_mark
+  }
+
   var verdict = reader.swipe(swipe(card, calm(:forward, speeds, seed)))
   if verdict is :bad_swipe(doubt) {
     // The card gets the benefit of the doubt, but only if the hand really was lurching there.

@@ -2,7 +2,7 @@
 
 import keycard { Direction, Reader }
 import keycard/simulator { Card, Cell, Hand, Mishap, swipe }
-import ./cards { Letters, card_of, erase_as_met, met }
+import ./cards { Letters, card_of, erase_as_met, fade, met }
 
 const turn = "Swipe from the other end, all the way through."
 const missing_at_12 = "reversals are missing at slot 12, going forward"
@@ -11,6 +11,7 @@ const noise: List<u32> = [5000, 90, 333, 2000, 70, 900, 150, 4000, 60, 1200, 300
 
 type CalmSpeed = Int where 250 <= it <= 1500
 type CalmSpeeds = List<CalmSpeed> where 1 <= it.size <= 4
+type Percent = Int where -20 <= it <= 20
 type SnagMillis = Int where 1 <= it <= 100
 
 // This counts from the end of the card that goes in first.
@@ -134,12 +135,15 @@ test "after any trouble, a swipe goes through at the eighth cell beyond a sound 
   }
 }
 
-test "whatever has become of the closing mark, it takes the whole far margin to go through" {
+test "whatever has become of the closing mark, it takes 28 cells of margin to go through" {
   for last in 376..384 {
     for first in [200, 375, last] {
       var card = erased(130, 133)
       if first == last { card.flip(last) } else { card.erase(first, last) }
-      expect verdicts([swipe(card), lifted(card, 415), swipe(card) + noise])
+
+      // A flip can leave four zeros of the mark, which pass for margin.
+      lift = if first == last and last == 383 { 407 } else { 411 }
+      expect verdicts([swipe(card), lifted(card, lift), lifted(card, 412) + noise])
         == ["unsure: {missing_at_12}", "unsure: {missing_at_12}, so turn", "worn: {missing_at_12}"]
     }
   }
@@ -162,4 +166,30 @@ test "a card that's wiped from anywhere in its data to one end is found worn by 
     found = verdicts([swipe(card, steady), swipe(card, turned), swipe(card, steady)])
     expect found[1] == no_start and found[2].starts_with("worn")
   }
+}
+
+test "a wipe over the closing mark and into the margin hides the far end, and costs a turn" {
+  card = erased(300, 388)
+  forward = swipe(card)
+  unsure = "unsure: reversals are missing at slot 33, going forward, so turn"
+  expect verdicts([forward, forward, swipe(card, Hand { direction: :backward }), forward])
+    == [unsure, unsure, no_start, "worn: reversals are missing at slot 33, going forward"]
+}
+
+test "a fade of a margin's length passes for the far end" {
+  var card = Card.new("Room 412")
+  fade(edit card, 130, 170)
+  expect verdicts([lifted(card, 260), lifted(card, 260)])[1].starts_with("worn")
+}
+
+test "a smear in the closing mark doesn't hide a whole margin" (shifts: [Percent; 12]) {
+  var card = Card.new("Room 412")
+  card.smear(376, shifts.map(percent => F64(percent) / 100.0))
+  expect not verdicts([swipe(card)])[0].ends_with("so turn")
+}
+
+test "a smeared closing mark that takes two cells of the margin doesn't hide it" {
+  var card = Card.new("Room 412")
+  card.smear(378, [0.08, -0.15, 0.0, 0.0, -0.08, 0.03, -0.06])
+  expect verdicts([swipe(card), swipe(card)])[1].starts_with("worn")
 }
