@@ -193,3 +193,10 @@ test "a smeared closing mark that takes two cells of the margin doesn't hide it"
   card.smear(378, [0.08, -0.15, 0.0, 0.0, -0.08, 0.03, -0.06])
   expect verdicts([swipe(card), swipe(card)])[1].starts_with("worn")
 }
+
+test "a good card that's lifted out three times stays unsure" {
+  card = Card.new("Room 412")
+  ended_early = "unsure: the signal ended early at slot 21, going forward, so turn"
+  expect verdicts([lifted(card, 200), lifted(card, 20), lifted(card, 200)])
+    == [ended_early, no_start, ended_early]
+}
