@@ -68,6 +68,8 @@ pub fn Decoder.finish(self) -> CardText fails Diagnosis {
     fails found and found.place == Place { slot: flaw.slot(), direction }
   }
 
+  claim if fails found and found.fault is :cut_short { found.has_stopped_short }
+
   claim if succeeds {
     layout.passes_every_check(@words) and layout.spells(@words, result.bytes())
   }

@@ -75,6 +75,9 @@ pub fn Reader.finish(edit self) -> Verdict {
   // The harm: nobody loses a card to one bad swipe, or to swipes that were blamed on the hand.
   claim if result is :worn(latest) { (old self).has_seen_before(latest) }
 
+  // Nor does anybody lose one that has only ever been lifted out.
+  claim if result is :worn(_) { @has_gone_through() }
+
   text = replace(edit @decoder, Decoder.new()).finish() catch failure {
     if @wear.note(failure) { return :worn(failure) }
     return if failure.fault.is_the_hands { :bad_swipe(failure) } else { :unsure(failure) }
@@ -91,6 +94,7 @@ pub fn Reader.swipe(edit self, intervals: [u32]) -> Verdict {
   claim (old @decoder).after(intervals) is some(ended) and @has_judged(old self, ended, result)
   claim @is_between_swipes()
   claim if result is :worn(latest) { (old self).has_seen_before(latest) }
+  claim if result is :worn(_) { @has_gone_through() }
 
   for at, interval in intervals {
     invariant identical((old @decoder).after(intervals[..at]), @decoder)
@@ -134,4 +138,9 @@ spec fn Reader.has_seen_before(self, latest: Diagnosis) -> Bool {
   latest.place is some(place) and not latest.fault.is_the_hands and any other in @failures() {
     other.place?.slot == place.slot and not other.fault.is_the_hands
   }
+}
+
+// Whether some swipe has gone through since the card was last read.
+spec fn Reader.has_gone_through(self) -> Bool {
+  any failure in @failures() { not failure.has_stopped_short }
 }

@@ -200,3 +200,37 @@ test "a good card that's lifted out three times stays unsure" {
   expect verdicts([lifted(card, 200), lifted(card, 20), lifted(card, 200)])
     == [ended_early, no_start, ended_early]
 }
+
+test "no swipe of a good card that ends before the closing mark backs up a lift" (
+  letters: Letters,
+  guest: Guest,
+  stumble: Stumble,
+  at: Cell,
+) {
+  card = card_of(letters)
+  for lift in (at % 5)..376 by 5 {
+    // Most stumbles that cost a swipe its start are in or near the first mark.
+    fumble = with_lift(card, guest.stumbling_hand(stumble, at % 48), met(guest.direction, lift))
+    for signal in [fumble, noise + fumble + noise] {
+      found = verdicts([lifted(card, 200), signal, lifted(card, 200)])
+      expect not found.any(verdict => verdict.starts_with("worn"))
+    }
+  }
+}
+
+test "a half-wiped card's swipe from its wiped end counts from the eighth cell beyond its mark" {
+  for edge in 40..376 {
+    card = erased(edge, 415)
+    for (lift, outcome) in [(24, "unsure"), (23, "worn")] {
+      turned = swipe(card, Hand { direction: :backward, mishap: :lift(lift) }) + noise
+      found = verdicts([swipe(card), turned, swipe(card)])
+      expect found[1] == no_start and found[2].starts_with(outcome)
+    }
+  }
+}
+
+test "a swipe with no start and a spoiled closing mark goes through by its margin" {
+  card = erased(200, 415)
+  turned = swipe(card, Hand { direction: :backward, mishap: :spike(each(32..40)) })
+  expect verdicts([swipe(card), turned, swipe(card)])[2].starts_with("worn")
+}
