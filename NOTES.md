@@ -16,9 +16,6 @@
 - **What about a card that never shows a mark,** such as one that a magnet has wiped all over? It
   has no place to fail at, so it's never called worn. The advice says what to try, and when to give
   up.
-- **Is a signal that twice ends early in the same slot wear?** Only if some swipe has also found no
-  mark, as a half-wiped card does from its other end. Otherwise it may be a guest who lifts the card
-  out at the same point. Any swipe with no mark counts, even a fumbled one of a good card.
 - **What if the signal can't settle which mark is real?** The first is believed, unless the far end
   looks at least as sound and contradicts it. Where the same signal could come from a sound first
   mark or from a worn one with a sound far end, it gets no place, since rule 8 matters more than
@@ -37,6 +34,9 @@
    wiped from the card.
 8. If one end of a card is sound and the swipe goes all the way through, a place has the direction
    that the card really moved in, and wear over the first mark is never reported at a sound slot.
+9. A card is never called worn unless some swipe of it, since it was last read, has gone through.
+10. A card that's wiped from anywhere in its data to one end is found worn by three calm swipes:
+    sound end, wiped end, sound end.
 
 ## Other rules
 - A swipe is never refused for its speed alone. If it fails while outside 25 to 2,000 mm a second,
@@ -61,6 +61,8 @@
   It makes the card worn only if one earlier swipe counted against that slot and another found no
   start. Otherwise it's unsure, and the advice is to swipe from the other end, all the way through.
   It still counts as the earlier failure for a later swipe that goes through.
+- A swipe that found no start only backs up one that stopped short if it went through itself, as a
+  half-wiped card's does from its wiped end. Its own verdict and advice are the same either way.
 - A diagnosis gives the first trouble that the swipe met in the data. So a wide scuff fails at a
   different edge from each end, and takes a third swipe if the card is turned.
 - Noise or damage in a margin is ignored, unless it's within 16 cells of the opening mark. Then the

@@ -20,3 +20,13 @@ test verdicts {
   [(:cut_short, 7), (:cut_short, 7)]                   => [false, false]
   [(:cut_short, 7), (:no_mark, none), (:cut_short, 7)] => [false, false, true]
 }
+
+test "a swipe with no start only backs up one that stopped short if it went through itself" {
+  place = Place { slot: 7, direction: :forward }
+  lifted = Diagnosis { fault: each(:gap, :cut_short), place, interval: 0, has_stopped_short: true }
+  has_stopped_short = each(false, true)
+  var wear = Wear.new()
+  expect not wear.note(lifted)
+  expect not wear.note(Diagnosis { fault: :no_mark, place: none, interval: 0, has_stopped_short })
+  expect wear.note(lifted) == not has_stopped_short
+}
