@@ -13,6 +13,7 @@ type CalmSpeed = Int where 250 <= it <= 1500
 type CalmSpeeds = List<CalmSpeed> where 1 <= it.size <= 4
 type Percent = Int where -20 <= it <= 20
 type SnagMillis = Int where 1 <= it <= 100
+type WhipSpeed = Int where 2600 <= it <= 20_000
 
 // This counts from the end of the card that goes in first.
 type DataCell = Int where 40 <= it < 376
@@ -233,4 +234,26 @@ test "a swipe with no start and a spoiled closing mark goes through by its margi
   card = erased(200, 415)
   turned = swipe(card, Hand { direction: :backward, mishap: :spike(each(32..40)) })
   expect verdicts([swipe(card), turned, swipe(card)])[2].starts_with("worn")
+}
+
+test "a hand so fast that the ones lose their middles doesn't pass for a far margin" (
+  letters: Letters,
+  speed: WhipSpeed,
+  lift: DataCell,
+) {
+  card = card_of(letters)
+
+  // The hand is calm for the first quarter of the stripe, and then yanks.
+  var intervals = lifted(card, min(lift, 104))
+  whipped = swipe(card, Hand { speeds: [speed], mishap: :lift(lift) })
+  intervals.extend(whipped[min(104, whipped.size)..])
+  var reader = Reader.new()
+  expect reader.swipe(intervals) is :unsure(failure) | :bad_swipe(failure)
+    and failure.has_stopped_short
+}
+
+test "a good card that's whipped and lifted out doesn't back up a lift" {
+  card = Card.new("Room 412")
+  fumble = swipe(card, Hand { speeds: [4800, 1800, 1600, 1000, 1700, 1400], mishap: :lift(360) })
+  expect verdicts([lifted(card, 200), fumble, lifted(card, 200)])[2].ends_with("so turn")
 }
