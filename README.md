@@ -54,7 +54,8 @@ one has found no start, and until then the advice is to turn the card.
 A swipe has stopped short if its fault is that it ended early, or if it doesn't show the far end.
 That end is a sound mark and then eight cells of margin, or else 28 intervals in a row that are
 alike, which is a whole margin less what a misread mark can take. Until a mark has been found, the
-first 32 intervals don't count toward those 28, since they may be the first margin. So:
+first 32 intervals don't count toward those 28, since they may be the first margin. Nor does one
+of under 90 microseconds, since a hand that fast can lose the middle of every one. So:
 - A card that's lifted out in its closing mark or the seven cells after it has stopped short.
 - Damage can hide the far end, if it breaks the margin and also the mark or the eight cells after
   it. That card has to be turned before it's called worn.
@@ -177,7 +178,8 @@ random swipes of each kind, and fails if a count grows. Its hands have 3% of jit
 | The same, with a broken first margin and a stray pulse, a snag or a scratch | up to 15 |
 | A damaged card with a sound first mark gets no place | up to 6 |
 | The same, when noise has passed for more of the first margin | 1,834 |
-| A good card is called worn, when a wild swipe of up to 5,000 mm a second is repeated exactly | 136 |
+| A good card is called worn, when a wild swipe of up to 5,000 mm a second is repeated exactly | 17 |
+| Such a swipe seems to go through, and isn't blamed, though the card is lifted out in its data | 3 |
 | A snag isn't blamed on the hand, when the card has a scratch further on | 1,202 |
 | A snag of one cell in the data isn't blamed on the hand, on a good card | 0 |
 | A sudden change of speed isn't blamed on the hand, on a good card | 134 |

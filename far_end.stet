@@ -7,7 +7,7 @@
 
 import ./code { word_bits }
 import ./layout { Direction, margin_cells, slot_count, zeros_to_lock }
-import ./tempo { Tempo }
+import ./tempo { Tempo, shortest_half_micros }
 
 // How far off a length may be, if it isn't counted exactly. Fading moves a mark by at least four.
 const slack_cells = 2
@@ -15,6 +15,10 @@ const slack_cells = 2
 // This many intervals that are alike pass for a whole margin. A closing mark that's misread as all
 // ones takes four of the margin's.
 const least_margin = margin_cells - 4
+
+// A cell at the top of the range of speeds, less a tenth for jitter. Much faster, the reader loses
+// the middle of each one, and any data looks like a margin.
+const shortest_margin_micros = 2 * shortest_half_micros * 9 / 10
 
 // The zeros outside a mark. A `whole` margin is just as it was written, and reaches the edge of the
 // signal. Noise beyond it, or a hand that's at rest there, leaves it `nearly_whole`.
@@ -150,7 +154,11 @@ fn FarEnd.read(edit self, interval: u32) {
   if is_gap { @bits = 0 } else if not @has_first_half { @bits = (@bits <<% 1) | u64(@is_short) }
 
   @alike_count = if is_longer or is_shorter { 1 } else { @alike_count.saturating_add(1) }
-  if @alike_count >= least_margin or @mark_before_margin() is not none { @has_passed = true }
+  if interval < shortest_margin_micros {
+    @alike_count = 0
+  } else if @alike_count >= least_margin or @mark_before_margin() is not none {
+    @has_passed = true
+  }
 }
 
 // If the latest bits are a mark and then enough zeros for a margin, returns which way it faces.

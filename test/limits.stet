@@ -44,11 +44,8 @@ fn main() -> u8 {
   }
 
   results.extend([
-    check(
-      "a wild swipe gets a good card called worn",
-      136,
-      (edit rng) => wears_good_card(edit rng),
-    ),
+    check("a wild swipe gets a good card called worn", 17, (edit rng) => wears_good_card(edit rng)),
+    check("a wild swipe that's lifted out goes through", 3, (edit rng) => forges_far_end(edit rng)),
     check("a snag isn't blamed, on a scratched card", 1202, (edit rng) => excuses_snag(edit rng)),
     check("a one-cell snag isn't blamed", 0, (edit rng) => excuses_brief_snag(edit rng)),
     check("a sudden change of speed isn't blamed", 134, (edit rng) => excuses_lurch(edit rng)),
@@ -125,6 +122,16 @@ fn wears_good_card(edit rng: Rng) -> Bool {
   intervals = swipe(random_card(edit rng), hand)
   _ = reader.swipe(intervals)
   reader.swipe(intervals) is :worn(_)
+}
+
+// A good card, which is lifted out in its data.
+fn forges_far_end(edit rng: Rng) -> Bool {
+  var hand = calm_hand(edit rng)
+  count = 1 + rng.below(30)
+  hand.speeds = random_speeds(edit rng, count, 1, 5000)
+  hand.mishap = :lift(met(hand.direction, 40 + rng.below(336)))
+  failure = failure_of(swipe(random_card(edit rng), hand)) else return false
+  not failure.fault.is_the_hands and not failure.has_stopped_short
 }
 
 // The reversals that a scratch takes can explain the time that a short snag adds.
