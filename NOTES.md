@@ -1,39 +1,30 @@
 # Notes
 
 ## Open questions
-- **Are the exceptions to rules 7 and 8 acceptable?** The rules stand as they're written, but the
-  reader breaks them in the cases that README.md lists, which tests keep from growing. Some give the
-  very signal that a sound first mark or a slow hand would. Closing them all would mean giving no
-  place, and not blaming the speed, whenever the far end can't confirm the first mark. A half-wiped
-  card could then never be called worn.
-- **Should a snag at the first mark be blamed on the hand?** The rule on sudden stops below says so,
-  but the reader only counts reversals after a mark. So it's unsure, with no start found. The rule
-  is also broken by the smallest snags and lurches, and by a brief snag in the closing mark.
-- **Should rule 7 cover flipped bits too?** Seven ones in a row can get a swipe called too fast
-  (README.md). The advice to slow down gets past that.
-- **How many swipes are "repeated", and how near is "the same place"?** Two, in the same slot, which
-  is 1.6 mm of stripe. They needn't be in a row, or in the same direction.
-- **What about a card that never shows a mark,** such as one that a magnet has wiped all over? It
-  has no place to fail at, so it's never called worn. The advice says what to try, and when to give
-  up.
-- **What if the signal can't settle which mark is real?** The first is believed, unless the far end
-  looks at least as sound and contradicts it. Where the same signal could come from a sound first
-  mark or from a worn one with a sound far end, it gets no place, since rule 8 matters more than
-  keeping a place. README.md has the limits.
-- **How much text does a card hold?** 40 characters, so that a reader fits in a few hundred bytes.
+- **Should a card that's pushed in and pulled back out count as having gone through?** It does,
+  since it shows a sound mark and then a margin, and finds no start. So a lift, a pull back and
+  another lift in the same slot get a good card called worn. Its two marks face opposite ways, but
+  so can a faded card's.
 
 ## What must always hold
 1. A clean card gives the same text in either direction, from any smooth swipe at 25 to 2,000 mm a
    second.
 2. Text is returned only when every character check and the final check pass.
-3. A card is called worn only when repeated swipes fail at the same place on the stripe.
+3. A card is called worn only when repeated swipes fail at the same place on the stripe. That's two
+   swipes in one slot, which is 1.6 mm. They needn't be in a row, or in the same direction.
 4. A swipe that's blamed on the hand never counts against the card.
 5. A failure points to where the trouble is, by the same numbers in either direction.
 6. No signal can crash the reader, or make it use more than its few hundred bytes.
 7. A steady swipe inside the range of speeds is never called too fast or too slow, whatever has been
-   wiped from the card.
+   wiped from the card. The exceptions are wipes that forge a margin and a mark with cells of over
+   8 ms when the far end is damaged or isn't reached, and jitter, either near the range's limits or
+   over a row of wipes. The rule doesn't cover flipped bits.
 8. If one end of a card is sound and the swipe goes all the way through, a place has the direction
    that the card really moved in, and wear over the first mark is never reported at a sound slot.
+   The exceptions all give a wrong slot in the right direction: the first margin is broken too and
+   the distance between the marks can't be measured, a snag or a wipe happens to make that distance
+   look right, or wipes have forged a margin and a mark. And an end that's blurred by noise or a
+   stopping hand isn't sound.
 9. A card is never called worn unless some swipe of it, since it was last read, has gone through.
 10. A card that's wiped from anywhere in its data to one end is found worn by three calm swipes:
     sound end, wiped end, sound end.
@@ -49,18 +40,25 @@
 - A missed mark isn't blamed on a hand that brakes or lurches in the far margin.
 - A swipe that began at a false mark has no place. It's unsure, with no start found, unless the hand
   was at fault at that mark or where the data failed.
+- If the signal can't settle which mark is real, the first is believed, unless the far end looks at
+  least as sound and contradicts it. Where the same signal could come from a sound first mark or a
+  worn one with a sound far end, it gets no place, since rule 8 matters more than keeping a place.
+- A card that never shows a mark, such as one that's wiped all over, has no place to fail at, so
+  it's never called worn. The advice says what to try, and when to give up.
 - A sudden stop or yank is blamed on the hand if lost, added or moved reversals can't explain it.
-  That takes in any snag of a cell or more in the data of a good card that goes through.
-- Where timing can't tell a smear from a lurch, the hand isn't blamed, since a smear returns on every
-  swipe. A calm hand is blamed for either of README.md's smears in at most 2 swipes in 100.
+  That takes in any snag of a cell or more in the data of a good card that goes through. A snag
+  at the first mark, a brief one in the closing mark or one of under a cell needn't be blamed.
+- Where timing can't tell a smear from a lurch, the hand isn't blamed, since a smear returns on
+  every swipe. A calm hand is blamed for either of README.md's smears in at most 2 swipes in 100.
 - If the signal ends within about a slot of the trouble, and the hand isn't to blame, the fault is
   that it ended early. That may be a wipe's ragged edge, or a hand that stopped for good.
 - A swipe has *gone through* if it shows the stripe's far end, whatever noise follows, and its fault
-  isn't that it ended early. Any other swipe has *stopped short*. README.md says what shows that end.
-- A swipe that has a place, isn't blamed on the hand and stopped short keeps its fault and its place.
-  It makes the card worn only if one earlier swipe counted against that slot and another found no
-  start. Otherwise it's unsure, and the advice is to swipe from the other end, all the way through.
-  It still counts as the earlier failure for a later swipe that goes through.
+  isn't that it ended early. Any other swipe has *stopped short*. README.md says what shows that
+  end.
+- A swipe that has a place, isn't blamed on the hand and stopped short keeps its fault and its
+  place. It makes the card worn only if one earlier swipe counted against that slot and another
+  found no start. Otherwise it's unsure, and the advice is to swipe from the other end, all the way
+  through. It still counts as the earlier failure for a later swipe that goes through.
 - A swipe that found no start only backs up one that stopped short if it went through itself, as a
   half-wiped card's does from its wiped end. Its own verdict and advice are the same either way.
 - A diagnosis gives the first trouble that the swipe met in the data. So a wide scuff fails at a

@@ -33,7 +33,7 @@ worn: reversals are missing at slot 12, going forward. Replace the card.
 
 `swipe` takes the microseconds between reversals. To decode them as they arrive, call `push` with
 each, and `finish` when the card has left. demo/main.stet shows more cards and hands, and
-bench/main.stet times a swipe, at about 3 microseconds. Build one with
+bench/main.stet times a swipe, at 3 to 4 microseconds. Build one with
 `stet build demo/main.stet -o tmp/demo`.
 
 | Verdict | What it means |
@@ -41,26 +41,30 @@ bench/main.stet times a swipe, at about 3 microseconds. Build one with
 | `:read(text)` | Every check passed. `text.bytes()` borrows the text, and `"{text}"` copies it. |
 | `:bad_swipe(diagnosis)` | The hand was too fast, too slow or unsteady. This never counts against the card. |
 | `:unsure(diagnosis)` | It could be the card or bad luck, so swipe again. |
-| `:worn(diagnosis)` | A second swipe has failed in the same slot, and neither was blamed on the hand. |
+| `:worn(diagnosis)` | A second swipe has failed in the same slot, and neither was blamed on the hand. Some swipe of the card has gone through. |
 
-A diagnosis has the `fault`, the `interval` at which it showed, and its `place`, which is a slot and
-a direction. It has no place if the swipe failed before it showed a real mark.
+A diagnosis has the `fault`, the `interval` at which it showed, whether the swipe
+`has_stopped_short`, and its `place`, which is a slot and a direction. It has no place if the swipe
+failed before it showed a real mark.
 
 ## Going through
-A good card that snags and is lifted out looks like a scratched one with a wiped end. So a diagnosis
-also says whether the swipe `has_stopped_short`. Such a swipe only makes a card worn once an earlier
-one has found no start, and until then the advice is to turn the card.
+A good card that snags and is lifted out looks like a scratched one with a wiped end. So a swipe
+that has stopped short only makes a card worn if an earlier one went through and found no start, as
+the wiped card's does from its other end. Until then, the advice is to turn the card.
 
-A swipe has stopped short if its fault is that it ended early, or if it doesn't show the far end.
-That end is a sound mark and then eight cells of margin, or else 28 intervals in a row that are
-alike, which is a whole margin less what a misread mark can take. Until a mark has been found, the
-first 32 intervals don't count toward those 28, since they may be the first margin. Nor does one
-of under 90 microseconds, since a hand that fast can lose the middle of every one. So:
+**A swipe has stopped short unless it shows the far end,** and always if its fault is that it ended
+early. The far end is a sound mark and then eight cells of margin, or else 28 intervals in a row
+that are alike, which is a whole margin less what a misread mark can take. Until a mark has been
+found, the first 32 intervals don't count toward the 28, since they may be the first margin. Cells
+of under 90 microseconds are never margin, since a hand that fast can turn every one into a zero.
+The rule has these limits:
 - A card that's lifted out in its closing mark or the seven cells after it has stopped short.
 - Damage can hide the far end, if it breaks the margin and also the mark or the eight cells after
   it. That card has to be turned before it's called worn.
 - Damage can imitate the far end, if a fade or a row of equal wipes leaves 28 intervals alike, or
   eight zeros after what looks like a mark. That card can be called worn though it was lifted out.
+- A good card imitates it if it's pushed in and pulled back out, or if 28 or more pulses of noise
+  come before a first margin that leads to no mark. Rarely, a wild lurch or noise does too.
 
 ## Wear over the first mark
 Faded data can look like a margin and a mark. So a swipe that fails is followed to its end, and has
@@ -99,17 +103,19 @@ A smear moves reversals, and can give every sign of a jerk. So if none is lost o
 only said to have jerked if the word with the trouble and its two neighbors differ in time by over a
 fifth, or the trouble was one long interval with no short one to make up for it. A brief or mild
 lurch does neither, and is taken for a smear. A smear can still get a swipe called too fast or too
-slow if it's within about a quarter of that limit.
+slow if it's within about a quarter of that limit. And under 1% of long smears make the marks seem
+the wrong distance apart, so that the swipe has no place.
 
 ## Fumbles that look like wear
 A good card can be called worn if two swipes go wrong in the same slot, in any of these ways:
 - A stray pulse hits that slot.
-- The card snags there, and is then lifted out early, or noise or damage hides its closing mark. If
-  the later swipe stopped short, some swipe must also have found no start.
+- The card snags there, and is then lifted out early, or noise or damage hides its closing mark.
 - The card snags for less than a cell's time, or briefly in the closing mark.
 - The hand lurches briefly, mildly or so wildly that reversals are lost.
-- The card is lifted out there. If that's the later swipe, some swipe must also have found no start.
-  A good card has none if it's lifted out before its first mark, snags at it, or is pulled back.
+- The card is lifted out there.
+
+If the later of the two stopped short, another swipe must also have gone through and found no start.
+A good card can do that if it snags or picks up a stray pulse at its first mark, or is pulled back.
 
 ## The stripe
 A cell is 0.2 mm long and ends with a reversal, and another in its middle makes it a one. There are
@@ -132,8 +138,11 @@ For any intervals:
   spell.
 - A reader calls a card worn only if an earlier swipe, since it was last read, failed in the same
   slot, and neither was blamed on the hand. Two such swipes are always enough, unless the second
-  stopped short. Blaming the hand is only tested, so it isn't proved that a worn card
-  is ever called worn, or that a good one never is.
+  stopped short. Then it takes, and only takes, an earlier one that went through and found no start.
+- A card is never called worn unless some swipe since it was last read was judged to have gone
+  through, and one whose fault is that it ended early never is. The rest of that judgment is only
+  tested, and so is blaming the hand. So it isn't proved that a worn card is ever called worn, or
+  that a good one never is.
 - No intervals can make a `Reader` allocate, loop forever, index out of range or overflow, short of
   2^56 of them in one swipe.
 
@@ -165,6 +174,8 @@ added, and any signal at all may follow.
   The tests try generated wear, every change to a mark's bits, and where the cases above stop.
 - The exact slot of a gap or a stray pulse, which fault is named, and whether the hand is to blame.
   That includes the limits on blaming the speed for wipes.
+- Whether a swipe showed the far end, the advice, and that three calm swipes find a half-wiped card
+  worn.
 - A `Reader`'s size, and the simulator, which is all that the reader has been tried on.
 
 Blame is a judgment from timing, and can be wrong. test/limits.stet counts how often, on 10,000

@@ -163,8 +163,6 @@ fn FarEnd.read(edit self, interval: u32) {
 
 // If the latest bits are a mark and then enough zeros for a margin, returns which way it faces.
 fn FarEnd.mark_before_margin(self) -> Direction? {
-  claim result is none or zeros_to_lock <= @bits.trailing_zeros() <= margin_cells + 1
-
   zeros = Int(@bits.trailing_zeros())
   if @is_short or not (zeros_to_lock <= zeros <= margin_cells + 1) { return none }
   layout.direction_of(u8.wrap(@bits >> zeros))

@@ -257,3 +257,10 @@ test "a good card that's whipped and lifted out doesn't back up a lift" {
   fumble = swipe(card, Hand { speeds: [4800, 1800, 1600, 1000, 1700, 1400], mishap: :lift(360) })
   expect verdicts([lifted(card, 200), fumble, lifted(card, 200)])[2].ends_with("so turn")
 }
+
+test "a card that's pushed in and pulled back shows a mark and a margin, and so seems to go through" {
+  card = Card.new("Room 412")
+  pulled_back = lifted(card, 100) + lifted(card, 100).reversed()
+  expect verdicts([lifted(card, 200), pulled_back, lifted(card, 200)])[1..]
+    == [no_start, "worn: the signal ended early at slot 21, going forward"]
+}
