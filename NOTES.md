@@ -1,10 +1,7 @@
 # Notes
 
 ## Open questions
-- **Should a card that's pushed in and pulled back out count as having gone through?** It does,
-  since it shows a sound mark and then a margin, and finds no start. So a lift, a pull back and
-  another lift in the same slot get a good card called worn. Its two marks face opposite ways, but
-  so can a faded card's.
+None.
 
 ## What must always hold
 1. A clean card gives the same text in either direction, from any smooth swipe at 25 to 2,000 mm a
@@ -12,9 +9,10 @@
 2. Text is returned only when every character check and the final check pass.
 3. A card is called worn only when repeated swipes fail at the same place on the stripe. That's two
    swipes in one slot, which is 1.6 mm. They needn't be in a row, or in the same direction.
-4. A swipe that's blamed on the hand never counts against the card.
+4. A swipe that's blamed on the hand never counts against the card or the reader.
 5. A failure points to where the trouble is, by the same numbers in either direction.
-6. No signal can crash the reader, or make it use more than its few hundred bytes.
+6. No signal can crash the reader, or make it use more than its few hundred bytes. A desk takes at
+   most 400, never allocates, and can serve any number of cards.
 7. A steady swipe inside the range of speeds is never called too fast or too slow, whatever has been
    wiped from the card. The exceptions are wipes that forge a margin and a mark with cells of over
    8 ms when the far end is damaged or isn't reached, and jitter, either near the range's limits or
@@ -27,7 +25,11 @@
    stopping hand isn't sound.
 9. A card is never called worn unless some swipe of it, since it was last read, has gone through.
 10. A card that's wiped from anywhere in its data to one end is found worn by three calm swipes:
-    sound end, wiped end, sound end.
+    sound end, wiped end, sound end. A desk says so unless its reader is in doubt (rule 11).
+11. No card is given up while the reader is in doubt, and no more than three are given up without a
+    read among them.
+12. A desk gives text, or calls a card worn, only where a new Reader would, given the swipes since
+    next card or cleaned.
 
 ## Other rules
 - A swipe is never refused for its speed alone. If it fails while outside 25 to 2,000 mm a second,
@@ -44,7 +46,8 @@
   least as sound and contradicts it. Where the same signal could come from a sound first mark or a
   worn one with a sound far end, it gets no place, since rule 8 matters more than keeping a place.
 - A card that never shows a mark, such as one that's wiped all over, has no place to fail at, so
-  it's never called worn. The advice says what to try, and when to give up.
+  it's never called worn. A Reader's advice says what to try, and when to give up. A desk calls it
+  unreadable.
 - A sudden stop or yank is blamed on the hand if lost, added or moved reversals can't explain it.
   That takes in any snag of a cell or more in the data of a good card that goes through. A snag
   at the first mark, a brief one in the closing mark or one of under a cell needn't be blamed.
@@ -54,7 +57,7 @@
   that it ended early. That may be a wipe's ragged edge, or a hand that stopped for good.
 - A swipe has *gone through* if it shows the stripe's far end, whatever noise follows, and its fault
   isn't that it ended early. Any other swipe has *stopped short*. README.md says what shows that
-  end.
+  end. A card that's pushed in and pulled back shows it, and so has gone through.
 - A swipe that has a place, isn't blamed on the hand and stopped short keeps its fault and its
   place. It makes the card worn only if one earlier swipe counted against that slot and another
   found no start. Otherwise it's unsure, and the advice is to swipe from the other end, all the way
@@ -69,3 +72,20 @@
   if there's none. If several characters are wrong, that may be a sound slot. Nothing is corrected.
 - Text after padding is a bad character, even if the final check passes.
 - A good read forgets the earlier failures. A verdict of worn doesn't.
+
+### At a desk
+- A desk answers as a Reader would for the card in hand, but for *unreadable* and *check the
+  reader*, which both carry the swipe's own diagnosis.
+- A *strike* is a failed swipe that isn't blamed on the hand, unless it has a place and stopped
+  short. A card's fifth strike, and each later one, is unreadable, or worn if it makes the card so.
+- A card that's answered worn or unreadable has been *given up*. It can still be read.
+- A read, next card and cleaned each forget the card's failures and strikes. Next card and cleaned
+  also drop any swipe that's under way.
+- A read is *rough* if one of the strikes that it forgets had a place. That takes in strikes that
+  were answered check the reader.
+- The reader is *in doubt* while three or more of the last eight reads since it was cleaned were
+  rough, or three cards have been given up since the last read.
+- A card that's given up counts once, from the next card on, even if the reader is cleaned in
+  between. If it's read first, it only counts if it's then given up again.
+- While the reader is in doubt, every strike, and any other swipe that would make the card worn, is
+  answered check the reader. All other swipes are answered as usual.
