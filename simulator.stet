@@ -81,9 +81,11 @@ pub data Hand {
   speeds: List<Speed> = [300],
   // Each reversal is sensed early or late by up to this much of a cell.
   jitter_percent: u8 = 0,
-  // The same seed gives the same jitter.
+  // The same seed gives the same jitter, and the same stray pulses.
   seed: Int = 0,
   mishap: Mishap? = none,
+  // How many pulses a dirty reader adds, at random places anywhere on the stripe.
+  stray_pulses: Size = 0,
 } where not speeds.is_empty()
 
 // Returns the microseconds between the reversals that the reader senses.
@@ -93,6 +95,12 @@ pub fn swipe(card: Card, hand: Hand = Hand {}) -> List<u32> {
   var distances = List<F64>()
   for place in card.reversals {
     distances.push(hand.distance_to(place) + jitter * (2.0 * rng.float() - 1.0))
+  }
+
+  // These have their own stream, so that their places don't depend on the card.
+  var dirt = random.stream(hand.seed, 1)
+  for _ in 0..hand.stray_pulses {
+    distances.push(hand.distance_to(F64(stripe_cells) * dirt.float()))
   }
 
   match hand.mishap {

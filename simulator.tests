@@ -58,3 +58,42 @@ test "a run that's erased to the stripe's end leaves nothing there" {
   card.erase(2, 415)
   expect swipe(card, Hand { speeds: [200] }) == [1000, 1000]
 }
+
+// Returns the microseconds from the stripe's start to each pulse, in a swipe that senses both ends.
+fn pulse_times(card: Card, hand: Hand) -> List<Int> {
+  intervals = swipe(card, hand)
+  List.filled_by(intervals.size, at => intervals[..at + 1].sum(interval => Int(interval)))
+}
+
+// At 20 mm a second a cell takes 10 ms, so few stray pulses are lost beside a real one.
+fn stray_times(card: Card, hand: Hand) -> List<Int> {
+  crawl = Hand { ..hand, speeds: [20] }
+  real = Set.of(pulse_times(card, Hand { ..crawl, stray_pulses: 0 }))
+  pulse_times(card, crawl).filter(time => not real.has(time))
+}
+
+test "stray pulses repeat with their seed, whatever the card" {
+  hand = Hand { stray_pulses: 3, seed: each(0..10) }
+  strays = stray_times(Card.new(""), hand)
+  expect strays.size == 3
+  expect stray_times(Card.new("Room 412"), hand) == strays
+  expect stray_times(Card.new(""), Hand { ..hand, seed: hand.seed + 1 }) != strays
+  expect stray_times(Card.new(""), Hand { ..hand, jitter_percent: 3 }).size == 3
+}
+
+test "stray pulses fall all along the stripe" {
+  strays = stray_times(Card.new(""), Hand { stray_pulses: 400 })
+  for quarter in 0..4 {
+    expect 70 <= strays.count(time => time / 1_040_000 == quarter) <= 130
+  }
+}
+
+test "stray pulses have the same places from either end, and stop when the card is lifted out" {
+  card = Card.new("")
+  hand = Hand { speeds: [20], stray_pulses: 5 }
+  forward = stray_times(card, hand)
+  backward = stray_times(card, Hand { ..hand, direction: :backward })
+  expect backward.reversed().map(time => 4_160_000 - time) == forward
+  expect stray_times(card, Hand { ..hand, mishap: :lift(208) })
+    == forward.filter(time => time < 2_083_333)
+}
