@@ -6,12 +6,16 @@ pub module
 // A release has to prove every index and sum here, and in the modules that this one imports.
 must only panic explicitly
 
+import ./answer
 import ./decoder { Decoder }
+import ./desk
 import ./diagnosis
 import ./layout
 import ./wear { Wear }
 
+pub type Answer = answer.Answer
 pub type CardText = layout.CardText
+pub type Desk = desk.Desk
 pub type Diagnosis = diagnosis.Diagnosis
 pub type Direction = layout.Direction
 pub type Fault = diagnosis.Fault
@@ -43,7 +47,7 @@ pub Verdict is Shown {
 }
 
 // Judges the swipes of one card. It remembers where they've failed until one is read, and can't
-// tell that the card has changed, so make a new Reader for each card.
+// tell that the card has changed, so make a new Reader for each card, or use a Desk.
 pub type Reader { decoder: Decoder, wear: Wear }
 
 pub fn Reader.new() -> Reader {

@@ -1,0 +1,35 @@
+// What a desk says about a swipe.
+
+import ./diagnosis { Diagnosis }
+import ./keycard { Verdict }
+import ./layout { CardText }
+
+// The first four are a Reader's verdicts. `unreadable` is for a card that keeps failing, though not
+// in one place.
+pub type Answer =
+  | read(CardText)
+  | bad_swipe(Diagnosis)
+  | unsure(Diagnosis)
+  | worn(Diagnosis)
+  | unreadable(Diagnosis)
+
+// Returns what staff should do next.
+pub fn Answer.advice(self) -> Str {
+  match self {
+    :read(_) => "The card is good."
+    :bad_swipe(failure) | :unsure(failure) => diagnosis.advice(failure)
+    :worn(_) | :unreadable(_) => "Replace the card."
+  }
+}
+
+pub Answer is Shown {
+  fn text(self) -> Text {
+    match self {
+      :read(text) => "{Verdict.read(text)}"
+      :bad_swipe(failure) => "{Verdict.bad_swipe(failure)}"
+      :unsure(failure) => "{Verdict.unsure(failure)}"
+      :worn(failure) => "{Verdict.worn(failure)}"
+      :unreadable(failure) => "unreadable: {failure}"
+    }
+  }
+}

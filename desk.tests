@@ -1,0 +1,107 @@
+import ./simulator { Card, Cell, Hand }
+
+const read = "read: Room 412"
+const missing_at_12 = "reversals are missing at slot 12, going forward"
+const nothing_sensed = "nothing was sensed, after 0 intervals"
+
+fn good(hand: Hand = Hand {}) -> List<u32> { simulator.swipe(Card.new("Room 412"), hand) }
+
+fn spiked(cell: Cell) -> List<u32> { good(Hand { mishap: :spike(cell) }) }
+
+fn lifted(cell: Cell) -> List<u32> { good(Hand { mishap: :lift(cell) }) }
+
+fn erased(first: Cell, last: Cell, hand: Hand = Hand {}) -> List<u32> {
+  var card = Card.new("Room 412")
+  card.erase(first, last)
+  simulator.swipe(card, hand)
+}
+
+fn scratched(hand: Hand = Hand {}) -> List<u32> { erased(130, 133, hand) }
+
+fn Desk.answers(edit self, signals: [List<u32>]) -> List<Text> {
+  signals.map(intervals => "{@swipe(intervals)}")
+}
+
+// Returns each answer's kind, and its slot if it has one, as in "unsure at 12".
+fn Desk.outlines(edit self, signals: [List<u32>]) -> List<Text> {
+  @answers(signals).map(answer => {
+    kind = answer.cut(':').0
+    if answer.cut_text(" at slot ").1 is some(rest) {
+      "{kind} at {rest.cut(',').0}"
+    } else {
+      "{kind}"
+    }
+  })
+}
+
+test "a blank card is unreadable from its fifth swipe on" {
+  var desk = Desk.new()
+  for _ in 0..4 { expect "{desk.swipe([])}" == "unsure: {nothing_sensed}" }
+  for _ in 0..2 {
+    answer = desk.swipe([])
+    expect "{answer}" == "unreadable: {nothing_sensed}" and answer.advice() == "Replace the card."
+  }
+
+  desk.next_card()
+  expect desk.answers([good()]) == [read]
+}
+
+test "a snag and a lift aren't strikes, and a card that's given up can still be read" {
+  var desk = Desk.new()
+  expect desk.outlines([spiked(50), spiked(100), spiked(150), spiked(200)])
+    == ["unsure at 2", "unsure at 8", "unsure at 14", "unsure at 21"]
+  expect desk.swipe(good(Hand { speeds: [40], mishap: :snag(200, 20ms) })) is :bad_swipe(_)
+  expect desk.swipe(lifted(300)) is :unsure(failure) and failure.fault is :cut_short
+  expect desk.outlines([spiked(250), good()]) == ["unreadable at 27", "read"]
+}
+
+test "a fifth strike that makes the card worn is answered worn" {
+  var desk = Desk.new()
+  expect desk.outlines([spiked(50), spiked(100), spiked(150), spiked(200), spiked(50)])
+    == ["unsure at 2", "unsure at 8", "unsure at 14", "unsure at 21", "worn at 2"]
+}
+
+test "after the fifth strike, only strikes are unreadable" {
+  var desk = Desk.new()
+  for _ in 0..300 { _ = desk.swipe([]) }
+  expect desk.outlines([lifted(300), good(Hand { speeds: [3500] }), lifted(20)])
+    == ["unsure at 33", "bad swipe", "unreadable"]
+}
+
+test "a read, next card and cleaned each forget the card's failures and strikes" {
+  var desk = Desk.new()
+  _ = desk.answers([[], [], [], scratched()])
+  match each("read", "next card", "cleaned") {
+    "read" => _ = desk.swipe(good())
+    "next card" => desk.next_card()
+    else => desk.cleaned()
+  }
+
+  expect desk.outlines([scratched(), [], [], [], []])
+    == ["unsure at 12", "unsure", "unsure", "unsure", "unreadable"]
+}
+
+test "next card and cleaned drop a swipe that's under way" {
+  var desk = Desk.new()
+  expect desk.outlines([scratched()]) == ["unsure at 12"]
+  for interval in scratched()[..100] { desk.push(interval) }
+  if each(true, false) { desk.next_card() } else { desk.cleaned() }
+  expect desk.answers([scratched(), scratched()])
+    == ["unsure: {missing_at_12}", "worn: {missing_at_12}"]
+}
+
+test "a half-wiped card is found worn by three calm swipes, though two of them aren't strikes" {
+  var desk = Desk.new()
+  forward = erased(200, 415)
+  expect desk.outlines([forward, erased(200, 415, Hand { direction: :backward }), forward])
+    == ["unsure at 21", "unsure", "worn at 21"]
+}
+
+test "a desk words a Reader's verdicts and advice as it does, from intervals one at a time" {
+  var desk = Desk.new(), reader = Reader.new()
+  for intervals in [good(), good(Hand { speeds: [3500] }), lifted(300), scratched(), scratched()] {
+    for interval in intervals { desk.push(interval) }
+    (answer, verdict) = (desk.finish(), reader.swipe(intervals))
+    expect "{answer}" == "{verdict}" and answer.advice() == verdict.advice()
+  }
+}
