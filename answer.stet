@@ -5,13 +5,15 @@ import ./keycard { Verdict }
 import ./layout { CardText }
 
 // The first four are a Reader's verdicts. `unreadable` is for a card that keeps failing, though not
-// in one place.
+// in one place. `check_reader` is for a failure that would count against the card, if the reader
+// weren't in doubt.
 pub type Answer =
   | read(CardText)
   | bad_swipe(Diagnosis)
   | unsure(Diagnosis)
   | worn(Diagnosis)
   | unreadable(Diagnosis)
+  | check_reader(Diagnosis)
 
 // Returns what staff should do next.
 pub fn Answer.advice(self) -> Str {
@@ -19,6 +21,7 @@ pub fn Answer.advice(self) -> Str {
     :read(_) => "The card is good."
     :bad_swipe(failure) | :unsure(failure) => diagnosis.advice(failure)
     :worn(_) | :unreadable(_) => "Replace the card."
+    :check_reader(_) => "Clean the reader, and try a card that's known to be good."
   }
 }
 
@@ -30,6 +33,7 @@ pub Answer is Shown {
       :unsure(failure) => "{Verdict.unsure(failure)}"
       :worn(failure) => "{Verdict.worn(failure)}"
       :unreadable(failure) => "unreadable: {failure}"
+      :check_reader(failure) => "check the reader: {failure}"
     }
   }
 }

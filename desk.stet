@@ -4,8 +4,8 @@ import ./answer { Answer }
 import ./keycard { Reader }
 import ./ledger { Ledger }
 
-// Answers as a Reader would for the card in hand, but gives up on a card that keeps failing. Make
-// one for each reader, and call `next_card` between cards.
+// Answers as a Reader would for the card in hand, but gives up on a card that keeps failing, and
+// doubts the reader when too many do. Make one for each reader, and call `next_card` between cards.
 pub type Desk { reader: Reader, ledger: Ledger }
 
 pub fn Desk.new() -> Desk {
@@ -53,4 +53,11 @@ pub fn Desk.cleaned(edit self) {
 
   @reader = Reader.new()
   @ledger.cleaned()
+}
+
+// Whether the reader may be dirty or dead. No card is given up while it's in doubt.
+pub fn Desk.is_in_doubt(self) -> Bool {
+  claim never allocates
+
+  @ledger.is_in_doubt()
 }

@@ -105,3 +105,77 @@ test "a desk words a Reader's verdicts and advice as it does, from intervals one
     expect "{answer}" == "{verdict}" and answer.advice() == verdict.advice()
   }
 }
+
+// Swipes the next card once with each signal.
+fn Desk.serve(edit self, signals: [List<u32>]) -> List<Text> {
+  @next_card()
+  @outlines(signals)
+}
+
+fn after_three_rough_cards() -> Desk {
+  var desk = Desk.new()
+  for _ in 0..3 {
+    expect desk.serve([spiked(100)]) == ["unsure at 8"] and not desk.is_in_doubt()
+    expect desk.outlines([good()]) == ["read"]
+  }
+
+  expect desk.is_in_doubt()
+  desk
+}
+
+test "three rough reads put the reader in doubt, until it's cleaned" {
+  var desk = after_three_rough_cards()
+  desk.next_card()
+  for _ in 0..2 {
+    answer = desk.swipe(scratched())
+    expect "{answer}" == "check the reader: {missing_at_12}"
+    expect answer.advice() == "Clean the reader, and try a card that's known to be good."
+  }
+
+  expect desk.swipe(scratched(Hand { mishap: :lift(100) })) is :unsure(failure)
+    and failure.fault is :cut_short
+  desk.cleaned()
+  expect not desk.is_in_doubt()
+  expect desk.outlines([scratched(), scratched()]) == ["unsure at 12", "worn at 12"]
+}
+
+test "a rough read stops counting after eight more reads" {
+  var desk = after_three_rough_cards()
+  for _ in 0..5 { expect desk.serve([good()]) == ["read"] }
+  expect desk.serve([scratched()]) == ["check the reader at 12"]
+  expect desk.serve([good()]) == ["read"] and not desk.is_in_doubt()
+  expect desk.serve([scratched(), scratched()]) == ["unsure at 12", "worn at 12"]
+}
+
+test "a lift and a swipe with no place don't make a read rough" {
+  var desk = Desk.new()
+  for _ in 0..3 {
+    desk.next_card()
+    for (intervals, outline) in [(lifted(200), "unsure at 21"), ([], "unsure"), (good(), "read")] {
+      expect desk.outlines([intervals]) == [outline] and not desk.is_in_doubt()
+    }
+  }
+
+  expect desk.serve([scratched(), scratched()]) == ["unsure at 12", "worn at 12"]
+}
+
+test "strikes that are answered check the reader make a read rough, and so keep the doubt alive" {
+  var desk = after_three_rough_cards()
+  for _ in 0..10 {
+    expect desk.serve([spiked(100), good()]) == ["check the reader at 8", "read"]
+    expect desk.is_in_doubt()
+  }
+}
+
+test "in doubt, neither a blank card nor a half-wiped one is given up" {
+  var desk = after_three_rough_cards()
+  desk.next_card()
+  for _ in 0..6 {
+    expect "{desk.swipe([])}" == "check the reader: {nothing_sensed}"
+  }
+
+  forward = erased(200, 415)
+  expect desk.serve([forward, erased(200, 415, Hand { direction: :backward }), forward])
+    == ["unsure at 21", "check the reader", "check the reader at 21"]
+  expect desk.swipe(good(Hand { speeds: [3500] })) is :bad_swipe(_)
+}

@@ -5,20 +5,28 @@ import ./diagnosis { Diagnosis }
 import ./keycard { Verdict }
 
 const strikes_to_give_up = 5
+const rough_reads_to_doubt = 3
 
 type StrikeCount = u8 where it <= strikes_to_give_up
 
 pub type Ledger {
   // Against the card in hand. This stops at its limit.
   strikes: StrikeCount = 0,
+  has_placed_strike: Bool = false,
+  // A bit for each of the last eight reads since the reader was cleaned, with the latest lowest.
+  rough_reads: u8 = 0,
 }
 
 pub fn Ledger.new() -> Ledger { Ledger {} }
+
+pub fn Ledger.is_in_doubt(self) -> Bool { @rough_reads.count_ones() >= rough_reads_to_doubt }
 
 // Notes the verdict on a swipe, and returns the answer to it.
 pub fn Ledger.note(edit self, verdict: Verdict) -> Answer {
   match verdict {
     :read(text) => {
+      // The card was sound at the place where it failed, so that may have been the reader.
+      @rough_reads = (@rough_reads <<% 1) | u8(@has_placed_strike)
       @forget_strikes()
       :read(text)
     }
@@ -30,17 +38,27 @@ pub fn Ledger.note(edit self, verdict: Verdict) -> Answer {
 
 pub fn Ledger.next_card(edit self) { @forget_strikes() }
 
-pub fn Ledger.cleaned(edit self) { @forget_strikes() }
+pub fn Ledger.cleaned(edit self) {
+  @rough_reads = 0
+  @forget_strikes()
+}
 
 // Takes a failure that isn't blamed on the hand.
 fn Ledger.note_failure(edit self, failure: Diagnosis, is_worn: Bool) -> Answer {
   // A swipe that found the start and then stopped short may only have been lifted out.
   is_strike = failure.place is none or not failure.has_stopped_short
   if not is_strike and not is_worn { return :unsure(failure) }
-  if is_strike { @strikes = min(@strikes + 1, strikes_to_give_up) }
+  if is_strike {
+    @strikes = min(@strikes + 1, strikes_to_give_up)
+    if failure.place is not none { @has_placed_strike = true }
+  }
 
+  if @is_in_doubt() { return :check_reader(failure) }
   if not is_worn and @strikes < strikes_to_give_up { return :unsure(failure) }
   if is_worn { :worn(failure) } else { :unreadable(failure) }
 }
 
-fn Ledger.forget_strikes(edit self) { @strikes = 0 }
+fn Ledger.forget_strikes(edit self) {
+  @strikes = 0
+  @has_placed_strike = false
+}
