@@ -179,3 +179,60 @@ test "in doubt, neither a blank card nor a half-wiped one is given up" {
     == ["unsure at 21", "check the reader", "check the reader at 21"]
   expect desk.swipe(good(Hand { speeds: [3500] })) is :bad_swipe(_)
 }
+
+test "three cards that are given up put the reader in doubt, and only a read clears that" {
+  var desk = Desk.new()
+  for _ in 0..3 {
+    expect desk.serve([scratched(), scratched(), scratched()])
+      == ["unsure at 12", "worn at 12", "worn at 12"]
+    expect not desk.is_in_doubt()
+  }
+
+  desk.next_card()
+  expect desk.is_in_doubt()
+  expect desk.outlines([scratched()]) == ["check the reader at 12"]
+  desk.cleaned()
+  expect desk.outlines([scratched()]) == ["check the reader at 12"]
+  expect desk.serve([good()]) == ["read"] and not desk.is_in_doubt()
+  expect desk.serve([scratched(), scratched()]) == ["unsure at 12", "worn at 12"]
+}
+
+test "a dead reader costs three cards, however often it's cleaned" {
+  var desk = Desk.new(), lost_count = 0
+  for _ in 0..300 {
+    lost_count += Int(desk.serve([[], [], [], [], []]).has("unreadable"))
+    desk.cleaned()
+  }
+
+  expect lost_count == 3
+}
+
+fn after_two_worn_cards() -> Desk {
+  var desk = Desk.new()
+  for _ in 0..2 {
+    expect desk.serve([scratched(), scratched()])[1] == "worn at 12"
+  }
+
+  desk
+}
+
+test "a card counts once, though it's given up again after a cleaning, or next card is repeated" {
+  var desk = after_two_worn_cards()
+  desk.cleaned()
+  expect desk.outlines([scratched(), scratched()])[1] == "worn at 12"
+  for _ in 0..3 { desk.next_card() }
+  expect not desk.is_in_doubt()
+}
+
+test "a card that's given up and then read only counts if it's given up again" {
+  var desk = after_two_worn_cards()
+  expect desk.serve([spiked(50), spiked(50), good()]) == ["unsure at 2", "worn at 2", "read"]
+  is_given_up_again = each(false, true)
+  if is_given_up_again { _ = desk.answers([spiked(50), spiked(50)]) }
+  for _ in 0..2 {
+    expect desk.serve([scratched(), scratched()])[1] == "worn at 12"
+  }
+
+  desk.next_card()
+  expect desk.is_in_doubt() == is_given_up_again
+}
