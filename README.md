@@ -47,6 +47,85 @@ A diagnosis has the `fault`, the `interval` at which it showed, whether the swip
 `has_stopped_short`, and its `place`, which is a slot and a direction. It has no place if the swipe
 failed before it showed a real mark.
 
+## A desk
+A `Reader` stays unsure of a blank card for ever, and never suspects itself. A `Desk` is made once
+for a reader, and serves card after card. It takes at most 400 bytes, and never allocates.
+
+```stet
+import resort/keycard
+import resort/keycard/simulator { Card, Hand }
+
+fn main() {
+  var desk = keycard.Desk.new()
+  for _ in 0..4 { _ = desk.swipe([]) }  // A blank card.
+  report(desk.swipe([]))
+
+  // Three good cards each pick up a stray pulse, and are read at the second try.
+  var card = Card.new("Room 412")
+  for _ in 0..3 {
+    desk.next_card()
+    _ = desk.swipe(simulator.swipe(card, Hand { mishap: :spike(100) }))
+    report(desk.swipe(simulator.swipe(card)))
+  }
+
+  desk.next_card()
+  card.erase(130, 133)  // A scratch.
+  report(desk.swipe(simulator.swipe(card)))
+  if desk.is_in_doubt() { desk.cleaned() }  // Once somebody has cleaned it.
+  for _ in 0..2 { report(desk.swipe(simulator.swipe(card))) }
+}
+
+fn report(answer: keycard.Answer) {
+  match answer {
+    :read(text) => Console.print("Welcome to {text}")
+    else => Console.print("{answer}. {answer.advice()}")
+  }
+}
+```
+```text
+unreadable: nothing was sensed, after 0 intervals. Replace the card.
+Welcome to Room 412
+Welcome to Room 412
+Welcome to Room 412
+check the reader: reversals are missing at slot 12, going forward. Clean the reader, and try a card that's known to be good.
+unsure: reversals are missing at slot 12, going forward. Swipe again, the same way.
+worn: reversals are missing at slot 12, going forward. Replace the card.
+```
+
+A desk has `swipe`, `push` and `finish`, and answers as a Reader would for the card in hand, but for
+two more answers. A *strike* is a failed swipe that isn't blamed on the hand, unless it has a place
+and stopped short.
+
+| Answer | What it means |
+|-|-|
+| `:unreadable(diagnosis)` | This is the card's fifth strike or a later one, and doesn't make it worn. |
+| `:check_reader(diagnosis)` | This is a strike, or would make the card worn, but the reader is in doubt. |
+
+A card that's answered worn or unreadable has been *given up*, though it can still be read. A read,
+`next_card` and `cleaned` each forget the card's failures and strikes, and the last two also drop
+any swipe that's under way. Strikes can be a good card's: one that's swiped five times upside down,
+or lifted out before its first mark, is unreadable.
+
+A read is *rough* if one of the strikes that it forgets had a place. The reader `is_in_doubt` while
+either of these is true:
+- Three or more of the last eight reads since it was cleaned were rough.
+- Three cards have been given up since the last read. A card counts once, from the next card on.
+  Only a read clears this, and cleaning doesn't. So **three bad cards in a row put a clean reader in
+  doubt,** until a good card is read.
+
+A dirty reader still costs some good cards before it's noticed. That can be more than three, since
+a read among them starts the count again. test/dirty.stet measures it at 2,000 new desks for each
+row, with the simulator's `Hand { stray_pulses, seed }`. Every card is good, and is swiped from
+either end, with 3% of jitter, until it's read or given up. A slow hand costs more, since the reader
+misses a stray pulse that comes within 40 microseconds of another pulse.
+
+| Stray pulses a swipe | Speed, in mm a second | Good cards given up, on average | At the worst desk | Cards served, on average |
+|-|-|-|-|-|
+| 1 | 250 to 1,500 | 0.2 | 4 | 8.5 |
+| 3 | 250 to 1,500 | 2.0 | 9 | 6.2 |
+| 1 | 300 | 1.4 | 9 | 6.0 |
+| 3 | 300 | 3.3 | 10 | 3.7 |
+
 ## Going through
 A good card that snags and is lifted out looks like a scratched one with a wiped end. So a swipe
 that has stopped short only makes a card worn if an earlier one went through and found no start, as
