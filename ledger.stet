@@ -2,6 +2,7 @@
 
 import ./answer { Answer }
 import ./diagnosis { Diagnosis }
+import ./history { Event }
 import ./keycard { Verdict }
 
 const strikes_to_give_up = 5
@@ -20,60 +21,108 @@ pub type Ledger {
   // Only a read clears these, since cleaning doesn't mend a dead reader.
   is_given_up: Bool = false,
   given_up_count: u8 = 0,
+  // What the fields above stand in for.
+  pub readonly events: ProofOnly<List<Event>> = proof_only([]),
 }
+  claim @strikes == min(history.strike_count(@events), strikes_to_give_up)
+  claim @has_placed_strike == history.has_placed_strike(@events)
+  claim every reads in 0..=8 {
+    history.rough_count(@events, reads) == ones_in_lowest(@rough_reads, reads)
+  }
+  claim @is_given_up == history.is_given_up(@events)
+  claim @given_up_count + Int(@is_given_up) == history.given_up_count(@events)
   claim @given_up_count + Int(@is_given_up) <= given_up_cards_to_doubt
 
-pub fn Ledger.new() -> Ledger { Ledger {} }
+pub fn Ledger.new() -> Ledger {
+  claim result.events.is_empty()
+
+  Ledger {}
+}
 
 pub fn Ledger.is_in_doubt(self) -> Bool {
+  claim result == history.is_in_doubt(@events)
+
   @rough_reads.count_ones() >= rough_reads_to_doubt or @given_up_count >= given_up_cards_to_doubt
 }
 
 // Notes the verdict on a swipe, and returns the answer to it.
 pub fn Ledger.note(edit self, verdict: Verdict) -> Answer {
+  proved require blames_hand_by_fault(verdict)
+  claim result == history.answer_to(old @events, verdict)
+  claim @events == old @events + [:answered(result)]
+
   match verdict {
     :read(text) => {
       // The card was sound at the place where it failed, so that may have been the reader.
-      @rough_reads = (@rough_reads <<% 1) | u8(@has_placed_strike)
-      @is_given_up = false
-      @given_up_count = 0
-      @forget_strikes()
+      self = Ledger {
+        rough_reads: (@rough_reads <<% 1) | u8(@has_placed_strike),
+        events: proof_only(@events + [:answered(:read(text))]),
+      }
+
       :read(text)
     }
-    :bad_swipe(failure) => :bad_swipe(failure)
+    :bad_swipe(failure) => {
+      @events = proof_only(@events + [:answered(:bad_swipe(failure))])
+      :bad_swipe(failure)
+    }
     :unsure(failure) => @note_failure(failure, is_worn: false)
     :worn(failure) => @note_failure(failure, is_worn: true)
   }
 }
 
+// Like a read and `cleaned`, this builds a new ledger from just the fields that aren't forgotten.
 pub fn Ledger.next_card(edit self) {
-  if @is_given_up { @given_up_count += 1 }
-  @is_given_up = false
-  @forget_strikes()
+  claim @events == old @events + [:next_card]
+
+  self = Ledger {
+    rough_reads: @rough_reads,
+    given_up_count: @given_up_count + u8(@is_given_up),
+    events: proof_only(@events + [:next_card]),
+  }
 }
 
 pub fn Ledger.cleaned(edit self) {
-  @rough_reads = 0
-  @forget_strikes()
+  claim @events == old @events + [:cleaned]
+
+  self = Ledger {
+    is_given_up: @is_given_up,
+    given_up_count: @given_up_count,
+    events: proof_only(@events + [:cleaned]),
+  }
 }
 
 // Takes a failure that isn't blamed on the hand.
 fn Ledger.note_failure(edit self, failure: Diagnosis, is_worn: Bool) -> Answer {
+  proved require not failure.fault.is_the_hands
+
   // A swipe that found the start and then stopped short may only have been lifted out.
   is_strike = failure.place is none or not failure.has_stopped_short
-  if not is_strike and not is_worn { return :unsure(failure) }
-  if is_strike {
-    @strikes = min(@strikes + 1, strikes_to_give_up)
-    if failure.place is not none { @has_placed_strike = true }
+  given: Answer = if (is_strike or is_worn) and @is_in_doubt() {
+    :check_reader(failure)
+  } else if is_worn {
+    :worn(failure)
+  } else if is_strike and @strikes + 1 >= strikes_to_give_up {
+    :unreadable(failure)
+  } else {
+    :unsure(failure)
   }
 
-  if @is_in_doubt() { return :check_reader(failure) }
-  if not is_worn and @strikes < strikes_to_give_up { return :unsure(failure) }
-  @is_given_up = true
-  if is_worn { :worn(failure) } else { :unreadable(failure) }
+  if is_strike { @strikes = min(@strikes + 1, strikes_to_give_up) }
+  if is_strike and failure.place is not none { @has_placed_strike = true }
+  if given is :worn(_) | :unreadable(_) { @is_given_up = true }
+  @events = proof_only(@events + [:answered(given)])
+  given
 }
 
-fn Ledger.forget_strikes(edit self) {
-  @strikes = 0
-  @has_placed_strike = false
+spec fn ones_in_lowest(bits: u8, count: Int) -> Int {
+  if count <= 0 { 0 } else { Int(bits & 1) + ones_in_lowest(bits >> 1, count - 1) }
+}
+
+// Whether a verdict is `bad_swipe` just when its fault is the hand's, as a Reader's always is.
+pub spec fn blames_hand_by_fault(verdict: Verdict) -> Bool {
+  match verdict {
+    :read(_) => true
+    :bad_swipe(failure) => failure.fault.is_the_hands
+    :unsure(failure) | :worn(failure) => not failure.fault.is_the_hands
+  }
 }
