@@ -225,6 +225,16 @@ For any intervals:
 - No intervals can make a `Reader` allocate, loop forever, index out of range or overflow, short of
   2^56 of them in one swipe.
 
+For any intervals at a desk, with `next_card` and `cleaned` at any points:
+- Each answer, and whether the reader is in doubt, is just what the rules in "A desk" give
+  (history.stet), from the verdicts of a Reader that's made new at each `next_card` and `cleaned`.
+  So a desk gives text, or calls a card worn, only where that Reader does.
+- No card is given up while the reader is in doubt, and no more than three are given up without a
+  read among them. The desk can only tell cards apart by `next_card`.
+- A swipe that's blamed on the hand never counts against the card or the reader. Which swipes are
+  blamed on it, or have stopped short, is only tested.
+- A `Desk` never allocates or loops forever, and no number of cards can make its counts overflow.
+
 For any words:
 - Any text of up to 40 of the code's characters can be written as words, which read back as that
   text.
@@ -253,9 +263,10 @@ added, and any signal at all may follow.
   The tests try generated wear, every change to a mark's bits, and where the cases above stop.
 - The exact slot of a gap or a stray pulse, which fault is named, and whether the hand is to blame.
   That includes the limits on blaming the speed for wipes.
-- Whether a swipe showed the far end, the advice, and that three calm swipes find a half-wiped card
-  worn.
-- A `Reader`'s size, and the simulator, which is all that the reader has been tried on.
+- How soon a desk notices a dirty reader. Its answers are also compared with a plain desk's.
+- Whether a swipe showed the far end, the advice, how answers are shown, and that three calm swipes
+  find a half-wiped card worn.
+- The sizes of a `Reader` and a `Desk`, and the simulator, which is all that they've been tried on.
 
 Blame is a judgment from timing, and can be wrong. test/limits.stet counts how often, on 10,000
 random swipes of each kind, and fails if a count grows. Its hands have 3% of jitter.

@@ -1,7 +1,8 @@
 // A front desk, which serves card after card on one reader.
 
 import ./answer { Answer }
-import ./keycard { Reader }
+import ./history { Event }
+import ./keycard { Reader, Verdict }
 import ./ledger { Ledger }
 
 // Answers as a Reader would for the card in hand, but gives up on a card that keeps failing, and
@@ -10,6 +11,7 @@ pub type Desk { reader: Reader, ledger: Ledger }
 
 pub fn Desk.new() -> Desk {
   claim never allocates
+  claim identical(result.reader, Reader.new()) and result.events().is_empty()
 
   Desk { reader: Reader.new(), ledger: Ledger.new() }
 }
@@ -18,6 +20,7 @@ pub fn Desk.new() -> Desk {
 pub fn Desk.push(edit self, interval: u32) {
   claim never allocates
   claim terminates
+  claim identical(pushed(old @reader, interval), @reader) and @events() == (old self).events()
 
   @reader.push(interval)
 }
@@ -26,6 +29,8 @@ pub fn Desk.push(edit self, interval: u32) {
 pub fn Desk.finish(edit self) -> Answer {
   claim never allocates
   claim terminates
+  claim @has_answered(old self, finished(old @reader), result)
+  claim @does_no_harm(old self, result)
 
   @ledger.note(@reader.finish())
 }
@@ -34,6 +39,8 @@ pub fn Desk.finish(edit self) -> Answer {
 pub fn Desk.swipe(edit self, intervals: [u32]) -> Answer {
   claim never allocates
   claim terminates
+  claim @has_answered(old self, swiped(old @reader, intervals), result)
+  claim @does_no_harm(old self, result)
 
   @ledger.note(@reader.swipe(intervals))
 }
@@ -41,6 +48,7 @@ pub fn Desk.swipe(edit self, intervals: [u32]) -> Answer {
 // Tells the desk that the swipes from now on are of another card. It drops any that's under way.
 pub fn Desk.next_card(edit self) {
   claim never allocates
+  claim identical(@reader, Reader.new()) and @events() == (old self).events() + [:next_card]
 
   @reader = Reader.new()
   @ledger.next_card()
@@ -50,6 +58,7 @@ pub fn Desk.next_card(edit self) {
 // that's under way is dropped.
 pub fn Desk.cleaned(edit self) {
   claim never allocates
+  claim identical(@reader, Reader.new()) and @events() == (old self).events() + [:cleaned]
 
   @reader = Reader.new()
   @ledger.cleaned()
@@ -58,6 +67,51 @@ pub fn Desk.cleaned(edit self) {
 // Whether the reader may be dirty or dead. No card is given up while it's in doubt.
 pub fn Desk.is_in_doubt(self) -> Bool {
   claim never allocates
+  claim result == history.is_in_doubt(@events())
 
   @ledger.is_in_doubt()
+}
+
+// All that the desk has answered and been told.
+spec fn Desk.events(self) -> [Event] { @ledger.events }
+
+// Whether an answer follows from what a Reader makes of the swipe `alone`, and has been noted.
+spec fn Desk.has_answered(self, before: Desk, alone: (Reader, Verdict), given: Answer) -> Bool {
+  (reader, verdict) = alone
+  identical(@reader, reader)
+    and given == history.answer_to(before.events(), verdict)
+    and @events() == before.events() + [:answered(given)]
+    // Whatever the rules say, text and wear only ever come from the Reader.
+    and (given is not :read(text) or verdict == :read(text))
+    and (given is not :worn(failure) or verdict == :worn(failure))
+}
+
+// Nobody loses a card while the reader is in doubt, and a fumble counts against neither.
+spec fn Desk.does_no_harm(self, before: Desk, given: Answer) -> Bool {
+  match given {
+    :read(_) => true
+    :bad_swipe(_) => @ledger.has_same_counts(before.ledger)
+    :unsure(failure) | :check_reader(failure) => not failure.fault.is_the_hands
+    :worn(failure) | :unreadable(failure) =>
+      not failure.fault.is_the_hands and not before.is_in_doubt() and not @is_in_doubt()
+  }
+}
+
+// A claim can't call a method that edits, so it calls these.
+fn pushed(reader: Reader, interval: u32) -> Reader {
+  var next = reader
+  next.push(interval)
+  next
+}
+
+fn finished(reader: Reader) -> (Reader, Verdict) {
+  var next = reader
+  verdict = next.finish()
+  (next, verdict)
+}
+
+fn swiped(reader: Reader, intervals: [u32]) -> (Reader, Verdict) {
+  var next = reader
+  verdict = next.swipe(intervals)
+  (next, verdict)
 }

@@ -31,7 +31,8 @@ pub type Ledger {
   }
   claim @is_given_up == history.is_given_up(@events)
   claim @given_up_count + Int(@is_given_up) == history.given_up_count(@events)
-  claim @given_up_count + Int(@is_given_up) <= given_up_cards_to_doubt
+  // The harm: a dead reader can't go on costing cards.
+  claim history.given_up_count(@events) <= 3
 
 pub fn Ledger.new() -> Ledger {
   claim result.events.is_empty()
@@ -125,4 +126,13 @@ pub spec fn blames_hand_by_fault(verdict: Verdict) -> Bool {
     :bad_swipe(failure) => failure.fault.is_the_hands
     :unsure(failure) | :worn(failure) => not failure.fault.is_the_hands
   }
+}
+
+// Whether two ledgers hold the same against the card and the reader.
+pub spec fn Ledger.has_same_counts(self, other: Ledger) -> Bool {
+  @strikes == other.strikes
+    and @has_placed_strike == other.has_placed_strike
+    and @rough_reads == other.rough_reads
+    and @is_given_up == other.is_given_up
+    and @given_up_count == other.given_up_count
 }
