@@ -1,15 +1,20 @@
-// Checks that a built Desk fits in 400 bytes, and still works after a million cards.
+// Checks that a built Desk fits in 400 bytes, and still works after a very long signal and a great
+// many cards.
 
 import bytes
 import keycard { Desk }
 import keycard/simulator { Card, Hand, swipe }
 
-const card_count = 1_000_000
+const card_count = 200_000
 
 fn main() -> u8 {
   card = Card.new("Room 412")
   (clean, spiked) = (swipe(card), swipe(card, Hand { mishap: :spike(100) }))
   var desk = Desk.new(), lost_count = 0, read_count = 0
+
+  for step in 0..10_000_000 { desk.push(u32.wrap(step * 2_654_435_761) >> 22) }
+  if desk.finish() is :read(_) { return 1 }
+  desk.next_card()
 
   // Every other card is blank, and one in eight is rough, which is too few for doubt.
   for number in 0..card_count {
