@@ -12,7 +12,8 @@ None.
 4. A swipe that's blamed on the hand never counts against the card or the reader.
 5. A failure points to where the trouble is, by the same numbers in either direction.
 6. No signal can crash the reader, or make it use more than its few hundred bytes. A desk takes at
-   most 400, never allocates, and can serve any number of cards.
+   most 400, never allocates, even to give a memo or be made from one, and can serve any number of
+   cards.
 7. A steady swipe inside the range of speeds is never called too fast or too slow, whatever has been
    wiped from the card. The exceptions are wipes that forge a margin and a mark with cells of over
    8 ms when the far end is damaged or isn't reached, and jitter, either near the range's limits or
@@ -27,9 +28,12 @@ None.
 10. A card that's wiped from anywhere in its data to one end is found worn by three calm swipes:
     sound end, wiped end, sound end. A desk says so unless its reader is in doubt (rule 11).
 11. No card is given up while the reader is in doubt, and no more than three are given up without a
-    read among them.
+    read among them. That holds across restarts too.
 12. A desk gives text, or calls a card worn, only where a new Reader would, given the swipes since
-    next card or cleaned.
+    the desk was made, next card or cleaned.
+13. A reader that's in doubt when a memo is taken is in doubt at the desk that's made from it.
+14. No swipe from before a memo helps to make a card worn or unreadable at the desk that's made
+    from it.
 
 ## Other rules
 - A swipe is never refused for its speed alone. If it fails while outside 25 to 2,000 mm a second,
@@ -89,3 +93,17 @@ None.
   between. If it's read first, it only counts if it's then given up again.
 - While the reader is in doubt, every strike, and any other swipe that would make the card worn, is
   answered check the reader. All other swipes are answered as usual.
+
+### Memos
+- A *memo* is a number from 0 to 65,535. It can be taken at any time, and that changes nothing. To
+  *restart* is to take one, and go on with a desk that's made from it.
+- That desk keeps which of the last eight reads were rough, in their order, and the count of cards
+  given up. It has no card in hand, so no failures, strikes or swipe under way.
+- A memo counts the card in hand if it's been given up, as next card would, or rule 11 would fail
+  on a device that switches off without calling next card. So a restart can begin a doubt, and a
+  card that's given up both before and after one counts twice.
+- A new desk's memo is 0, and the desk that's made from 0 is like a new one.
+- A number that no desk could have given is refused, and 65,535 always is. No desk has given up
+  more than three cards since the last read, or any while three of its last eight reads were rough.
+- Devices store memos, so a number must keep its meaning. Its high byte is the count of cards given
+  up. Its low byte has a bit for each read, which is set if it was rough, with the latest lowest.
