@@ -16,6 +16,22 @@ pub fn Desk.new() -> Desk {
   Desk { reader: Reader.new(), ledger: Ledger.new() }
 }
 
+// Makes a desk that goes on with what another had learned about the reader, and has no card in
+// hand. Returns none if no desk could have given this memo, as for erased storage's 65,535.
+pub fn Desk.from_memo(memo: u16) -> Desk? {
+  claim never allocates
+
+  Desk { reader: Reader.new(), ledger: try Ledger.from_memo(memo) }
+}
+
+// Returns what the desk has learned about the reader, for a device to keep while it's switched off.
+// That takes in the card in hand, if it's been given up. A new desk's memo is 0.
+pub fn Desk.memo(self) -> u16 {
+  claim never allocates
+
+  @ledger.memo()
+}
+
 // Takes the microseconds from one reversal to the next.
 pub fn Desk.push(edit self, interval: u32) {
   claim never allocates

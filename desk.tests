@@ -236,3 +236,108 @@ test "a card that's given up and then read only counts if it's given up again" {
   desk.next_card()
   expect desk.is_in_doubt() == is_given_up_again
 }
+
+fn Desk.restart(edit self) {
+  self = Desk.from_memo(@memo()) else panic("a desk gave this memo")
+}
+
+test "a new desk's memo is 0, which makes a desk like a new one, and 65,535 is refused" {
+  expect Desk.new().memo() == 0
+  var desk = Desk.from_memo(0) else panic("0 was refused")
+  expect not desk.is_in_doubt()
+  expect desk.outlines([scratched(), scratched()]) == ["unsure at 12", "worn at 12"]
+  expect Desk.from_memo(65_535) is none
+}
+
+test "rough reads add up across restarts, until the reader is cleaned" {
+  var desk = Desk.new()
+  for number in 1..=3 {
+    expect desk.outlines([spiked(100)]) == ["unsure at 8"] and not desk.is_in_doubt()
+    expect desk.outlines([good()]) == ["read"] and desk.is_in_doubt() == (number == 3)
+    desk.next_card()
+    desk.restart()
+    expect desk.is_in_doubt() == (number == 3)
+  }
+
+  expect desk.outlines([scratched()]) == ["check the reader at 12"]
+  desk.next_card()
+  desk.cleaned()
+  desk.restart()
+  expect not desk.is_in_doubt()
+  expect desk.outlines([scratched(), scratched()]) == ["unsure at 12", "worn at 12"]
+}
+
+test "a restart keeps the order of the last eight reads" {
+  var desk = after_three_rough_cards()
+  for _ in 0..2 { expect desk.serve([good()]) == ["read"] }
+  desk.next_card()
+  desk.restart()
+  for _ in 0..3 {
+    expect desk.serve([good()]) == ["read"] and desk.is_in_doubt()
+  }
+
+  expect desk.serve([good()]) == ["read"] and not desk.is_in_doubt()
+}
+
+test "cards that are given up add up across restarts, until one is read" {
+  var desk = after_two_worn_cards()
+  desk.next_card()
+  desk.restart()
+  expect not desk.is_in_doubt()
+  expect desk.outlines([scratched(), scratched()]) == ["unsure at 12", "worn at 12"]
+  desk.next_card()
+  expect desk.is_in_doubt()
+  desk.cleaned()
+  desk.restart()
+  expect desk.is_in_doubt()
+  expect desk.outlines([scratched()]) == ["check the reader at 12"]
+  expect desk.serve([good()]) == ["read"] and not desk.is_in_doubt()
+}
+
+test "a restart leaves behind the card's failures, and a swipe that's under way" {
+  var desk = Desk.new()
+  expect desk.outlines([scratched()]) == ["unsure at 12"]
+  for interval in scratched()[..100] { desk.push(interval) }
+  desk.restart()
+  expect desk.answers([scratched(), scratched()])
+    == ["unsure: {missing_at_12}", "worn: {missing_at_12}"]
+}
+
+test "a restart leaves behind the card's strikes" {
+  var desk = Desk.new()
+  expect desk.outlines([[], [], [], []]) == ["unsure", "unsure", "unsure", "unsure"]
+  desk.restart()
+  expect desk.outlines([[], [], [], [], []])
+    == ["unsure", "unsure", "unsure", "unsure", "unreadable"]
+}
+
+test "taking a memo in the middle of a swipe changes nothing" {
+  var desk = Desk.new()
+  expect desk.outlines([scratched()]) == ["unsure at 12"]
+  for interval in scratched()[..100] { desk.push(interval) }
+  expect desk.memo() == 0
+  expect desk.answers([scratched()[100..]]) == ["worn: {missing_at_12}"]
+}
+
+test "a dead reader costs three cards, though it's switched off without a call of next card" {
+  var desk = Desk.new(), lost_count = 0
+  for _ in 0..10 {
+    lost_count += Int(desk.outlines([[], [], [], [], []]).has("unreadable"))
+    desk.restart()
+    expect desk.is_in_doubt() == (lost_count == 3)
+  }
+
+  expect lost_count == 3
+}
+
+test "a memo's high byte counts the cards given up, and its low byte marks the rough reads" {
+  var desk = Desk.new()
+  for _ in 0..2 {
+    _ = desk.serve([spiked(100), good()])
+    _ = desk.serve([good()])
+  }
+
+  expect desk.memo() == 0b1010
+  for _ in 0..3 { _ = desk.serve([scratched(), scratched()]) }
+  expect desk.memo() == 3 * 256 + 0b1010
+}

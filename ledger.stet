@@ -40,6 +40,22 @@ pub fn Ledger.new() -> Ledger {
   Ledger {}
 }
 
+// Returns none if no ledger could have given this memo.
+pub fn Ledger.from_memo(memo: u16) -> Ledger? {
+  (given_up_count, rough_reads) = (u8(memo / 256), u8(memo % 256))
+  if given_up_count > given_up_cards_to_doubt { return none }
+
+  // No card is given up in doubt, and the read that begins a doubt clears the count.
+  if given_up_count > 0 and rough_reads.count_ones() >= rough_reads_to_doubt { return none }
+  Ledger { rough_reads, given_up_count }
+}
+
+// Holds just what `next_card` would keep, so the card in hand counts if it's been given up. Devices
+// store this number, so its layout mustn't change.
+pub fn Ledger.memo(self) -> u16 {
+  (u16(@given_up_count) + u16(@is_given_up)) * 256 + @rough_reads
+}
+
 pub fn Ledger.is_in_doubt(self) -> Bool {
   claim result == history.is_in_doubt(@events)
 
