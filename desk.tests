@@ -341,3 +341,39 @@ test "a memo's high byte counts the cards given up, and its low byte marks the r
   for _ in 0..3 { _ = desk.serve([scratched(), scratched()]) }
   expect desk.memo() == 3 * 256 + 0b1010
 }
+
+// Finds the memo of every desk that cards and cleanings can lead to, without making one from a
+// memo.
+fn reachable_memos() -> Set<u16> {
+  cards: List<List<List<u32>>> = [[good()], [spiked(100), good()], [[], [], [], [], []]]
+  var memos = Set.of([Desk.new().memo()]), desks: List<Desk> = [Desk.new()]
+  while desks.pop() is some(desk) {
+    var next_desks = cards.map(signals => {
+      var next = desk
+      for intervals in signals { _ = next.swipe(intervals) }
+      next.next_card()
+      next
+    })
+
+    var cleaned = desk
+    cleaned.cleaned()
+    next_desks.push(cleaned)
+    for next in next_desks {
+      if not memos.has(next.memo()) { desks.push(next) }
+      memos.add(next.memo())
+    }
+  }
+
+  memos
+}
+
+test "a number is accepted just if some desk gives it, and the desk that it makes gives it back" {
+  memos = reachable_memos()
+
+  // Any eight reads with no card given up, or one to three cards with at most two rough reads.
+  expect memos.size == 256 + 3 * (1 + 8 + 28)
+  for number in 0..=65_535 {
+    memo = u16(number)
+    expect Desk.from_memo(memo)?.memo() == if memos.has(memo) { memo } else { none }
+  }
+}
