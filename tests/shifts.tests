@@ -5,7 +5,7 @@ import keycard { Answer, Desk, Diagnosis, Reader, Verdict }
 import random { Rng }
 import keycard/simulator { Card, Hand, swipe }
 
-type Step = swipe(List<u32>) | push(List<u32>) | next_card | cleaned
+type Step = swipe(List<u32>) | push(List<u32>) | next_card | cleaned | restart
 
 // Each card and hand is rare in some shifts and common in others, so that runs of them happen.
 fn random_shift(seed: Int) -> List<Step> {
@@ -41,6 +41,7 @@ fn every_kind_of_step(seed: Int) -> List<Step> {
     :push(swipe(good, Hand { mishap: :lift(100) })),
     :next_card,
     :cleaned,
+    :restart,
   ]
 }
 
@@ -50,6 +51,7 @@ fn take_step(edit desk: Desk, step: Step) -> Answer? {
     :push(intervals) => for interval in intervals { desk.push(interval) }
     :next_card => desk.next_card()
     :cleaned => desk.cleaned()
+    :restart => desk = Desk.from_memo(desk.memo()) else panic("a desk gave this memo")
   }
 
   none
@@ -75,7 +77,8 @@ fn PlainDesk.take_step(edit self, step: Step) -> Text? {
   match step {
     :swipe(intervals) => return @answer(@reader.swipe(intervals))
     :push(intervals) => for interval in intervals { @reader.push(interval) }
-    :next_card => {
+    // A restart keeps the reads and the cards given up, and leaves no card in hand.
+    :next_card | :restart => {
       @card_number += 1
       @forget_card()
     }
@@ -123,7 +126,7 @@ test "a desk answers as a plain one does" (seed: Int) {
 test "no card is given up in doubt, and no more than three without a read" (seed: Int) {
   var desk = Desk.new(), card_number = 0, given_up = Set<Int>()
   for step in random_shift(seed) {
-    if step is :next_card { card_number += 1 }
+    if step is :next_card | :restart { card_number += 1 }
     was_in_doubt = desk.is_in_doubt()
     answer = take_step(edit desk, step) else continue
     if answer is :read(_) { given_up = Set() }
@@ -131,6 +134,21 @@ test "no card is given up in doubt, and no more than three without a read" (seed
       given_up.add(card_number)
       expect not was_in_doubt and not desk.is_in_doubt() and given_up.size <= 3
     }
+  }
+}
+
+test "at any step, a restart would keep a doubt, and hold no swipe against the next card" (
+  seed: Int,
+) {
+  var desk = Desk.new(), scratched = Card.new("Room 412")
+  scratched.erase(130, 133)
+  failing = swipe(scratched)
+  for step in random_shift(seed) {
+    _ = take_step(edit desk, step)
+    var restarted = Desk.from_memo(desk.memo()) else panic("a desk gave this memo")
+    expect restarted.is_in_doubt() or not desk.is_in_doubt()
+    expect restarted.swipe(failing) is not :worn(_) | :unreadable(_)
+    for _ in 0..3 { expect restarted.swipe([]) is not :unreadable(_) }
   }
 }
 
