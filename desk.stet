@@ -12,6 +12,7 @@ pub type Desk { reader: Reader, ledger: Ledger }
 pub fn Desk.new() -> Desk {
   claim never allocates
   claim identical(result.reader, Reader.new()) and result.events().is_empty()
+  claim result.memo() == 0
 
   Desk { reader: Reader.new(), ledger: Ledger.new() }
 }
@@ -20,6 +21,12 @@ pub fn Desk.new() -> Desk {
 // hand. Returns none if no desk could have given this memo, as for erased storage's 65,535.
 pub fn Desk.from_memo(memo: u16) -> Desk? {
   claim never allocates
+  claim if result is some(desk) { desk.memo() == memo and desk.has_no_card_in_hand() }
+  claim if memo == 0 {
+    result is some(desk) and desk.ledger.has_same_counts(Ledger.new())
+  }
+
+  claim if memo == 65_535 { result is none }
 
   Desk { reader: Reader.new(), ledger: try Ledger.from_memo(memo) }
 }
@@ -88,8 +95,28 @@ pub fn Desk.is_in_doubt(self) -> Bool {
   @ledger.is_in_doubt()
 }
 
+// Any desk's memo is accepted, and passes on all that it had learned about the reader.
+pub proof fn restart_keeps_what_was_learned(desk: Desk) {
+  claim Desk.from_memo(desk.memo()) is some(restarted)
+    and history.given_up_count(restarted.events()) == history.given_up_count(desk.events())
+    and every reads in 0..=8 {
+      history.rough_count(restarted.events(), reads) == history.rough_count(desk.events(), reads)
+    }
+
+  // The harm: switching off never lifts a doubt.
+  claim if desk.is_in_doubt() { Desk.from_memo(desk.memo())?.is_in_doubt() == true }
+}
+
 // All that the desk has answered and been told.
 spec fn Desk.events(self) -> [Event] { @ledger.events }
+
+// Whether no swipe is under way, and no earlier one can count against the next card.
+spec fn Desk.has_no_card_in_hand(self) -> Bool {
+  identical(@reader, Reader.new())
+    and history.strike_count(@events()) == 0
+    and not history.has_placed_strike(@events())
+    and not history.is_given_up(@events())
+}
 
 // Whether an answer follows from what a Reader makes of the swipe `alone`, and has been noted.
 spec fn Desk.has_answered(self, before: Desk, alone: (Reader, Verdict), given: Answer) -> Bool {

@@ -5,7 +5,11 @@ import ./answer { Answer }
 import ./diagnosis { Diagnosis }
 import ./keycard { Verdict }
 
-pub type Event = answered(Answer) | next_card | cleaned
+// A desk that's made from a memo begins with `resumed`.
+pub type Event = answered(Answer) | next_card | cleaned | resumed(Learned)
+
+// What an earlier desk had learned. There's a bit for each read, with the latest lowest.
+pub data Learned { rough_reads: u8, given_up_count: u8 }
 
 // The answer to a swipe, given a Reader's verdict on it.
 pub spec fn answer_to(events: [Event], verdict: Verdict) -> Answer {
@@ -45,6 +49,7 @@ pub spec fn has_placed_strike(events: [Event]) -> Bool {
 pub spec fn rough_count(events: [Event], reads: Int) -> Int {
   last = events.last() else return 0
   if reads <= 0 or last is :cleaned { return 0 }
+  if last is :resumed(learned) { return ones_in_lowest(learned.rough_reads, reads) }
   earlier = events[..events.size - 1]
   if last is not :answered(:read(_)) { return rough_count(earlier, reads) }
   rough_count(earlier, reads - 1) + Int(has_placed_strike(earlier))
@@ -53,7 +58,7 @@ pub spec fn rough_count(events: [Event], reads: Int) -> Int {
 // Whether the card in hand has been given up since the last read.
 pub spec fn is_given_up(events: [Event]) -> Bool {
   last = events.last() else return false
-  if last is :next_card | :answered(:read(_)) { return false }
+  if last is :next_card | :resumed(_) | :answered(:read(_)) { return false }
   gives_up(last) or is_given_up(events[..events.size - 1])
 }
 
@@ -61,14 +66,19 @@ pub spec fn is_given_up(events: [Event]) -> Bool {
 pub spec fn given_up_count(events: [Event]) -> Int {
   last = events.last() else return 0
   if last is :answered(:read(_)) { return 0 }
+  if last is :resumed(learned) { return learned.given_up_count }
   earlier = events[..events.size - 1]
   given_up_count(earlier) + Int(gives_up(last) and not is_given_up(earlier))
+}
+
+pub spec fn ones_in_lowest(bits: u8, count: Int) -> Int {
+  if count <= 0 { 0 } else { Int(bits & 1) + ones_in_lowest(bits >> 1, count - 1) }
 }
 
 spec fn gives_up(event: Event) -> Bool { event is :answered(:worn(_) | :unreadable(_)) }
 
 spec fn forgets_strikes(event: Event) -> Bool {
-  event is :answered(:read(_)) | :next_card | :cleaned
+  event is :answered(:read(_)) | :next_card | :cleaned | :resumed(_)
 }
 
 spec fn strike_in(event: Event) -> Diagnosis? {

@@ -2,7 +2,7 @@
 
 import ./answer { Answer }
 import ./diagnosis { Diagnosis }
-import ./history { Event }
+import ./history { Event, Learned }
 import ./keycard { Verdict }
 
 const strikes_to_give_up = 5
@@ -27,12 +27,14 @@ pub type Ledger {
   claim @strikes == min(history.strike_count(@events), strikes_to_give_up)
   claim @has_placed_strike == history.has_placed_strike(@events)
   claim every reads in 0..=8 {
-    history.rough_count(@events, reads) == ones_in_lowest(@rough_reads, reads)
+    history.rough_count(@events, reads) == history.ones_in_lowest(@rough_reads, reads)
   }
   claim @is_given_up == history.is_given_up(@events)
   claim @given_up_count + Int(@is_given_up) == history.given_up_count(@events)
   // The harm: a dead reader can't go on costing cards.
   claim history.given_up_count(@events) <= 3
+  // This is why `from_memo` can refuse the other numbers.
+  claim history.given_up_count(@events) == 0 or history.rough_count(@events, 8) < 3
 
 pub fn Ledger.new() -> Ledger {
   claim result.events.is_empty()
@@ -47,7 +49,11 @@ pub fn Ledger.from_memo(memo: u16) -> Ledger? {
 
   // No card is given up in doubt, and the read that begins a doubt clears the count.
   if given_up_count > 0 and rough_reads.count_ones() >= rough_reads_to_doubt { return none }
-  Ledger { rough_reads, given_up_count }
+  Ledger {
+    rough_reads,
+    given_up_count,
+    events: proof_only([:resumed(Learned { rough_reads, given_up_count })]),
+  }
 }
 
 // Holds just what `next_card` would keep, so the card in hand counts if it's been given up. Devices
@@ -129,10 +135,6 @@ fn Ledger.note_failure(edit self, failure: Diagnosis, is_worn: Bool) -> Answer {
   if given is :worn(_) | :unreadable(_) { @is_given_up = true }
   @events = proof_only(@events + [:answered(given)])
   given
-}
-
-spec fn ones_in_lowest(bits: u8, count: Int) -> Int {
-  if count <= 0 { 0 } else { Int(bits & 1) + ones_in_lowest(bits >> 1, count - 1) }
 }
 
 // Whether a verdict is `bad_swipe` just when its fault is the hand's, as a Reader's always is.
