@@ -1,5 +1,6 @@
 // Measures README.md's table of what a dirty reader costs before a desk doubts it, on the same
-// random swipes each time, and fails if a number has changed.
+// random swipes each time, and fails if a number has changed. A device that's switched off between
+// guests, and keeps the memo, has to give the same numbers.
 
 import keycard { Desk, Direction }
 import random { Rng }
@@ -36,21 +37,30 @@ fn main() -> u8 {
 }
 
 fn check(setting: Setting, expected: Cost) -> Bool {
+  (left_on, switched_off) = (measure(setting, restarts: false), measure(setting, restarts: true))
+  Console.print("{setting}: {left_on}, {switched_off} with restarts, and README.md has {expected}")
+  left_on == expected and switched_off == expected
+}
+
+fn measure(setting: Setting, restarts: Bool) -> Cost {
   var rng = random.new(1), cost = Cost {}
   for _ in 0..trials {
     var desk = Desk.new(), lost = 0
     while not desk.is_in_doubt() {
       lost += Int(loses_good_card(edit desk, edit rng, setting))
       cost.served += 1
-      desk.next_card()
+      if restarts {
+        desk = Desk.from_memo(desk.memo()) else panic("a desk gave this memo")
+      } else {
+        desk.next_card()
+      }
     }
 
     cost.lost += lost
     cost.most_lost = max(cost.most_lost, lost)
   }
 
-  Console.print("{setting}: {cost}, and README.md has {expected}")
-  cost == expected
+  cost
 }
 
 // A guest swipes a good card, from either end, until it's read or given up.
