@@ -126,6 +126,42 @@ misses a stray pulse that comes within 40 microseconds of another pulse.
 | 1 | 300 | 1.4 | 9 | 6.0 |
 | 3 | 300 | 3.3 | 10 | 3.7 |
 
+## A desk that's switched off
+A desk's `memo` is a `u16` that holds what it has learned about the reader, and `Desk.from_memo`
+makes a desk that goes on from there. Neither allocates. Store the memo before switching off.
+
+```stet
+import resort/keycard { Answer, Desk }
+
+fn main() {
+  var stored: u16 = 65_535  // Two bytes that last while the device is off. They start erased.
+  for _ in 0..4 { Console.print("{serve_guest(edit stored)}") }
+}
+
+fn serve_guest(edit stored: u16) -> Answer {
+  var desk = Desk.from_memo(stored) else Desk.new()  // If the memo is refused, start afresh.
+  for _ in 0..4 { _ = desk.swipe([]) }  // This reader is dead.
+  answer = desk.swipe([])
+  stored = desk.memo()
+  answer
+}
+```
+```text
+unreadable: nothing was sensed, after 0 intervals
+unreadable: nothing was sensed, after 0 intervals
+unreadable: nothing was sensed, after 0 intervals
+check the reader: nothing was sensed, after 0 intervals
+```
+
+A memo can be taken at any time, and that changes nothing. The desk that's made from it is as the
+old one would be after `next_card`. It keeps which of the last eight reads were rough, and the count
+of cards given up, which takes in the one that was in hand. It has none of that card's failures or
+strikes, and no swipe under way. So a device that restarts between guests notices a dirty reader as
+soon as one that's left on, but it has to stay on between one guest's swipes.
+
+A new desk's memo is 0. `from_memo` returns none for a number that no desk could have given, and
+always for 65,535. That's no checksum: a memo with a flipped bit may well be another desk's.
+
 ## Going through
 A good card that snags and is lifted out looks like a scratched one with a wiped end. So a swipe
 that has stopped short only makes a card worn if an earlier one went through and found no start, as
@@ -235,6 +271,15 @@ For any intervals at a desk, with `next_card` and `cleaned` at any points:
   blamed on it, or have stopped short, is only tested.
 - A `Desk` never allocates or loops forever, and no number of cards can make its counts overflow.
 
+For any desk's memo, taken at any time:
+- It's accepted, and the desk that's made from it has the same rough reads, in their order, and the
+  same count of cards given up, with the one that was in hand. So a reader that was in doubt still
+  is, and all that's proved of a desk above goes on holding, with a restart in place of `next_card`.
+- That desk has a new Reader and no strikes, so no earlier swipe helps to make a card worn or
+  unreadable.
+- A new desk's memo is 0, which makes a desk like a new one, and 65,535 is refused. That every other
+  number that no desk could give is refused is only tested, though on all 65,536.
+
 For any words:
 - Any text of up to 40 of the code's characters can be written as words, which read back as that
   text.
@@ -263,7 +308,8 @@ added, and any signal at all may follow.
   The tests try generated wear, every change to a mark's bits, and where the cases above stop.
 - The exact slot of a gap or a stray pulse, which fault is named, and whether the hand is to blame.
   That includes the limits on blaming the speed for wipes.
-- How soon a desk notices a dirty reader. Its answers are also compared with a plain desk's.
+- How soon a desk notices a dirty reader, with or without restarts. Its answers are also compared
+  with a plain desk's.
 - Whether a swipe showed the far end, the advice, how answers are shown, and that three calm swipes
   find a half-wiped card worn.
 - The sizes of a `Reader` and a `Desk`, and the simulator, which is all that they've been tried on.
