@@ -247,58 +247,62 @@ A character's check is that it has exactly four ones. In rising order, and witho
 digits, `:`, the capitals and the small letters.
 
 ## What's proved
-For any intervals:
-- `swipe` gives the same verdict as `push` and `finish` do. Text is returned only if the 44 words
-  that were decoded pass every character check and the final check, and it's the text that they
-  spell.
-- A reader calls a card worn only if an earlier swipe, since it was last read, failed in the same
-  slot, and neither was blamed on the hand. Two such swipes are always enough, unless the second
-  stopped short. Then it takes, and only takes, an earlier one that went through and found no start.
-- A card is never called worn unless some swipe since it was last read was judged to have gone
-  through, and one whose fault is that it ended early never is. The rest of that judgment is only
-  tested, and so is blaming the hand. So it isn't proved that a worn card is ever called worn, or
-  that a good one never is.
+The proofs take the decoder's word for three things: whether the hand is to blame, whether a swipe
+went through, and the slot of a scratch or a stray pulse. Those are only tested. So it isn't proved
+that a bad card is ever given up, or that a good one never is. REVIEWS.md has examples of both.
+
+For any intervals at a `Reader`:
+- `swipe` gives the same verdict as `push` and `finish` do.
+- Text is returned only if the 44 words that were decoded pass every character check and the final
+  check, and it's the text that they spell.
+- A card is called worn only if two swipes since it was last read have failed in the same slot, and
+  neither was blamed on the hand.
+- If the second of those went through, the card is always called worn. If it stopped short, the card
+  is called worn just when an earlier swipe went through and found no start.
+- So no card is called worn unless some swipe has gone through since it was last read. A swipe whose
+  fault is that it ended early never counts as going through.
 - No intervals can make a `Reader` allocate, loop forever, index out of range or overflow, short of
   2^56 of them in one swipe.
 
 For any intervals at a desk, with `next_card` and `cleaned` at any points:
-- Each answer, and whether the reader is in doubt, is just what the rules in "A desk" give
-  (history.stet), from the verdicts of a Reader that's made new at each `next_card` and `cleaned`.
-  So a desk gives text, or calls a card worn, only where that Reader does.
+- Its answers, and whether the reader is in doubt, follow the rules in "A desk" (history.stet).
+- It gives text, or calls a card worn, only where a new Reader would, given the swipes since the
+  last `next_card` or `cleaned`.
 - No card is given up while the reader is in doubt, and no more than three are given up without a
   read among them. The desk can only tell cards apart by `next_card`.
-- A swipe that's blamed on the hand never counts against the card or the reader. Which swipes are
-  blamed on it, or have stopped short, is only tested.
+- A swipe that's blamed on the hand never counts against the card or the reader.
 - A `Desk` never allocates or loops forever, and no number of cards can make its counts overflow.
 
 For any desk's memo, taken at any time:
-- It's accepted, and the desk that's made from it has the same rough reads, in their order, and the
-  same count of cards given up, with the one that was in hand. So a reader that was in doubt still
-  is, and all that's proved of a desk above goes on holding, with a restart in place of `next_card`.
-- That desk has a new Reader and no strikes, so no earlier swipe helps to make a card worn or
-  unreadable.
-- A new desk's memo is 0, which makes a desk like a new one, and 65,535 is refused. That every other
-  number that no desk could give is refused is only tested, though on all 65,536.
+- `from_memo` accepts it. The new desk has the same rough reads, in their order, and the same count
+  of cards given up. That count includes the card that was in hand, if it had been given up.
+- A reader that was in doubt still is, and all that's proved of a desk goes on holding, with a
+  restart in place of `next_card`.
+- No swipe from before the memo helps to make a card worn or unreadable at the new desk.
+- A new desk's memo is 0, the desk that's made from 0 is like a new one, and 65,535 is refused.
 
 For any words:
 - Any text of up to 40 of the code's characters can be written as words, which read back as that
   text.
 - Words with any one or two wrong characters fail a check. With just one, the check names its slot.
 
-For a smooth swipe (proved.stet). It starts in the margin, at least nine cells before the mark. Each
-cell takes at least 20 microseconds and is within a tenth of the one before, however far the speed
-drifts, and each middle reversal is within a tenth of a cell of its place. No reversal is lost or
-added, and any signal at all may follow.
+The rest is for a *smooth* swipe (proved.stet). It starts at least nine cells before the first mark,
+with no noise before that. Each cell takes at least 20 microseconds and is within a tenth of the one
+before, however far the speed drifts, and each middle reversal is within a tenth of a cell of its
+place. The card may have wrong bits, but a scratch or a stray pulse ends the smooth part.
+
+If a swipe is smooth to the end of its closing mark, whatever signal follows:
 - A clean card gives its text in either direction.
 - A card whose first mark is sound is only read if the words that are really on it pass every check,
   and then it gives their text.
-- After a sound first mark, the first word that fails its own check fails the swipe. If a place is
-  given, it's that slot and the real direction. It's only tested that a place is given.
 - One wrong character that passes its own check is placed in its slot, from either end.
-- Once a swipe has smoothly passed a sound mark, any place has the real direction, whatever happens
-  next.
-- After a sound first mark, a sound word that was passed smoothly is never given as the place,
-  except by the checks on the whole card, which are the final check and the padding.
+
+If a swipe is smooth past a sound first mark, whatever happens after the smooth part:
+- Any place that's given has the real direction.
+- If a word in the smooth part fails its own check, the swipe fails. Any place that's given is the
+  first such word's slot. It's only tested that a place is given.
+- A sound word in the smooth part is never given as the place, except by the checks on the whole
+  card, which are the final check and the padding.
 
 ## What's only tested
 - Swipes that aren't that smooth. Clean cards are read from 25 to 2,000 mm a second with up to 4% of
@@ -308,6 +312,9 @@ added, and any signal at all may follow.
   The tests try generated wear, every change to a mark's bits, and where the cases above stop.
 - The exact slot of a gap or a stray pulse, which fault is named, and whether the hand is to blame.
   That includes the limits on blaming the speed for wipes.
+- That the words stand for the values in rising order, as "The stripe" says. That matters if another
+  program writes your cards. The proofs only show that this package reads and writes them alike.
+- That every number that no desk could give is refused as a memo. All 65,536 are tried.
 - How soon a desk notices a dirty reader, with or without restarts. Its answers are also compared
   with a plain desk's.
 - Whether a swipe showed the far end, the advice, how answers are shown, and that three calm swipes
