@@ -55,3 +55,73 @@ Each of these follows from a rule or a limit in README.md or NOTES.md, and could
   times in 100.
 - **A flipped bit in a stored memo can lift a doubt without warning.** 7 is in doubt, and 6 is
   accepted and isn't.
+
+## 2027-01-07, of commit 94e6c99
+This is a second review of the same code, on about seven million swipes from a separate program. I
+tried what the first didn't list: hands that back up, shake, or leave the range of speeds in the far
+margin, hum, a reader that drops, doubles or skews pulses, and each kind of trouble with and without
+noise at either end. I also tried how far a place is from the trouble, half-wiped cards in seven
+bands of speed, wipes at the range's limits, odd arguments to the simulator, and README.md's
+examples. I saw no wrong text, no panic and no bug in the desk's own rules.
+
+Cards and swipes are as above. `back` is `Hand { direction: :backward }`, and `half` is a card with
+`erase(200, 415)`.
+
+### Bugs
+1. **A good card that snags, is tugged back and then goes through is called worn.**
+   - Input: with `s = swipe(card)`, swipe
+     `s[..290] + [100_000] + s[245..290].reversed() + [100_000] + s[245..]` twice. That's a stop of
+     0.1 s, 6 mm back, another stop, and on to the end. The simulator can't back up, so I built it.
+   - Right answer: bad swipe, both times, as it is with the stop alone. NOTES.md blames the hand for
+     "any snag of a cell or more in the data of a good card that goes through", and README.md's
+     "Fumbles that look like wear" has no such case.
+   - What it did: "unsure: reversals are missing at slot 21", and then "worn", with "Replace the
+     card." No reversal is missing.
+   - With a reader that catches cards at one spot, 2,681 good cards in 10,000 were called worn at
+     the second swipe. Each swipe had its own hand at 100 to 500 mm a second, stops of 50 to 200 ms
+     and a tug of 2 to 10 mm.
+2. **One pulse of noise before the stripe makes a snag count against a good card.**
+   - Input: `[667] + swipe(card, Hand { mishap: :snag(200, 20ms) })`, five times at a desk. The
+     first interval can be from 486 to 889, and the snag can last a whole second.
+   - Right answer: bad swipe each time, as it is without the pulse. NOTES.md blames the hand for any
+     such snag, and ignores noise that's 32 cells from the mark. README.md lets that noise cost the
+     place, but doesn't let it move the blame.
+   - What it did: "the start of the data wasn't found" four times, and then "unreadable", with
+     "Replace the card."
+   - One such swipe is enough to back up a lift. `:lift(200)`, then that pulse with
+     `:snag(100, 20ms)`, and then `:lift(200)` is worn. Without the pulse it's unsure.
+   - After one to eight random pulses, 285 snags in 5,000 were no longer blamed on a calm hand, and
+     282 yanks in 5,000.
+3. **Hum before the stripe gets a steady hand's speed blamed, and a half-wiped card is never given
+   up.**
+   - Input: `List.filled(12, u32(10_000))`, which is 0.12 s of mains hum, before each swipe of
+     `half`. Swipe it forward and back by turns, with `jitter_percent: 1`.
+   - Right answer: ended early, no start, and then worn, by rule 10 and since noise in a margin is
+     ignored. A clean card reads after that hum.
+   - What it did: "the swipe was too slow, after 13 intervals" on every backward swipe, at 300 mm a
+     second. The card wasn't given up in 100 swipes. With `List.filled(15, u32(60))` it's "too fast"
+     instead, and needs no jitter.
+4. **A missed mark is blamed on a hand that brakes or lurches in the far margin.** NOTES.md says
+   that it isn't. In each input, the last stretch of the speeds is the far margin.
+   - Input: `half`, by `Hand { ..back, speeds: List<Speed>.filled(13, 1200) + [2200] }`.
+   - Right answer: unsure, with no start found, as it is when the last speed is 2,000.
+   - What it did: "the swipe was too fast". Swiped forward and back by turns at those speeds, the
+     card wasn't given up in 100 swipes.
+   - Braking from 60 to 20 there, with 3% of jitter, was "too slow" on 5,000 half-wiped cards of
+     5,000.
+   - It can happen inside the range too. `erase(40, 415)`, swiped backward at 600 and braking to 50
+     there, is "jerked or stopped".
+5. **A failed final check isn't blamed on a hand that's outside the range.** This is minor, since
+   the card really is bad, so NOTES.md may be what should change.
+   - Input: `flip(104)` and `flip(107)`, swiped twice with `speeds: [21]`.
+   - Right answer: too slow, as it is with `flip(104)` alone. NOTES.md says that outside the range
+     "the hand is blamed, even if the card is damaged there too".
+   - What it did: "unsure: the final check failed at slot 9", and then worn.
+
+### For the owner to decide
+- **A very shaky hand is hardly ever blamed, and costs the guest a good card.** README.md only
+  promises reads up to 4% of jitter. At 12%, the hand was blamed in 38 swipes of 10,000, and a desk
+  gave up 2,912 good cards in 3,000. At 10% it gave up one.
+- **A very noisy reader gets guests told to slow down.** With 2,000 stray pulses a swipe, 22,980
+  swipes of 33,323 by calm hands were bad swipes, which never count against the reader. Of 200 such
+  desks, 12 weren't in doubt after 30 cards, though none was read.
