@@ -1,0 +1,36 @@
+// Checks that a good card never pays for a stop in its data, if it then goes through.
+
+import keycard/simulator { Card, Hand, swipe }
+import ./desks { answers, jerked }
+
+// The card stops after `at` intervals, is pulled back over `tug` of them, stops again and goes on.
+fn tugged(intervals: [u32], at: Size, tug: Size, stop: u32, second_stop: u32) -> List<u32> {
+  back = intervals[at - tug..at].reversed()
+  intervals[..at] + [stop] + back + [second_stop] + intervals[at - tug..]
+}
+
+test "a good card that snags, is tugged back and goes through has jerked" {
+  card = Card.new("Room 412")
+  forward = tugged(swipe(card), 290, 45, 100_000, 100_000)
+  expect answers(List.filled(5, forward)) == List.filled(5, "{jerked} at slot 21, going forward")
+
+  slow = swipe(card, Hand { direction: :backward, speeds: [100] })
+  backward = tugged(slow, 290, 15, 50_000, 50_000)
+  expect answers([backward, backward]) == List.filled(2, "{jerked} at slot 22, going backward")
+}
+
+test "a scratch isn't taken for a tug because stray pulses outnumber the reversals that it took" {
+  var card = Card.new("Room 412")
+  card.erase(130, 133)
+
+  // A hand has just one mishap, so each pulse is spliced in from a swipe of its own.
+  var intervals = swipe(card)
+  for cell in reverse 200..=340 by 20 {
+    before = swipe(card, Hand { mishap: :lift(cell) }).size
+    spiked = swipe(card, Hand { mishap: :spike(cell) })
+    intervals = intervals[..before] + spiked[before..before + 2] + intervals[before + 1..]
+  }
+
+  missing = "reversals are missing at slot 12, going forward"
+  expect answers([intervals, intervals]) == ["unsure: {missing}", "worn: {missing}"]
+}
