@@ -1,7 +1,13 @@
 // Checks that a good card never pays for a stop in its data, if it then goes through.
 
 import keycard/simulator { Card, Hand, swipe }
-import ./desks { answers, jerked }
+import ./desks { answer, answers, jerked }
+import ./hands { Guest }
+
+// The data's intervals. Two cells take three of them, on average.
+type DataInterval = Int where 44 <= it <= 548
+type LongStop = u32 where 16 <= it <= 2000
+type AnyStop = u32 where 1 <= it <= 2000
 
 // The card stops after `at` intervals, is pulled back over `tug` of them, stops again and goes on.
 fn tugged(intervals: [u32], at: Size, tug: Size, stop: u32, second_stop: u32) -> List<u32> {
@@ -33,4 +39,28 @@ test "a scratch isn't taken for a tug because stray pulses outnumber the reversa
 
   missing = "reversals are missing at slot 12, going forward"
   expect answers([intervals, intervals]) == ["unsure: {missing}", "worn: {missing}"]
+}
+
+test "a good card that stops in its data and goes through has jerked, however far it's tugged back" (
+  guest: Guest,
+  at: DataInterval,
+  back_to: DataInterval,
+  cells: LongStop,
+  second_cells: AnyStop,
+  noise_after: List<u32>,
+) {
+  intervals = swipe(guest.card(), guest.hand())
+  cell = guest.micros_at(32 + (at - 32) * 2 / 3)
+  for tug in [0, min(1, at - 44), (at - back_to).abs() % (at - 43), at - 44] {
+    for stop in [16 * cell, cells * cell] {
+      signal = tugged(intervals, at, tug, stop, second_cells * cell)
+      expect answer(signal).starts_with(jerked)
+      expect answer(signal + noise_after).starts_with(jerked)
+    }
+  }
+}
+
+test "a tug is still a jerk if a stray pulse spoils the closing mark" {
+  spiked = swipe(Card.new("Room 412"), Hand { mishap: :spike(each(376..384)) })
+  expect answer(tugged(spiked, 290, 45, 100_000, 100_000)) == "{jerked} at slot 21, going forward"
 }
