@@ -34,6 +34,9 @@ None.
 13. A reader that's in doubt when a memo is taken is in doubt at the desk that's made from it.
 14. No swipe from before a memo helps to make a card worn or unreadable at the desk that's made
     from it.
+15. A good card that stops in its data for 16 cells' time or more, and then goes through, is a bad
+    swipe. That's so if it's tugged back within its data. The stop has to be the swipe's first
+    trouble, and the reader mustn't lose reversals around it.
 
 ## Other rules
 - A swipe is never refused for its speed alone. If it fails while outside 25 to 2,000 mm a second,
@@ -55,6 +58,8 @@ None.
 - A sudden stop or yank is blamed on the hand if lost, added or moved reversals can't explain it.
   That takes in any snag of a cell or more in the data of a good card that goes through. A snag
   at the first mark, a brief one in the closing mark or one of under a cell needn't be blamed.
+- Added reversals don't excuse a silence of 12 cells or more, if the swipe goes through and had at
+  least a stripe's reversals between its marks. They may excuse a shorter one, even after a tug.
 - Where timing can't tell a smear from a lurch, the hand isn't blamed, since a smear returns on
   every swipe. A calm hand is blamed for either of README.md's smears in at most 2 swipes in 100.
 - If the signal ends within about a slot of the trouble, and the hand isn't to blame, the fault is

@@ -221,11 +221,20 @@ lurch does neither, and is taken for a smear. A smear can still get a swipe call
 slow if it's within about a quarter of that limit. And under 1% of long smears make the marks seem
 the wrong distance apart, so that the swipe has no place.
 
+## Stops and tugs
+A card that's tugged back shows some reversals three times, and the count can't tell those from
+stray pulses after a scratch. So **a silence of 12 cells or more is a stop, if the swipe goes through
+and isn't short of reversals.** The rule has these limits:
+- A shorter stop that's followed by a tug can be taken for a scratch.
+- A tug can be of any length, but the card has to go on through. One that's pulled back out doesn't.
+- A scratch that wide is taken for a stop, if noise makes up for the reversals that it took.
+
 ## Fumbles that look like wear
 A good card can be called worn if two swipes go wrong in the same slot, in any of these ways:
 - A stray pulse hits that slot.
 - The card snags there, and is then lifted out early, or noise or damage hides its closing mark.
 - The card snags for less than a cell's time, or briefly in the closing mark.
+- The card snags for less than 12 cells' time, and is tugged back.
 - The hand lurches briefly, mildly or so wildly that reversals are lost.
 - The card is lifted out there.
 

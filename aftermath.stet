@@ -1,11 +1,11 @@
 // Tells a sudden snag or yank from damage, by what follows the trouble.
 //
 // A card that stops dead leaves one long interval, just as an erased patch does. But a hand can
-// only change when the reversals come, and not how many there are, and every stripe has the same
-// number. So if the time after the trouble is wrong, and the count can't explain it, it's the hand.
+// only change when the reversals come, or go back over some, and every stripe has the same number.
+// So if the time after the trouble is wrong, and the count can't explain it, it's the hand.
 
 import ./code { word_bits, word_intervals }
-import ./tempo { Tempo }
+import ./tempo { Tempo, stop_cells }
 
 type Count = u8 where it <= word_intervals
 
@@ -48,6 +48,11 @@ pub fn Aftermath.looks_snagged(self, word_micros: u32) -> Bool {
     and 8 * word_bits * Int(@shortest) > 3 * Int(word_micros)
 }
 
+// Whether the trouble was a silence that only a stop or a wide scratch leaves.
+pub fn Aftermath.is_long_silence(self, before: Tempo) -> Bool {
+  before.cells_in(@first) is some(cells) and cells >= stop_cells
+}
+
 // `before` is the tempo when the trouble showed. `lost` is how many reversals too few the swipe had
 // between its marks, and is negative if it had too many.
 pub fn Aftermath.shows_jerk(self, before: Tempo, lost: Int) -> Bool {
@@ -60,6 +65,6 @@ pub fn Aftermath.shows_jerk(self, before: Tempo, lost: Int) -> Bool {
   cells_under = @count / 2 - cells
 
   // Each lost reversal may explain two cells over, to allow for a speed that has drifted, but none
-  // under. A hand never adds reversals, so each added one casts doubt either way.
+  // under. Added ones may be noise that hides lost ones, so each casts doubt either way.
   cells_over > 2 * lost.abs() or cells_under > 2 * max(-lost, 0)
 }

@@ -239,8 +239,19 @@ fn Decoder.with_hindsight(self, seen: Diagnosis) -> Diagnosis {
   if @aftermath.is_cut_short(@tempo) { Diagnosis { ..seen, fault: :cut_short } } else { seen }
 }
 
+// How many reversals too few the swipe had between its marks. It's negative if there were too many.
+fn Decoder.lost_count(self) -> Int {
+  data_intervals - (@interval_count - @count_before_mark - @far_end.outside_count)
+}
+
+// A card that's tugged back shows some reversals three times, so extra ones can't excuse a stop.
+fn Decoder.has_stopped(self) -> Bool {
+  @aftermath.is_long_silence(@tempo) and @far_end.has_passed and @lost_count() <= 0
+}
+
 fn Decoder.has_jerked(self) -> Bool {
-  lost = data_intervals - (@interval_count - @count_before_mark - @far_end.outside_count)
+  if @has_stopped() { return true }
+  lost = @lost_count()
   if lost == 0 and @could_be_smear() { return false }
   if @tempo.hand_fault() is some(:unsteady) or @aftermath.shows_jerk(@tempo, lost) { return true }
 
@@ -268,7 +279,7 @@ fn Decoder.began_at_false_mark(self, trouble: Place) -> Bool {
 // Wipes can forge a margin and a mark at twice their size or more. That looks like a slow swipe,
 // until the far margin shows the real cell.
 fn Decoder.could_be_forged(self) -> Bool {
-  @far_end.ends_in_shorter_cells() and not @stumbles.could_be_too_slow()
+  @far_end.ends_in_shorter_cells() and not @stumbles.could_be_too_slow() and not @has_stopped()
 }
 
 // Words that pass every check began at a real mark, whatever the closing one has turned into.

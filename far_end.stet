@@ -63,8 +63,8 @@ pub type FarEnd {
   pace: Pace = :steady,
   // The last mark that had a margin after it, and how it pairs by distance alone.
   closing: (End, Pairing)? = none,
-  // How many of the intervals came after that mark, or a margin's worth if there's none. It stops
-  // at its limit.
+  // How many of the intervals came after that mark. If there's none, it's a margin's worth, and any
+  // that came after a whole margin. It stops at its limit.
   pub readonly outside_count: u16 = margin_cells,
   // Whether the time that gaps took has put that mark a cell or more from where it belongs.
   pub readonly is_mistimed: Bool = false,
@@ -83,13 +83,10 @@ pub fn FarEnd.new(tempo: Tempo, bits: u64, cells: Int) -> FarEnd {
 pub fn FarEnd.before_mark() -> FarEnd { FarEnd.new(Tempo.new(u32.max_value()), 0, 0) }
 
 pub fn FarEnd.push(edit self, interval: u32) {
-  if edit @closing is some((end, _)) {
-    if end.margin is :whole { end.margin = :nearly_whole }
-    @outside_count = @outside_count.saturating_add(1)
-  }
-
+  if edit @closing is some((end, _)) and end.margin is :whole { end.margin = :nearly_whole }
   @measure(interval)
   @read(interval)
+  if @is_outside() { @outside_count = @outside_count.saturating_add(1) }
   @look_for_mark()
 }
 
@@ -122,6 +119,12 @@ pub fn FarEnd.refutes(self, opening: End) -> Bool {
 // Whether the signal ends in a whole margin, with cells too short to be those that were being read.
 pub fn FarEnd.ends_in_shorter_cells(self) -> Bool {
   Int(@bits.trailing_zeros()) == margin_cells and 4 * Int(@previous) < 3 * Int(@first_cell)
+}
+
+// Whether the latest interval came after the closing mark, or after a whole margin had ended.
+fn FarEnd.is_outside(self) -> Bool {
+  @closing is not none
+    or (@has_passed and (@alike_count < least_margin or @outside_count > margin_cells))
 }
 
 fn FarEnd.measure(edit self, interval: u32) {

@@ -16,6 +16,10 @@ pub const longest_half_micros = 4000
 const shortest_cell = 2 * shortest_half_micros * fine_per_micro
 const longest_cell = 2 * longest_half_micros * fine_per_micro
 
+// A silence of this many cells is taken for a stop, unless lost reversals explain it. That's
+// halfway between a scratch of 8 cells and a stop of 16, since the speed is never known exactly.
+pub const stop_cells = 12
+
 type FineTime = Int where 0 <= it < 1 << 40
 
 pub type Tempo {
