@@ -64,3 +64,16 @@ test "a tug is still a jerk if a stray pulse spoils the closing mark" {
   spiked = swipe(Card.new("Room 412"), Hand { mishap: :spike(each(376..384)) })
   expect answer(tugged(spiked, 290, 45, 100_000, 100_000)) == "{jerked} at slot 21, going forward"
 }
+
+test "a snag is still a jerk after one pulse before the stripe" {
+  snagged = [u32(667)] + swipe(Card.new("Room 412"), Hand { mishap: :snag(200, 20ms) })
+  expect answers(List.filled(5, snagged)) == List<Text>.filled(5, jerked)
+}
+
+test "a snag after one pulse doesn't back up a lift" {
+  card = Card.new("Room 412")
+  lifted = swipe(card, Hand { mishap: :lift(200) })
+  snagged = [u32(667)] + swipe(card, Hand { mishap: :snag(100, 20ms) })
+  ended_early = "unsure: the signal ended early at slot 21, going forward"
+  expect answers([lifted, snagged, lifted]) == [ended_early, jerked, ended_early]
+}
