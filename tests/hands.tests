@@ -9,6 +9,11 @@ type CalmSpeed = Int where 250 <= it <= 1500
 type CalmSpeeds = List<CalmSpeed> where 1 <= it.size <= 4
 type Pace = steady(SpeedWellInRange) | calm(CalmSpeeds)
 
+// Noise does most harm when it's about as long as a cell, which few random intervals are.
+type Percent = u32 where 30 <= it <= 300
+type Pulse = like_cell | percent_of_cell(Percent) | micros(u32)
+pub type Pulses = List<Pulse> where 1 <= it.size <= 8
+
 // A good card, and a hand that moves smoothly and inside the range of speeds.
 pub data Guest { letters: Letters, direction: Direction, pace: Pace, has_jitter: Bool, seed: Int }
 
@@ -28,4 +33,14 @@ pub fn Guest.micros_at(self, cell: Cell) -> u32 {
   var zeros = @card()
   cards.fade(edit zeros, 0, 415)
   swipe(zeros, Hand { ..@hand(), jitter_percent: 0 })[cell] + 1
+}
+
+// Returns the intervals of some noise that's next to a cell.
+pub fn Guest.noise_at(self, cell: Cell, pulses: Pulses) -> List<u32> {
+  cell_micros = @micros_at(cell)
+  pulses.map(pulse => match pulse {
+    :like_cell => cell_micros
+    :percent_of_cell(percent) => cell_micros * percent / 100
+    :micros(micros) => micros
+  })
 }

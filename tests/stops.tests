@@ -1,13 +1,15 @@
 // Checks that a good card never pays for a stop in its data, if it then goes through.
 
 import keycard/simulator { Card, Hand, swipe }
+import ./cards { met }
 import ./desks { answer, answers, jerked }
-import ./hands { Guest }
+import ./hands { Guest, Pulses }
 
 // The data's intervals. Two cells take three of them, on average.
 type DataInterval = Int where 44 <= it <= 548
 type LongStop = u32 where 16 <= it <= 2000
 type AnyStop = u32 where 1 <= it <= 2000
+type Percent = u32 where 30 <= it <= 300
 
 // The card stops after `at` intervals, is pulled back over `tug` of them, stops again and goes on.
 fn tugged(intervals: [u32], at: Size, tug: Size, stop: u32, second_stop: u32) -> List<u32> {
@@ -76,4 +78,35 @@ test "a snag after one pulse doesn't back up a lift" {
   snagged = [u32(667)] + swipe(card, Hand { mishap: :snag(100, 20ms) })
   ended_early = "unsure: the signal ended early at slot 21, going forward"
   expect answers([lifted, snagged, lifted]) == [ended_early, jerked, ended_early]
+}
+
+test "a stop in a good card's data is a jerk after any pulses, with or without a tug" (
+  guest: Guest,
+  pulses: Pulses,
+  at: DataInterval,
+  back_to: DataInterval,
+  cells: AnyStop,
+) {
+  noise = guest.noise_at(0, pulses)
+  met_cell = min(32 + (at - 32) * 2 / 3, 375)
+  cell = guest.micros_at(met_cell)
+  snag = Hand { ..guest.hand(), mishap: :snag(met(guest.direction, met_cell), 1us * cells * cell) }
+  expect answer(noise + swipe(guest.card(), snag)).starts_with(jerked)
+
+  tug = (at - back_to).abs() % (at - 43)
+  signal = tugged(swipe(guest.card(), guest.hand()), at, tug, max(cells, 16) * cell, cells * cell)
+  expect answer(noise + signal).starts_with(jerked)
+}
+
+test "pulses before the stripe don't excuse a sudden change of speed" (
+  guest: Guest,
+  pulses: Pulses,
+  at: DataInterval,
+  percent: Percent,
+) {
+  var intervals = swipe(guest.card(), guest.hand())
+  for edit interval in intervals[at..] { interval = interval * percent / 100 }
+  if answer(intervals).starts_with("bad swipe") {
+    expect answer(guest.noise_at(0, pulses) + intervals).starts_with("bad swipe")
+  }
 }
