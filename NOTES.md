@@ -35,8 +35,9 @@ None.
 14. No swipe from before a memo helps to make a card worn or unreadable at the desk that's made
     from it.
 15. A good card that stops in its data for 16 cells' time or more, and then goes through, is a bad
-    swipe. That's so if it's tugged back within its data. The stop has to be the swipe's first
-    trouble, and the reader mustn't lose reversals around it.
+    swipe. That's so if it's tugged back within its data, and with up to eight pulses before the
+    stripe. The stop has to be the swipe's first trouble, and the reader mustn't lose reversals
+    around it.
 
 ## Other rules
 - A swipe is never refused for its speed alone. If it fails while outside 25 to 2,000 mm a second,
@@ -49,6 +50,7 @@ None.
 - A missed mark isn't blamed on a hand that brakes or lurches in the far margin.
 - A swipe that began at a false mark has no place. It's unsure, with no start found, unless the hand
   was at fault at that mark or where the data failed.
+- Noise before the stripe may cost a snag or a yank its place, but it's still a bad swipe.
 - If the signal can't settle which mark is real, the first is believed, unless the far end looks at
   least as sound and contradicts it. Where the same signal could come from a sound first mark or a
   worn one with a sound far end, it gets no place, since rule 8 matters more than keeping a place.

@@ -198,8 +198,9 @@ first mark can still get a wrong place in these cases:
 
 The other way round, a sound first mark may give no place, which costs another swipe. A fade that's
 cut off after data that looks like a mark can pass for the far end. And if noise has passed for more
-of the first margin, a distance that can't be measured counts against the mark. A card that's
-pushed in and pulled back out shows its one mark both ways round, and usually gets no place either.
+of the first margin, a distance that can't be measured counts against the mark, though a snag or a
+yank is still a bad swipe. A card that's pushed in and pulled back out shows its one mark both ways
+round, and usually gets no place either.
 
 ## Wipes that look like a bad speed
 A swipe that's perfectly steady, free of noise and inside the range isn't called too fast, whatever

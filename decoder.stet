@@ -221,14 +221,16 @@ fn slots_before(place: Place) -> Slot {
 
 fn Decoder.with_hindsight(self, seen: Diagnosis) -> Diagnosis {
   found = Diagnosis { ..seen, fault: @tempo.hand_fault() else seen.fault }
-  if found.place is some(place) and @began_at_false_mark(place) {
+  if found.place is some(place) and @began_at_false_mark(place, @opening_margin) {
     is_the_hands = if found.fault is :too_slow {
       @stumbles.could_be_too_slow()
     } else {
       found.fault.is_the_hands
     }
 
-    return if is_the_hands { Diagnosis { ..found, place: none } } else { @why_no_mark() }
+    if is_the_hands { return Diagnosis { ..found, place: none } }
+    if not @has_jerked_after_noise(seen.fault, place) { return @why_no_mark() }
+    return Diagnosis { ..seen, fault: :unsteady, place: none }
   }
 
   if found.fault is :too_slow and @could_be_forged() { return @why_no_mark() }
@@ -260,20 +262,24 @@ fn Decoder.has_jerked(self) -> Bool {
   lost == 0 and @far_end.is_mistimed and not @aftermath.is_smeared(@tempo)
 }
 
+// Noise can spoil the margin of a real mark. That may cost the swipe its place, but it's no excuse
+// for the hand.
+fn Decoder.has_jerked_after_noise(self, symptom: Fault, trouble: Place) -> Bool {
+  // The data after a mark that wipes have forged looks like a yank, but some of it is missing.
+  could_be_forged = symptom is not :gap and @lost_count() > 0
+  not could_be_forged and not @began_at_false_mark(trouble, :whole) and @has_jerked()
+}
+
 // A smear drags the tempo with it, and so can give every sign of a jerk. But it returns on every
 // swipe, and blaming the hand would keep the card in use, so the words' times have to agree.
 fn Decoder.could_be_smear(self) -> Bool {
   @word_times.steady_micros() is some(micros) and not @aftermath.looks_snagged(micros)
 }
 
-fn Decoder.began_at_false_mark(self, trouble: Place) -> Bool {
+fn Decoder.began_at_false_mark(self, trouble: Place, margin: Margin) -> Bool {
   slots_read = slots_before(trouble)
   if slots_read == last_slot and @lacks_only_mark(trouble.slot) { return false }
-  @far_end.refutes(End {
-    direction: trouble.direction,
-    margin: @opening_margin,
-    has_character: slots_read > 1,
-  })
+  @far_end.refutes(End { direction: trouble.direction, margin, has_character: slots_read > 1 })
 }
 
 // Wipes can forge a margin and a mark at twice their size or more. That looks like a slow swipe,
