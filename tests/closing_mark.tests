@@ -1,7 +1,17 @@
 // Checks that noise beyond the closing mark doesn't move the blame for trouble in it.
 
 import keycard/simulator { Card, Hand, swipe }
+import ./cards { erase_as_met, met }
 import ./desks { answer, answers, jerked, no_start }
+import ./hands { Guest, Pulses }
+
+type Width = Int where 1 <= it <= 8
+type LongStop = u32 where 16 <= it <= 2000
+
+// These count from the end of the card that goes in first.
+type MarkCell = Int where 376 <= it < 384
+type MarginCell = Int where 384 <= it < 416
+type Flips = List<MarginCell> where it.size <= 8
 
 const missing = "reversals are missing at slot 43, going forward"
 
@@ -24,4 +34,61 @@ test "a scratched closing mark is found worn with two flipped bits in the far ma
 test "a good card that snags in its closing mark has jerked" {
   snagged = Hand { mishap: :snag(380, each(4ms, 20ms)) }
   expect answer(swipe(Card.new("Room 412"), snagged)) == "{jerked} at slot 43, going forward"
+}
+
+test "nothing beyond a scratch in the closing mark changes the answer" (
+  guest: Guest,
+  from: MarkCell,
+  width: Width,
+  flips: Flips,
+  pulses: Pulses,
+) {
+  var card = guest.card()
+  erase_as_met(edit card, guest.direction, from, from + width - 1)
+  alone = answer(swipe(card, guest.hand()))
+  expect not alone.starts_with("bad swipe")
+
+  noise = guest.noise_at(415, pulses)
+  expect answer(swipe(card, guest.hand()) + noise) == alone
+  for cell in flips {
+    if cell >= from + width { card.flip(met(guest.direction, cell)) }
+    expect answer(swipe(card, guest.hand())) == alone
+    expect answer(swipe(card, guest.hand()) + noise) == alone
+  }
+}
+
+test "pulses after the stripe don't get the hand blamed for a scratch that runs into the mark" (
+  guest: Guest,
+  pulses: Pulses,
+) {
+  for from in 369..376 {
+    var card = guest.card()
+    erase_as_met(edit card, guest.direction, from, from + 7)
+    signal = swipe(card, guest.hand()) + guest.noise_at(415, pulses)
+    expect answer(signal).starts_with("unsure: reversals are missing")
+  }
+}
+
+test "no amount of noise after a whole margin makes a wide scratch a stop" {
+  var card = Card.new("Room 412")
+  card.erase(360, 383)
+  for count in 0..100 {
+    expect answer(swipe(card) + List.filled(count, u32(1500)))
+      == "unsure: reversals are missing at slot 41, going forward"
+  }
+}
+
+test "a good card that stops for long in its closing mark has jerked, whatever pulses follow" (
+  guest: Guest,
+  at: MarkCell,
+  cells: LongStop,
+  pulses: Pulses,
+) {
+  for stop in [16, cells] {
+    wait = 1us * stop * guest.micros_at(at)
+    signal =
+      swipe(guest.card(), Hand { ..guest.hand(), mishap: :snag(met(guest.direction, at), wait) })
+    expect answer(signal).starts_with(jerked)
+    expect answer(signal + guest.noise_at(415, pulses)).starts_with(jerked)
+  }
 }

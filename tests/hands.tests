@@ -31,7 +31,7 @@ pub fn Guest.hand(self) -> Hand {
 // How long a cell takes to pass. Cells count from the end of the card that goes in first.
 pub fn Guest.micros_at(self, cell: Cell) -> u32 {
   var zeros = @card()
-  cards.fade(edit zeros, 0, 415)
+  cards.fade(edit zeros, 32, 383)
   swipe(zeros, Hand { ..@hand(), jitter_percent: 0 })[cell] + 1
 }
 
