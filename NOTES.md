@@ -62,6 +62,8 @@ None.
   at the first mark, a brief one in the closing mark or one of under a cell needn't be blamed.
 - Added reversals don't excuse a silence of 12 cells or more, if the swipe goes through and had at
   least a stripe's reversals between its marks. They may excuse a shorter one, even after a tug.
+- Where a scratch of up to eight cells and noise beyond it could explain trouble in the closing
+  mark, the hand isn't blamed. A good card that stops there for 16 cells' time or more is its fault.
 - Where timing can't tell a smear from a lurch, the hand isn't blamed, since a smear returns on
   every swipe. A calm hand is blamed for either of README.md's smears in at most 2 swipes in 100.
 - If the signal ends within about a slot of the trouble, and the hand isn't to blame, the fault is

@@ -230,6 +230,10 @@ and isn't short of reversals.** The rule has these limits:
 - A tug can be of any length, but the card has to go on through. One that's pulled back out doesn't.
 - A scratch that wide is taken for a stop, if noise makes up for the reversals that it took.
 
+Noise beyond a scratched closing mark can make up for its lost reversals too. So a silence of under
+12 cells in that mark is taken for a scratch, unless the count is exact and the signal ends with
+just 32 intervals that are alike. Very rarely, noise gives a scratch that very look.
+
 ## Fumbles that look like wear
 A good card can be called worn if two swipes go wrong in the same slot, in any of these ways:
 - A stray pulse hits that slot.

@@ -54,8 +54,9 @@ pub fn Aftermath.is_long_silence(self, before: Tempo) -> Bool {
 }
 
 // `before` is the tempo when the trouble showed. `lost` is how many reversals too few the swipe had
-// between its marks, and is negative if it had too many.
-pub fn Aftermath.shows_jerk(self, before: Tempo, lost: Int) -> Bool {
+// between its marks, and is negative if it had too many. If that `may_be_miscounted`, any silence
+// that's too short for a stop is taken for a scratch.
+pub fn Aftermath.shows_jerk(self, before: Tempo, lost: Int, may_be_miscounted: Bool) -> Bool {
   require -(1 << 57) <= lost <= 1 << 57
 
   cells = before.cells_in(@micros) else return false
@@ -64,7 +65,13 @@ pub fn Aftermath.shows_jerk(self, before: Tempo, lost: Int) -> Bool {
   cells_over = cells - @count
   cells_under = @count / 2 - cells
 
+  // A scratch takes about a reversal for each cell, and at least one.
+  var missing = lost.abs()
+  if may_be_miscounted and before.cells_in(@first) is some(width) and width < stop_cells {
+    missing = max(missing, width + 1)
+  }
+
   // Each lost reversal may explain two cells over, to allow for a speed that has drifted, but none
   // under. Added ones may be noise that hides lost ones, so each casts doubt either way.
-  cells_over > 2 * lost.abs() or cells_under > 2 * max(-lost, 0)
+  cells_over > 2 * missing or cells_under > 2 * max(-lost, 0)
 }

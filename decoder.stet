@@ -235,7 +235,7 @@ fn Decoder.with_hindsight(self, seen: Diagnosis) -> Diagnosis {
 
   if found.fault is :too_slow and @could_be_forged() { return @why_no_mark() }
   if found.fault is :too_fast | :too_slow { return found }
-  if @has_jerked() { return Diagnosis { ..seen, fault: :unsteady } }
+  if @has_jerked(seen.place) { return Diagnosis { ..seen, fault: :unsteady } }
 
   // A wipe's ragged edge and a hand that stops for good both garble the last few intervals.
   if @aftermath.is_cut_short(@tempo) { Diagnosis { ..seen, fault: :cut_short } } else { seen }
@@ -251,15 +251,25 @@ fn Decoder.has_stopped(self) -> Bool {
   @aftermath.is_long_silence(@tempo) and @far_end.has_passed and @lost_count() <= 0
 }
 
-fn Decoder.has_jerked(self) -> Bool {
+fn Decoder.has_jerked(self, trouble: Place?) -> Bool {
   if @has_stopped() { return true }
   lost = @lost_count()
   if lost == 0 and @could_be_smear() { return false }
-  if @tempo.hand_fault() is some(:unsteady) or @aftermath.shows_jerk(@tempo, lost) { return true }
+  if @tempo.hand_fault() is some(:unsteady) { return true }
+  may_be_miscounted = trouble is some(place) and @could_be_scratched_mark(place)
+  if @aftermath.shows_jerk(@tempo, lost, may_be_miscounted) { return true }
 
   // A small jerk doesn't show that plainly. But damage can't change the stripe's length, so if
   // every reversal arrived and the length seems wrong, it's the hand. A deep smear spoils that.
   lost == 0 and @far_end.is_mistimed and not @aftermath.is_smeared(@tempo)
+}
+
+// Without its closing mark the data has no clear end, so noise beyond a scratch there can make up
+// for the reversals that it took.
+fn Decoder.could_be_scratched_mark(self, trouble: Place) -> Bool {
+  if @lost_count() == 0 and @far_end.ends_in_whole_margin() { return false }
+  slots = slots_before(trouble)
+  slots == last_slot or (slots == last_slot - 1 and not @far_end.has_mark())
 }
 
 // Noise can spoil the margin of a real mark. That may cost the swipe its place, but it's no excuse
@@ -267,7 +277,7 @@ fn Decoder.has_jerked(self) -> Bool {
 fn Decoder.has_jerked_after_noise(self, symptom: Fault, trouble: Place) -> Bool {
   // The data after a mark that wipes have forged looks like a yank, but some of it is missing.
   could_be_forged = symptom is not :gap and @lost_count() > 0
-  not could_be_forged and not @began_at_false_mark(trouble, :whole) and @has_jerked()
+  not could_be_forged and not @began_at_false_mark(trouble, :whole) and @has_jerked(trouble)
 }
 
 // A smear drags the tempo with it, and so can give every sign of a jerk. But it returns on every

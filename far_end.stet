@@ -116,6 +116,12 @@ pub fn FarEnd.refutes(self, opening: End) -> Bool {
   }
 }
 
+// Whether there has been a mark with a margin after it.
+pub fn FarEnd.has_mark(self) -> Bool { @closing is not none }
+
+// Whether the signal ends in just a margin's worth of intervals that are alike.
+pub fn FarEnd.ends_in_whole_margin(self) -> Bool { @alike_count == margin_cells }
+
 // Whether the signal ends in a whole margin, with cells too short to be those that were being read.
 pub fn FarEnd.ends_in_shorter_cells(self) -> Bool {
   Int(@bits.trailing_zeros()) == margin_cells and 4 * Int(@previous) < 3 * Int(@first_cell)
