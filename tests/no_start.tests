@@ -1,7 +1,32 @@
 // Checks that a swipe with no start is only blamed for what the hand did while the data passed.
 
-import keycard/simulator { Card, Hand, swipe }
-import ./desks { answer, answers, no_start }
+import keycard/simulator { Card, Hand, Speed, swipe }
+import ./cards { erase_as_met, fade_as_met }
+import ./desks { answer, answers, jerked, no_start }
+import ./hands { Guest }
+
+type SpeedInRange = Int where 25 <= it <= 2000
+type Count = Int where 1 <= it <= 100
+
+// These count from the end of the card that goes in first.
+type DataCell = Int where 40 <= it < 376
+type CellBeforeData = Int where 0 <= it < 40
+
+type FastMicros = u32 where 40 <= it < 100
+type SlowMicros = u32 where 8000 < it <= 20_000
+type Percent = u32 where 20 <= it <= 300
+
+// Hum that's near the length of a cell runs on into the data.
+type Period = fast(FastMicros) | slow(SlowMicros) | percent_of_cell(Percent)
+type Hum { period: Period, count: Count }
+
+fn Hum.intervals(self, cell_micros: u32) -> List<u32> {
+  List.filled(@count, match @period {
+    :fast(micros) => micros
+    :slow(micros) => micros
+    :percent_of_cell(percent) => cell_micros * percent / 100
+  })
+}
 
 const found_worn: List<Text> = [
   "unsure: the signal ended early at slot 21, going forward",
@@ -15,10 +40,13 @@ fn half_wiped() -> Card {
   card
 }
 
+fn turned(hand: Hand) -> Hand {
+  Hand { ..hand, direction: if hand.direction is :forward { :backward } else { :forward } }
+}
+
 // Swipes a card one way, the other way and the first way again, each time after the same noise.
 fn when_turned_twice(card: Card, hand: Hand, noise: [u32] = []) -> List<Text> {
-  turned = Hand { ..hand, direction: if hand.direction is :forward { :backward } else { :forward } }
-  answers([hand, turned, hand].map(each_hand => noise + swipe(card, each_hand)))
+  answers([hand, turned(hand), hand].map(each_hand => noise + swipe(card, each_hand)))
 }
 
 test "a half-wiped card is found worn after a slow hum" {
@@ -35,4 +63,63 @@ test "a half-wiped card's swipe is still blamed if it's all outside the range" {
   slow = Hand { direction: :backward, speeds: [21], jitter_percent: 3 }
   expect answer(swipe(half_wiped(), fast)) == "bad swipe: the swipe was too fast"
   expect answer(swipe(half_wiped(), slow)) == "bad swipe: the swipe was too slow"
+}
+
+test "a card that's wiped from anywhere in its data to one end is found worn after any hum" (
+  guest: Guest,
+  depth: DataCell,
+  hum: Hum,
+) {
+  // A hand that's lurching just where the signal ends is blamed, with or without hum.
+  steady = Hand { ..turned(guest.hand()), speeds: [guest.hand().speeds[0]] }
+  for last in [40, depth, 372, 373, 374, 375] {
+    var card = guest.card()
+    erase_as_met(edit card, guest.direction, 0, last)
+    noise = hum.intervals(guest.micros_at(last))
+    found = answers([steady, guest.hand(), steady].map(hand => noise + swipe(card, hand)))
+    expect found[1] == no_start and found[2].starts_with("worn")
+  }
+}
+
+test "no hum gets a steady speed in the range blamed, however the first mark was lost" (
+  guest: Guest,
+  any_speed: SpeedInRange,
+  from: CellBeforeData,
+  depth: DataCell,
+  hum: Hum,
+) {
+  var wiped = guest.card(), faded = guest.card()
+  erase_as_met(edit wiped, guest.direction, from, depth)
+  fade_as_met(edit faded, guest.direction, from, depth)
+  for speed in [25, any_speed, 2000] {
+    hand = Hand { direction: guest.direction, speeds: [speed] }
+    noise = hum.intervals(u32(200_000 / speed))
+    for card in [wiped, faded] {
+      expect not answer(noise + swipe(card, hand)).starts_with("bad swipe: the swipe was too")
+    }
+  }
+}
+
+test "a crawl or a dash over the first mark is taken for hum, unless the data shows a bad hand" {
+  card = Card.new("Room 412")
+  (start, fault): (List<Speed>, Str) =
+    each(([21, 21, 21, 19, 19], "slow"), ([4000, 4000, 4000, 4000, 4000], "fast"))
+
+  // Each stretch is eight cells, and the hand is in the range by the end of the first mark.
+  hand = Hand { speeds: start + List<Speed>.filled(48, 300), jitter_percent: 1 }
+  expect answer(swipe(card, hand)) == no_start
+
+  blamed = "bad swipe: the swipe was too {fault}"
+  expect answer(swipe(card, Hand { ..hand, mishap: :snag(200, 20ms) })) == blamed
+  for speed in [21, 2200] {
+    var speeds = hand.speeds
+    for edit later in speeds[20..30] { later = speed }
+    expect answer(swipe(card, Hand { ..hand, speeds })) == blamed
+  }
+}
+
+test "a good card's missed mark is still blamed on a hand that brakes to a stop near it" {
+  var speeds = List<Speed>.filled(53, 400)
+  speeds[each(4, 5)] = 1
+  expect answer(swipe(Card.new("Room 412"), Hand { speeds })) == jerked
 }
