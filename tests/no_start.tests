@@ -123,3 +123,20 @@ test "a good card's missed mark is still blamed on a hand that brakes to a stop 
   speeds[each(4, 5)] = 1
   expect answer(swipe(Card.new("Room 412"), Hand { speeds })) == jerked
 }
+
+// The last of these 13 stretches is the far margin.
+fn ending_at(speed: Speed, last_speed: Speed) -> List<Speed> {
+  List<Speed>.filled(13, speed) + [last_speed]
+}
+
+test "a half-wiped card is found worn by a hand that only leaves the range in the far margin" {
+  dashing = Hand { speeds: ending_at(1200, 2200) }
+  braking = Hand { speeds: ending_at(60, 20), jitter_percent: 3 }
+  expect when_turned_twice(half_wiped(), each(dashing, braking)) == found_worn
+}
+
+test "a card with only its closing mark left isn't blamed on a hand that brakes after it" {
+  var card = Card.new("Room 412")
+  card.erase(40, 415)
+  expect answer(swipe(card, Hand { direction: :backward, speeds: ending_at(600, 50) })) == no_start
+}
