@@ -6,6 +6,8 @@ import ./desks { answer, answers, jerked, no_start }
 import ./hands { Guest }
 
 type SpeedInRange = Int where 25 <= it <= 2000
+type SpeedWellInRange = Int where 30 <= it <= 1800
+type WildSpeed = Int where 1 <= it <= 5000
 type Count = Int where 1 <= it <= 100
 
 // These count from the end of the card that goes in first.
@@ -139,4 +141,47 @@ test "a card with only its closing mark left isn't blamed on a hand that brakes 
   var card = Card.new("Room 412")
   card.erase(40, 415)
   expect answer(swipe(card, Hand { direction: :backward, speeds: ending_at(600, 50) })) == no_start
+}
+
+test "a wiped card is found worn after any smooth change of speed in the far margin" (
+  guest: Guest,
+  speed: SpeedWellInRange,
+  depth: DataCell,
+  percent: Percent,
+) {
+  // At up to two and a half times the speed, each cell is within a tenth of the one before. The end
+  // is shown unless the reader loses it, below 20 mm a second or above 2,200.
+  for last_speed in [20, speed * Int(percent) * 5 / 600, 5 * speed / 2] {
+    hand = Hand { ..guest.hand(), speeds: ending_at(speed, last_speed.clamp(20, 2200)) }
+    for last in [depth, 372, 375] {
+      var card = guest.card()
+      erase_as_met(edit card, guest.direction, 0, last)
+      found = when_turned_twice(card, turned(hand))
+      expect found[1] == no_start and found[2].starts_with("worn")
+    }
+  }
+}
+
+test "no start is blamed on anything that the hand does after the closing mark" (
+  guest: Guest,
+  speed: SpeedWellInRange,
+  margin_speeds: [WildSpeed; 4],
+  depth: DataCell,
+  scratch: DataCell,
+) {
+  // Each of these 52 stretches is eight cells.
+  speeds = List<Speed>.filled(49, speed) + margin_speeds.map(wild => wild)
+  hand = Hand { ..guest.hand(), speeds }
+  for last in [depth, 375] {
+    var wiped = guest.card(), faded = guest.card()
+    erase_as_met(edit wiped, guest.direction, 0, last)
+    expect answer(swipe(wiped, hand)) == no_start
+    erase_as_met(edit wiped, guest.direction, scratch, min(scratch + 20, 375))
+    expect answer(swipe(wiped, hand)) == no_start
+
+    // If the hand blurs the far end, a false mark is believed, and the swipe has a place.
+    fade_as_met(edit faded, guest.direction, 32, last)
+    found = answer(swipe(faded, hand))
+    expect found == no_start or found.contains(" at slot ")
+  }
 }
