@@ -26,7 +26,9 @@ None.
    stopping hand isn't sound.
 9. A card is never called worn unless some swipe of it, since it was last read, has gone through.
 10. A card that's wiped from anywhere in its data to one end is found worn by three calm swipes:
-    sound end, wiped end, sound end. A desk says so unless its reader is in doubt (rule 11).
+    sound end, wiped end, sound end. That's so with hum before each, or with any smooth change of
+    speed in the far margin that still shows that end. A desk says so unless its reader is in doubt
+    (rule 11).
 11. No card is given up while the reader is in doubt, and no more than three are given up without a
     read among them. That holds across restarts too.
 12. A desk gives text, or calls a card worn, only where a new Reader would, given the swipes since
@@ -42,12 +44,15 @@ None.
 ## Other rules
 - A swipe is never refused for its speed alone. If it fails while outside 25 to 2,000 mm a second,
   or while its speed is changing sharply, the hand is blamed, even if the card is damaged there too.
+- A swipe that finds no start isn't blamed if its data and closing mark pass smoothly and inside the
+  range. What came before the data is taken for hum, even a crawl or a dash over the first mark. But
+  a jerk there is still blamed, unless the swipe goes through with part of its data missing.
 - If no mark is found, the speed is only blamed when no steady swipe of a wiped card could have
   given the signal. So a scrap of a swipe that really was too fast or too slow may be unsure.
 - Nor is a swipe called too slow if it ends in a whole margin at a higher speed, and was never seen
   to change speed, since wipes can forge that. It's unsure, with no start found. So is a real crawl
   that does all of its speeding up inside a wide wipe.
-- A missed mark isn't blamed on a hand that brakes or lurches in the far margin.
+- A missed mark isn't blamed on a hand that brakes, lurches or leaves the range in the far margin.
 - A swipe that began at a false mark has no place. It's unsure, with no start found, unless the hand
   was at fault at that mark or where the data failed.
 - Noise before the stripe may cost a snag or a yank its place, but it's still a bad swipe.

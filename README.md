@@ -202,6 +202,18 @@ of the first margin, a distance that can't be measured counts against the mark, 
 yank is still a bad swipe. A card that's pushed in and pulled back out shows its one mark both ways
 round, and usually gets no place either.
 
+## Hum, and the far margin
+Hum can pass for a margin, and so can the far one when the first is wiped. So **a swipe that finds no
+start isn't blamed if its data and closing mark show cells in the range, and no stop.** The rule has
+these limits:
+- A crawl or a dash over the first mark is taken for hum, if it's over when the data begins to show.
+  That swipe is unsure, and is a strike even if the card is good. A jerk there is still blamed,
+  unless the swipe goes through with part of its data missing.
+- Hum can still be blamed if the closing mark is lost too, or if the data has a silence of 12 cells
+  or over 8 ms, which may be a stop. With 3% of jitter, it can be below 30 or above 1,800 mm a second.
+- If little more than the closing mark is left, a hand that speeds up by a third in the first cell
+  after it hides the far end.
+
 ## Wipes that look like a bad speed
 A swipe that's perfectly steady, free of noise and inside the range isn't called too fast, whatever
 has been wiped. It's only called too slow if wipes forge a margin and a mark whose cells take over
@@ -209,10 +221,11 @@ has been wiped. It's only called too slow if wipes forge a margin and a mark who
 that's lifted out.
 
 Jitter can't be told from a change of speed. With 3% of it, a swipe can be blamed if it's below 30
-or above 1,800 mm a second, and a row of wipes can get one called too slow between those too.
+or above 1,800 mm a second, and a row of wipes can get one called too slow between those too, if the
+data doesn't show its speed.
 
 Added reversals aren't covered. If no mark is found, a flipped bit that makes seven ones in a row
-can get a swipe above 1,000 mm a second called too fast.
+can get a swipe above 1,000 mm a second called too fast, if the data doesn't show its speed.
 
 ## Smears
 A smear moves reversals, and can give every sign of a jerk. So if none is lost or added, the hand is

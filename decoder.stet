@@ -54,7 +54,7 @@ pub fn Decoder.push(edit self, interval: u32) {
     :margin(zeros) => @read_margin(interval, zeros)
     :opening_mark => @read_opening_mark(interval)
     :failed(_) => @follow_failure(interval)
-    :complete(_) => @far_end.watch(interval, false)
+    :complete(_) => @far_end.watch(interval)
   }
 
   if @phase is :failed(seen) and seen.place is some(place) { @time_trouble(interval, place) }
@@ -94,13 +94,17 @@ fn Decoder.conclude(self, found: Diagnosis) -> Diagnosis {
 
 // A swipe that never finds a mark may still go through, as a half-wiped card's does.
 fn Decoder.follow_search(edit self, interval: u32) {
-  @stumbles.push(interval)
-  @far_end.watch(interval, may_be_first_margin: @interval_count < margin_cells)
+  sight = @far_end.search(
+    interval,
+    may_be_first_margin: @interval_count < margin_cells,
+    is_before_data: not @stumbles.unread.has_begun(),
+  )
+  @stumbles.push(interval, sight)
 }
 
 fn Decoder.follow_failure(edit self, interval: u32) {
-  @stumbles.push(interval)
-  @far_end.push(interval)
+  sight = @far_end.push(interval)
+  @stumbles.push(interval, sight)
 }
 
 // Takes the interval that showed the trouble, and each one after it.
@@ -127,7 +131,7 @@ fn Decoder.read_margin(edit self, interval: u32, zeros: Zeros) {
   }
 }
 
-inline fn Decoder.read_opening_mark(edit self, interval: u32) {
+fn Decoder.read_opening_mark(edit self, interval: u32) {
   @follow_search(interval)
   beat = @tempo.step(interval)
   if beat is :gap | :off_beat { return @start_over(interval) }
@@ -199,13 +203,15 @@ fn Decoder.stumbles_so_far(self) -> Stumbles {
   stumbles
 }
 
-fn Decoder.why_no_mark(self) -> Diagnosis { @stumbles_so_far().diagnosis(@interval_count) }
+fn Decoder.why_no_mark(self) -> Diagnosis {
+  @stumbles_so_far().diagnosis(@interval_count, @far_end.has_passed)
+}
 
 // Stops at an interval that's no part of a bit.
 fn Decoder.break_off(edit self, symptom: Fault, place: Place, interval: u32) {
   @bits = 0
   @stop(symptom, place, @bit_count)
-  @far_end.push(interval)
+  _ = @far_end.push(interval)
 }
 
 fn Decoder.stop(edit self, symptom: Fault, place: Place, bits_read: Int) {
@@ -228,7 +234,7 @@ fn Decoder.with_hindsight(self, seen: Diagnosis) -> Diagnosis {
       found.fault.is_the_hands
     }
 
-    if is_the_hands { return Diagnosis { ..found, place: none } }
+    if is_the_hands and not @is_excused(seen) { return Diagnosis { ..found, place: none } }
     if not @has_jerked_after_noise(seen.fault, place) { return @why_no_mark() }
     return Diagnosis { ..seen, fault: :unsteady, place: none }
   }
@@ -239,6 +245,14 @@ fn Decoder.with_hindsight(self, seen: Diagnosis) -> Diagnosis {
 
   // A wipe's ragged edge and a hand that stops for good both garble the last few intervals.
   if @aftermath.is_cut_short(@tempo) { Diagnosis { ..seen, fault: :cut_short } } else { seen }
+}
+
+// Whether the real data clears a hand that seemed to be at fault after a false mark.
+fn Decoder.is_excused(self, seen: Diagnosis) -> Bool {
+  // That mark can be so late that the far margin is read as data.
+  is_in_far_margin = @interval_count - seen.interval <= @far_end.outside_count
+  (is_in_far_margin or @tempo.is_barely_out_of_range())
+    and @stumbles.unread.excuse(@far_end.has_passed) is not none
 }
 
 // How many reversals too few the swipe had between its marks. It's negative if there were too many.

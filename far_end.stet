@@ -7,7 +7,7 @@
 
 import ./code { word_bits }
 import ./layout { Direction, margin_cells, slot_count, zeros_to_lock }
-import ./tempo { Tempo, shortest_half_micros }
+import ./tempo { Tempo, longest_half_micros, shortest_half_micros, stop_cells }
 
 // How far off a length may be, if it isn't counted exactly. Fading moves a mark by at least four.
 const slack_cells = 2
@@ -39,6 +39,11 @@ type Pairing = fits | unknown | clashes
 
 // How the hand has moved since the trouble. After an off beat, the tempo may have `lost` it.
 type Pace = steady | changing | lost
+
+// What an interval shows of data that isn't being read. A `zero` has ones on both sides, so its
+// microseconds are surely a cell's. A `stop` may be a wide scratch, and a `mark` may be any eight
+// bits that look like one.
+pub type Sight = zero(u32) | stop | mark
 
 // Follows the rest of a swipe, from its first trouble.
 pub type FarEnd {
@@ -82,19 +87,35 @@ pub fn FarEnd.new(tempo: Tempo, bits: u64, cells: Int) -> FarEnd {
 // With no cell to go by, the first interval is taken for a half, since a one puts that right.
 pub fn FarEnd.before_mark() -> FarEnd { FarEnd.new(Tempo.new(u32.max_value()), 0, 0) }
 
-pub fn FarEnd.push(edit self, interval: u32) {
+pub fn FarEnd.push(edit self, interval: u32) -> Sight? {
   if edit @closing is some((end, _)) and end.margin is :whole { end.margin = :nearly_whole }
   @measure(interval)
-  @read(interval)
+  sight = @observe(interval)
   if @is_outside() { @outside_count = @outside_count.saturating_add(1) }
   @look_for_mark()
+  sight
 }
 
-// Takes the place of `push` if the data hasn't failed, when all that matters is `has_passed`.
-pub fn FarEnd.watch(edit self, interval: u32, may_be_first_margin: Bool) {
-  if @has_passed { return }
-  @read(interval)
+// Takes the place of `push` once the data is complete, when all that matters is `has_passed`.
+pub fn FarEnd.watch(edit self, interval: u32) {
+  if not @has_passed { @read(interval) }
+}
+
+// Takes the place of `push` until a mark is found.
+pub fn FarEnd.search(
+  edit self,
+  interval: u32,
+  may_be_first_margin: Bool,
+  is_before_data: Bool,
+) -> Sight? {
+  // Ones that follow a fast hum are taken for zeros, until a real zero shows that they were halves.
+  before = Int(@previous)
+  follows_ones = is_before_data and not @is_short and 3 * before < 2 * Int(interval) <= 6 * before
+
+  sight = @observe(interval)
+  if follows_ones { @bits = 0b110 }
   if may_be_first_margin { @alike_count = 0 }
+  sight
 }
 
 // Whether the far end shows that the swipe didn't begin at a real mark.
@@ -145,6 +166,18 @@ fn FarEnd.measure(edit self, interval: u32) {
   @half_cells = @half_cells.saturating_add(passed)
   if beat is :off_beat { @pace = :lost }
   if @pace is :steady and (Int(@first_cell) - @tempo.cell_micros()).abs() > 1 { @pace = :changing }
+}
+
+// Reads an interval, and returns what it shows.
+fn FarEnd.observe(edit self, interval: u32) -> Sight? {
+  (time, before) = (Int(interval), @previous)
+  cell = if @is_short { 2 * Int(before) } else { Int(before) }
+  follows_zero = @has_met_one and not @is_short and @bits != 0
+  @read(interval)
+
+  if time > 2 * longest_half_micros or time >= stop_cells * cell { return :stop }
+  if follows_zero and @is_short and 3 * time >= cell { return :zero(before) }
+  if not @has_first_half and layout.direction_of(u8.wrap(@bits)) is not none { :mark } else { none }
 }
 
 // The tempo may have lost the hand in a gap, so this only compares an interval with the one before.

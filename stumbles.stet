@@ -2,15 +2,21 @@
 //
 // Only a mark shows that a run's intervals were whole cells. Without one they may be the halves of
 // ones, which look too fast, or evenly spaced wipes, which look too slow. So the hand's speed is
-// only blamed if no steady swipe inside the range could have given the signal.
+// only blamed if no steady swipe inside the range could have given the signal. Nor is the hand
+// blamed for a run that the data excuses.
 
 import ./code { word_intervals }
 import ./diagnosis { Diagnosis, Fault }
-import ./layout { margin_cells, stripe_cells, zeros_to_lock }
+import ./far_end { Sight }
+import ./layout { last_slot, margin_cells, stripe_cells, zeros_to_lock }
 import ./tempo { Tempo, longest_half_micros, shortest_half_micros }
+import ./unread_data { UnreadData }
 
 // The data has at most six ones in a row, which is this many intervals.
 pub const most_halves = 12
+
+// How many intervals a sound stripe has after its first mark.
+const intervals_after_mark = last_slot * word_intervals + margin_cells
 
 // The timer's rounding can make two equal intervals differ by this much.
 const rounding_micros = 2
@@ -29,12 +35,14 @@ pub type Stumbles {
   // Whether the speed has been seen to change.
   has_drifted: Bool = false,
   previous: u32 = 0,
+  pub readonly unread: UnreadData = UnreadData.new(),
 }
 
 pub fn Stumbles.new() -> Stumbles { Stumbles {} }
 
 // Takes the swipe's intervals. Those that are read as data may be left out.
-pub inline fn Stumbles.push(edit self, interval: u32) {
+pub inline fn Stumbles.push(edit self, interval: u32, sight: Sight?) {
+  @unread.push(sight, has_stumbled: @was_too_fast or @fault is some(:too_slow | :unsteady))
   if interval >= 2 * shortest_half_micros { @has_whole_cell = true }
 
   // One change of speed is all that the rest is looking for.
@@ -53,15 +61,19 @@ pub fn Stumbles.note(edit self, tempo: Tempo, may_be_ones: Bool, interval: Size)
   fault = tempo.hand_fault() else :no_mark
   fits_range_as_ones = may_be_ones and tempo.cell_micros() >= shortest_half_micros
   if fault is :too_fast and not fits_range_as_ones { @was_too_fast = true }
+  is_calm = fault is :no_mark or tempo.is_barely_out_of_range()
+  if is_calm and not may_be_ones { @unread.note_calm_margin() }
   if @fault is none {
     @fault = fault
     @interval = interval
   }
 }
 
-// Returns the trouble with a swipe that has ended after `count` intervals.
-pub fn Stumbles.diagnosis(self, count: Size) -> Diagnosis {
+// Returns the trouble with a swipe that has ended after `count` intervals. It `has_passed` if it
+// showed the far end.
+pub fn Stumbles.diagnosis(self, count: Size, has_passed: Bool) -> Diagnosis {
   fault: Fault = match @fault {
+    _ if @is_excused(count, has_passed) => :no_mark
     none if count < zeros_to_lock => :no_signal
     some(:too_fast) if @was_too_fast => :too_fast
     some(:too_slow) if @could_be_too_slow() => :too_slow
@@ -73,6 +85,18 @@ pub fn Stumbles.diagnosis(self, count: Size) -> Diagnosis {
   }
 
   Diagnosis { fault, place: none, interval: if @fault is none { count } else { @interval } }
+}
+
+fn Stumbles.is_excused(self, count: Size, has_passed: Bool) -> Bool {
+  match @unread.excuse(has_passed) {
+    none => false
+
+    // Hum that runs into the data can seem to change speed. But if no data is missing after it, the
+    // run was more likely the margin of a good card, which shouldn't pay for a jerk.
+    some(:hum) if @fault is some(:unsteady) =>
+      has_passed and count - @interval < intervals_after_mark
+    some(:hum | :far_margin) => true
+  }
 }
 
 // Whether the first run came too late to be the opening margin. A hand often brakes as the card

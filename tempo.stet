@@ -82,6 +82,13 @@ pub fn Tempo.hand_fault(self) -> Fault? {
   none
 }
 
+// Whether the speed is outside the range by a hair. The tempo can stay so for some time after hum,
+// when the hand is just at the limit.
+pub fn Tempo.is_barely_out_of_range(self) -> Bool {
+  shortest_cell * 499 / 500 <= @cell < shortest_cell
+    or longest_cell < @cell <= longest_cell * 501 / 500
+}
+
 // Whether the first half of a one has passed, and its second is awaited.
 pub fn Tempo.is_mid_cell(self) -> Bool { @first_half is not none }
 

@@ -102,6 +102,16 @@ test "no hum gets a steady speed in the range blamed, however the first mark was
   }
 }
 
+test "a pulse just under a cell long doesn't put the top speed out of the range" {
+  var card = Card.new("")
+  match each("faded", "wiped") {
+    "faded" => fade_as_met(edit card, :backward, 0, 48)
+    else => erase_as_met(edit card, :backward, 37, 48)
+  }
+
+  expect answer([u32(73)] + swipe(card, Hand { direction: :backward, speeds: [2000] })) == no_start
+}
+
 test "a crawl or a dash over the first mark is taken for hum, unless the data shows a bad hand" {
   card = Card.new("Room 412")
   (start, fault): (List<Speed>, Str) =
@@ -183,5 +193,22 @@ test "no start is blamed on anything that the hand does after the closing mark" 
     fade_as_met(edit faded, guest.direction, 32, last)
     found = answer(swipe(faded, hand))
     expect found == no_start or found.contains(" at slot ")
+  }
+}
+
+test "a row of ones and a wide scratch don't get a dash in the far margin blamed" {
+  var card = Card.new(" 4/U")
+  erase_as_met(edit card, :backward, 0, 40)
+  erase_as_met(edit card, :backward, 58, 78)
+  speeds = List<Speed>.filled(49, 1001) + [1, 1, 2268, 1936]
+  expect answer(swipe(card, Hand { direction: :backward, speeds })) == no_start
+}
+
+test "a far margin that's whipped until pulses are lost doesn't pass for data" {
+  var card = Card.new("")
+  card.erase(0, 60)
+  speeds = List<Speed>.filled(49, 36) + [4999, 4991, 4893, 1]
+  for seed in 0..200 {
+    expect answer(swipe(card, Hand { speeds, jitter_percent: 3, seed })) == no_start
   }
 }

@@ -101,6 +101,11 @@ test "jitter can't be told from a change of speed, so a row of wipes can then lo
   var card = Card.new("Room 504")
   wipe(edit card, :stripes(1, 2, 20))
   expect fault_of(card, Hand { speeds: [40] }) == :no_mark
+
+  // The data shows the real speed, as it does after hum, unless it has been wiped too.
+  expect fault_of(card, Hand { speeds: [40], jitter_percent: 1 }) == :no_mark
+  card.erase(41, 415)
+  expect fault_of(card, Hand { speeds: [40] }) == :no_mark
   expect fault_of(card, Hand { speeds: [40], jitter_percent: 1 }) == :too_slow
 }
 
@@ -155,6 +160,12 @@ test "a flip that makes seven ones in a row can pass for a margin at twice the s
   var card = Card.new("")
   card.erase(0, 60)
   card.flip(372)
+  expect fault_of(card, Hand { speeds: [1000] }) == :no_mark
+
+  // The rest of the data shows the real speed, unless it has been wiped too.
+  expect fault_of(card, Hand { speeds: [1100] }) == :no_mark
+  card.erase(0, 367)
+  card.erase(379, 415)
   expect fault_of(card, Hand { speeds: [1000] }) == :no_mark
   expect fault_of(card, Hand { speeds: [1100] }) == :too_fast
 }
