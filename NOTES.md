@@ -1,7 +1,9 @@
 # Notes
 
 ## Open questions
-None.
+- Should a jerk in the first margin be blamed when all of the data then passes smoothly? Such a
+  swipe finds no start, which would clear the hand. But a smear there looks the same, and its answer
+  was accepted as it is. So it's still blamed, which also spares a good card a strike.
 
 ## What must always hold
 1. A clean card gives the same text in either direction, from any smooth swipe at 25 to 2,000 mm a
@@ -44,6 +46,8 @@ None.
 ## Other rules
 - A swipe is never refused for its speed alone. If it fails while outside 25 to 2,000 mm a second,
   or while its speed is changing sharply, the hand is blamed, even if the card is damaged there too.
+  But a failed final check may count against the card at any speed, and a swipe with no start goes
+  by its data. A swipe that's too slow to be sensed, or very shaky, is hardly ever blamed.
 - A swipe that finds no start isn't blamed if its data and closing mark pass smoothly and inside the
   range. What came before the data is taken for hum, even a crawl or a dash over the first mark. But
   a jerk there is still blamed, unless the swipe goes through with part of its data missing.
@@ -71,6 +75,7 @@ None.
   mark, the hand isn't blamed. A good card that stops there for 16 cells' time or more is its fault.
 - Where timing can't tell a smear from a lurch, the hand isn't blamed, since a smear returns on
   every swipe. A calm hand is blamed for either of README.md's smears in at most 2 swipes in 100.
+  A few smears get a perfectly steady hand blamed every time.
 - If the signal ends within about a slot of the trouble, and the hand isn't to blame, the fault is
   that it ended early. That may be a wipe's ragged edge, or a hand that stopped for good.
 - A swipe has *gone through* if it shows the stripe's far end, whatever noise follows, and its fault
@@ -85,7 +90,8 @@ None.
 - A diagnosis gives the first trouble that the swipe met in the data. So a wide scuff fails at a
   different edge from each end, and takes a third swipe if the card is turned.
 - Noise or damage in a margin is ignored, unless it's within 16 cells of the opening mark. Then the
-  mark may be missed, and the card still reads from its other end.
+  mark may be missed, and the card still reads from its other end. Rarely, a smear further out does
+  that too, and gets the hand blamed.
 - When the final check fails, the place is the one slot whose character would explain it, or slot 41
   if there's none. If several characters are wrong, that may be a sound slot. Nothing is corrected.
 - Text after padding is a bad character, even if the final check passes.
@@ -96,6 +102,8 @@ None.
   reader*, which both carry the swipe's own diagnosis.
 - A *strike* is a failed swipe that isn't blamed on the hand, unless it has a place and stopped
   short. A card's fifth strike, and each later one, is unreadable, or worn if it makes the card so.
+- A card that never gets a strike is never given up, though it may be dead. A very noisy reader's
+  swipes are mostly called too fast, and so aren't strikes.
 - A card that's answered worn or unreadable has been *given up*. It can still be read.
 - A read, next card and cleaned each forget the card's failures and strikes. Next card and cleaned
   also drop any swipe that's under way.

@@ -203,14 +203,15 @@ yank is still a bad swipe. A card that's pushed in and pulled back out shows its
 round, and usually gets no place either.
 
 ## Hum, and the far margin
-Hum can pass for a margin, and so can the far one when the first is wiped. So **a swipe that finds no
-start isn't blamed if its data and closing mark show cells in the range, and no stop.** The rule has
-these limits:
+Hum can pass for a margin, and so can the far one when the first is wiped. So **a swipe that finds
+no start isn't blamed if its data and closing mark show cells in the range, and no stop.** The rule
+has these limits:
 - A crawl or a dash over the first mark is taken for hum, if it's over when the data begins to show.
   That swipe is unsure, and is a strike even if the card is good. A jerk there is still blamed,
   unless the swipe goes through with part of its data missing.
 - Hum can still be blamed if the closing mark is lost too, or if the data has a silence of 12 cells
-  or over 8 ms, which may be a stop. With 3% of jitter, it can be below 30 or above 1,800 mm a second.
+  or over 8 ms, which may be a stop.
+- With 3% of jitter, data below 30 or above 1,800 mm a second can seem to be outside the range.
 - If little more than the closing mark is left, a hand that speeds up by a third in the first cell
   after it hides the far end.
 
@@ -237,9 +238,11 @@ the wrong distance apart, so that the swipe has no place.
 
 ## Stops and tugs
 A card that's tugged back shows some reversals three times, and the count can't tell those from
-stray pulses after a scratch. So **a silence of 12 cells or more is a stop, if the swipe goes through
-and isn't short of reversals.** The rule has these limits:
-- A shorter stop that's followed by a tug can be taken for a scratch.
+stray pulses after a scratch. So **a silence of 12 cells or more is a stop, if the swipe goes
+through and isn't short of reversals.** The rule has these limits:
+- A shorter stop that's followed by a tug can be taken for damage.
+- A stop of any length can go unblamed if it comes after other trouble, or is so gradual that the
+  reader loses reversals.
 - A tug can be of any length, but the card has to go on through. One that's pulled back out doesn't.
 - A scratch that wide is taken for a stop, if noise makes up for the reversals that it took.
 
@@ -259,6 +262,18 @@ A good card can be called worn if two swipes go wrong in the same slot, in any o
 If the later of the two stopped short, another swipe must also have gone through and found no start.
 A good card can do that if it snags or picks up a stray pulse at its first mark, or is pulled back.
 
+## Other known limits
+- A failed final check may count against the card at any speed, even one outside the range.
+- A smear in the first margin can rarely cost a read from that end, and get the hand blamed.
+- Some cards with several flaws get a false place and stop short from both ends, and are never given
+  up. Nor is one whose smear gets a steady hand blamed from both ends.
+- A good card is unreadable after five swipes that are under 20 mm a second, or pulled back out.
+- A very shaky hand, with 12% of jitter, is hardly ever blamed, and nearly always loses a good card.
+- A very noisy reader mostly gets guests told to slow down, which never counts against it.
+- A reader that works one time in three may never be doubted, since each read clears the count.
+- One bad card can put a clean reader in doubt, if it's given up three times with restarts between.
+- A flipped bit in a stored memo can lift a doubt.
+
 ## The stripe
 A cell is 0.2 mm long and ends with a reversal, and another in its middle makes it a one. There are
 32 zeros at each end, and between them 44 slots of eight cells, with the highest bit first.
@@ -276,7 +291,7 @@ digits, `:`, the capitals and the small letters.
 ## What's proved
 The proofs take the decoder's word for three things: whether the hand is to blame, whether a swipe
 went through, and the slot of a scratch or a stray pulse. Those are only tested. So it isn't proved
-that a bad card is ever given up, or that a good one never is. REVIEWS.md has examples of both.
+that a bad card is ever given up, or that a good one never is. The limits above show both.
 
 For any intervals at a `Reader`:
 - `swipe` gives the same verdict as `push` and `finish` do.
@@ -338,7 +353,7 @@ If a swipe is smooth past a sound first mark, whatever happens after the smooth 
 - Everything about a card whose first mark is damaged, and so telling a false mark from a real one.
   The tests try generated wear, every change to a mark's bits, and where the cases above stop.
 - The exact slot of a gap or a stray pulse, which fault is named, and whether the hand is to blame.
-  That includes the limits on blaming the speed for wipes.
+  That includes stops and tugs, hum, noise at either end, and the limits on blaming the speed.
 - That the words stand for the values in rising order, as "The stripe" says. That matters if another
   program writes your cards. The proofs only show that this package reads and writes them alike.
 - That every number that no desk could give is refused as a memo. All 65,536 are tried.

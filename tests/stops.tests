@@ -43,7 +43,7 @@ test "a scratch isn't taken for a tug because stray pulses outnumber the reversa
   expect answers([intervals, intervals]) == ["unsure: {missing}", "worn: {missing}"]
 }
 
-test "a good card that stops in its data and goes through has jerked, however far it's tugged back" (
+test "a good card that stops in its data and goes through has jerked, whatever the tug" (
   guest: Guest,
   at: DataInterval,
   back_to: DataInterval,
