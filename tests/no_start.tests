@@ -212,3 +212,19 @@ test "a far margin that's whipped until pulses are lost doesn't pass for data" {
     expect answer(swipe(card, Hand { speeds, jitter_percent: 3, seed })) == no_start
   }
 }
+
+test "hum doesn't excuse a hand that's outside the range for a stretch of the data" (
+  guest: Guest,
+  count: Count,
+  from: DataCell,
+) {
+  var card = guest.card()
+  erase_as_met(edit card, guest.direction, 0, 40)
+  for (inside, outside) in [(30, 22), (1800, 2200)] {
+    // The hand leaves the range at a slot's edge, and stays outside it to the end.
+    speeds = List<Speed>.filled(from / 8, inside) + List<Speed>.filled(53 - from / 8, outside)
+    signal = swipe(card, Hand { ..guest.hand(), speeds })
+    noise = List.filled(count + 12, if outside < 25 { u32(20_000) } else { 60 })
+    expect answer(noise + signal).starts_with("bad swipe")
+  }
+}

@@ -110,3 +110,9 @@ test "pulses before the stripe don't excuse a sudden change of speed" (
     expect answer(guest.noise_at(0, pulses) + intervals).starts_with("bad swipe")
   }
 }
+
+test "a crawl that stops and then hurries on isn't taken for wipes that forge a mark" {
+  var intervals = swipe(Card.new("Room 412"), Hand { speeds: [20], mishap: :snag(200, 160ms) })
+  for edit interval in intervals[290..] { interval /= 2 }
+  expect answer(intervals) == "bad swipe: the swipe was too slow at slot 21, going forward"
+}
