@@ -1,10 +1,5 @@
 # Notes
 
-## Open questions
-- Should a jerk in the first margin be blamed when all of the data then passes smoothly? Such a
-  swipe finds no start, which would clear the hand. But a smear there looks the same, and its answer
-  was accepted as it is. So it's still blamed, which also spares a good card a strike.
-
 ## What must always hold
 1. A clean card gives the same text in either direction, from any smooth swipe at 25 to 2,000 mm a
    second.
@@ -49,8 +44,9 @@
   But a failed final check may count against the card at any speed, and a swipe with no start goes
   by its data. A swipe that's too slow to be sensed, or very shaky, is hardly ever blamed.
 - A swipe that finds no start isn't blamed if its data and closing mark pass smoothly and inside the
-  range. What came before the data is taken for hum, even a crawl or a dash over the first mark. But
-  a jerk there is still blamed, unless the swipe goes through with part of its data missing.
+  range. What came before the data is taken for hum, even a crawl or a dash over the first mark.
+- A jerk in the first margin is blamed even if all of the data then passes smoothly, unless the
+  swipe goes through with part of its data missing.
 - If no mark is found, the speed is only blamed when no steady swipe of a wiped card could have
   given the signal. So a scrap of a swipe that really was too fast or too slow may be unsure.
 - Nor is a swipe called too slow if it ends in a whole margin at a higher speed, and was never seen
