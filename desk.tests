@@ -106,6 +106,30 @@ test "a desk words a Reader's verdicts and advice as it does, from intervals one
   }
 }
 
+test "a crawl over a scratch is told to go faster" {
+  var desk = Desk.new()
+  answer = desk.swipe(scratched(Hand { speeds: [22] }))
+  expect "{answer}" == "bad swipe: the swipe was too slow at slot 12, going forward"
+  expect answer.advice() == "Swipe again, a little faster."
+}
+
+test "a snag is told to go smoothly" {
+  var desk = Desk.new()
+  expect desk.swipe(good(Hand { mishap: :snag(200, 20ms) })).advice()
+    == "Swipe again, in one smooth movement."
+}
+
+test "a swipe that finds no start is told to try the other end" {
+  var desk = Desk.new()
+  expect desk.swipe(erased(200, 415, Hand { direction: :backward })).advice()
+    == "Swipe from the other end. If neither end works, it isn't a usable room card."
+}
+
+test "one interval is no signal, and is counted in the singular" {
+  var desk = Desk.new()
+  expect desk.answers([[667]]) == ["unsure: nothing was sensed, after 1 interval"]
+}
+
 // Swipes the next card once with each signal.
 fn Desk.serve(edit self, signals: [List<u32>]) -> List<Text> {
   @next_card()
@@ -265,6 +289,20 @@ test "rough reads add up across restarts, until the reader is cleaned" {
   desk.restart()
   expect not desk.is_in_doubt()
   expect desk.outlines([scratched(), scratched()]) == ["unsure at 12", "worn at 12"]
+}
+
+test "cleaning lifts a memo's doubt if it came from rough reads, but not from cards given up" {
+  expect Desk.from_memo(6)?.is_in_doubt() == false
+
+  var dirty = Desk.from_memo(7) else panic("7 was refused")
+  expect dirty.is_in_doubt()
+  dirty.cleaned()
+  expect not dirty.is_in_doubt() and dirty.memo() == 0
+
+  var dead = Desk.from_memo(770) else panic("770 was refused")
+  expect dead.is_in_doubt()
+  dead.cleaned()
+  expect dead.is_in_doubt() and dead.memo() == 768
 }
 
 test "a restart keeps the order of the last eight reads" {

@@ -35,6 +35,15 @@ test "a wide scuff has two edges, so it takes a third swipe if the card is turne
   ]
 }
 
+test "two swapped characters, which no one slot explains, are placed at the final check" {
+  var card = Card.new("Room 412")
+  for cell in [83, 84, 91, 92] { card.flip(cell) }
+  expect verdicts(card, [Hand {}, Hand { direction: :backward }]) == [
+    "unsure: the final check failed at slot 41, going forward",
+    "worn: the final check failed at slot 41, going backward",
+  ]
+}
+
 test "a half-wiped card is found worn by following the advice" {
   expect verdicts(erased(first_cell(30) + 3, 415), [forward, backward, forward]) == [
     "unsure: the signal ended early at slot 30, going forward",

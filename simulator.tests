@@ -32,6 +32,12 @@ test "the reader senses nothing from a crawl, and no middle reversals from a whi
   expect swipe(card, Hand { speeds: [4000] }) == List.filled(stripe_cells, u32(50))
 }
 
+test "a text that a card can't hold is refused, with the reason" {
+  expect Card.new("a".repeat(41)) fails long and "{long}" == "a card holds at most 40 characters"
+  expect Card.new("Room #4") fails odd
+    and "{odd}" == "byte 5 isn't a letter, a digit, a space, '-', '/' or ':'"
+}
+
 test "an erased run is one long interval" {
   var card = Card.new("")
   card.erase(2, 4)

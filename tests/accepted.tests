@@ -1,5 +1,6 @@
 // Shows the answers that README.md gives as known limits, so that none changes unnoticed.
 
+import keycard { Desk }
 import keycard/simulator { Card, Hand, swipe }
 import ./cards { fade }
 import ./desks { answer, answers, jerked }
@@ -54,4 +55,34 @@ test "a short stop and a tug can pass for a scratch" {
   rest = intervals[245..290].reversed() + [100_000] + intervals[245..]
   expect answer(intervals[..290] + [11 * 667] + rest).starts_with("unsure: reversals are missing")
   expect answer(intervals[..290] + [12 * 667] + rest).starts_with(jerked)
+}
+
+test "a stop that comes after other trouble can go unblamed" {
+  card = Card.new("Room 412")
+
+  // A hand has just one mishap, so the stray pulse is spliced in from a swipe of its own.
+  before = swipe(card, Hand { mishap: :lift(100) }).size
+  spiked = swipe(card, Hand { mishap: :spike(100) })
+  snagged = swipe(card, Hand { mishap: :snag(200, 20ms) })
+  expect answers([spiked[..before + 2] + snagged[before + 1..], swipe(card)])
+    == ["unsure: a reversal is out of place at slot 8, going forward", "read: Room 412"]
+}
+
+test "a reader that works one time in three isn't doubted" {
+  var desk = Desk.new()
+  for _ in 0..10 {
+    for _ in 0..2 {
+      for _ in 0..4 {
+        expect desk.swipe([]) is :unsure(_) and not desk.is_in_doubt()
+      }
+
+      expect desk.swipe([]) is :unreadable(_) and not desk.is_in_doubt()
+      desk.next_card()
+      expect not desk.is_in_doubt()
+    }
+
+    expect "{desk.swipe(swipe(Card.new("Room 412")))}" == "read: Room 412"
+    desk.next_card()
+    expect not desk.is_in_doubt()
+  }
 }

@@ -53,6 +53,10 @@ test "a clean card reads as the speed crosses the whole range" (
   }
 }
 
+test "a swipe is never refused for its speed alone" {
+  expect reads_both_ways("Room 412", Hand { speeds: [each(21, 2200)] })
+}
+
 test "nine cells of the first margin are enough, and eight aren't" {
   intervals = swipe(Card.new("Room 412"), Hand { direction: each(Direction.all) })
   var reader = Reader.new()
