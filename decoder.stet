@@ -21,10 +21,12 @@ const data_intervals = slot_count * word_intervals
 type Zeros = Int where 0 <= it <= margin_cells
 type BitCount = u8 where it < word_bits
 
+// What was seen where the data failed, whoever is to blame. `interval` is how many came before it.
+data Trouble { symptom: Fault, place: Place, interval: Size }
+
 // The phases of a swipe, in order. Trouble before the data isn't a failure, since a hand is still
-// settling then, so the first two start over. In the data, the first trouble ends the swipe, and
-// `failed` has what was seen there, whoever is to blame.
-type Phase = margin(Zeros) | opening_mark | reading(Place) | complete(Direction) | failed(Diagnosis)
+// settling then, so the first two start over. In the data, the first trouble ends the reading.
+type Phase = margin(Zeros) | opening_mark | reading(Place) | complete(Direction) | failed(Trouble)
 
 pub type Decoder {
   phase: Phase = :margin(0),
@@ -57,7 +59,7 @@ pub fn Decoder.push(edit self, interval: u32) {
     :complete(_) => @far_end.watch(interval)
   }
 
-  if @phase is :failed(seen) and seen.place is some(place) { @time_trouble(interval, place) }
+  if @phase is :failed(trouble) { @time_trouble(interval, trouble.place) }
   @interval_count += 1
 }
 
@@ -77,7 +79,7 @@ pub fn Decoder.finish(self) -> CardText fails Diagnosis {
   match @phase {
     :margin(_) | :opening_mark => fail @conclude(@why_no_mark())
     :reading(place) => fail @conclude(@diagnose(@tempo.hand_fault() else :cut_short, place))
-    :failed(seen) => fail @conclude(@with_hindsight(seen))
+    :failed(trouble) => fail @conclude(@with_hindsight(trouble))
     :complete(direction) => layout.read(@words) catch flaw {
       fail @conclude(match flaw {
         :bad_character(slot) => @diagnose(:bad_character, Place { slot, direction })
@@ -131,6 +133,8 @@ fn Decoder.read_margin(edit self, interval: u32, zeros: Zeros) {
   }
 }
 
+// This mustn't be inline, though `read_data` is. It would bloat `push`, which runs for every
+// interval, and make a swipe a sixth slower.
 fn Decoder.read_opening_mark(edit self, interval: u32) {
   @follow_search(interval)
   beat = @tempo.step(interval)
@@ -167,7 +171,7 @@ inline fn Decoder.collect(edit self, beat: Beat) -> u8? {
 inline fn Decoder.keep(edit self, arrived: u8, place: Place, last_interval: u32) {
   Place { slot, direction } = place
   word = layout.as_written(arrived, direction)
-  if not layout.fits_slot(word, slot) { return @stop(:bad_character, place, word_bits) }
+  if not layout.fits_slot(word, slot) { return @fail_at(:bad_character, place, word_bits) }
 
   @words[slot] = word
   @word_times.end_word(last_interval)
@@ -207,17 +211,17 @@ fn Decoder.why_no_mark(self) -> Diagnosis {
   @stumbles_so_far().diagnosis(@interval_count, @far_end.has_passed)
 }
 
-// Stops at an interval that's no part of a bit.
+// Fails at an interval that's no part of a bit.
 fn Decoder.break_off(edit self, symptom: Fault, place: Place, interval: u32) {
   @bits = 0
-  @stop(symptom, place, @bit_count)
+  @fail_at(symptom, place, @bit_count)
   _ = @far_end.push(interval)
 }
 
-fn Decoder.stop(edit self, symptom: Fault, place: Place, bits_read: Int) {
+fn Decoder.fail_at(edit self, symptom: Fault, place: Place, bits_read: Int) {
   require 0 <= bits_read <= word_bits
 
-  @phase = :failed(@diagnose(symptom, place))
+  @phase = :failed(Trouble { symptom, place, interval: @interval_count })
   @far_end = FarEnd.new(@tempo, @bits, slots_before(place) * word_bits + bits_read)
 }
 
@@ -225,9 +229,11 @@ fn slots_before(place: Place) -> Slot {
   if place.direction is :forward { place.slot } else { last_slot - place.slot }
 }
 
-fn Decoder.with_hindsight(self, seen: Diagnosis) -> Diagnosis {
+fn Decoder.with_hindsight(self, trouble: Trouble) -> Diagnosis {
+  Trouble { symptom, place, interval } = trouble
+  seen = Diagnosis { fault: symptom, place, interval }
   found = Diagnosis { ..seen, fault: @tempo.hand_fault() else seen.fault }
-  if found.place is some(place) and @began_at_false_mark(place, @opening_margin) {
+  if @began_at_false_mark(place, @opening_margin) {
     is_the_hands = if found.fault is :too_slow {
       @stumbles.could_be_too_slow()
     } else {
@@ -241,7 +247,7 @@ fn Decoder.with_hindsight(self, seen: Diagnosis) -> Diagnosis {
 
   if found.fault is :too_slow and @could_be_forged() { return @why_no_mark() }
   if found.fault is :too_fast | :too_slow { return found }
-  if @has_jerked(seen.place) { return Diagnosis { ..seen, fault: :unsteady } }
+  if @has_jerked(place) { return Diagnosis { ..seen, fault: :unsteady } }
 
   // A wipe's ragged edge and a hand that stops for good both garble the last few intervals.
   if @aftermath.is_cut_short(@tempo) { Diagnosis { ..seen, fault: :cut_short } } else { seen }
@@ -261,17 +267,18 @@ fn Decoder.lost_count(self) -> Int {
 }
 
 // A card that's tugged back shows some reversals three times, so extra ones can't excuse a stop.
-fn Decoder.has_stopped(self) -> Bool {
+fn Decoder.has_hand_stopped(self) -> Bool {
   @aftermath.is_long_silence(@tempo) and @far_end.has_passed and @lost_count() <= 0
 }
 
-fn Decoder.has_jerked(self, trouble: Place?) -> Bool {
-  if @has_stopped() { return true }
+fn Decoder.has_jerked(self, trouble: Place) -> Bool {
+  if @has_hand_stopped() { return true }
   lost = @lost_count()
   if lost == 0 and @could_be_smear() { return false }
   if @tempo.hand_fault() is some(:unsteady) { return true }
-  may_be_miscounted = trouble is some(place) and @could_be_scratched_mark(place)
-  if @aftermath.shows_jerk(@tempo, lost, may_be_miscounted) { return true }
+  if @aftermath.shows_jerk(@tempo, lost, may_be_miscounted: @could_be_scratched_mark(trouble)) {
+    return true
+  }
 
   // A small jerk doesn't show that plainly. But damage can't change the stripe's length, so if
   // every reversal arrived and the length seems wrong, it's the hand. A deep smear spoils that.
@@ -290,8 +297,8 @@ fn Decoder.could_be_scratched_mark(self, trouble: Place) -> Bool {
 // for the hand.
 fn Decoder.has_jerked_after_noise(self, symptom: Fault, trouble: Place) -> Bool {
   // The data after a mark that wipes have forged looks like a yank, but some of it is missing.
-  could_be_forged = symptom is not :gap and @lost_count() > 0
-  not could_be_forged and not @began_at_false_mark(trouble, :whole) and @has_jerked(trouble)
+  is_missing_data = symptom is not :gap and @lost_count() > 0
+  not is_missing_data and not @began_at_false_mark(trouble, :whole) and @has_jerked(trouble)
 }
 
 // A smear drags the tempo with it, and so can give every sign of a jerk. But it returns on every
@@ -309,7 +316,7 @@ fn Decoder.began_at_false_mark(self, trouble: Place, margin: Margin) -> Bool {
 // Wipes can forge a margin and a mark at twice their size or more. That looks like a slow swipe,
 // until the far margin shows the real cell.
 fn Decoder.could_be_forged(self) -> Bool {
-  @far_end.ends_in_shorter_cells() and not @stumbles.could_be_too_slow() and not @has_stopped()
+  @far_end.ends_in_shorter_cells() and not @stumbles.could_be_too_slow() and not @has_hand_stopped()
 }
 
 // Words that pass every check began at a real mark, whatever the closing one has turned into.
@@ -320,7 +327,7 @@ fn Decoder.lacks_only_mark(self, slot: Slot) -> Bool {
   true
 }
 
-fn Decoder.diagnose(self, fault: Fault, place: Place?) -> Diagnosis {
+fn Decoder.diagnose(self, fault: Fault, place: Place) -> Diagnosis {
   Diagnosis { fault, place, interval: @interval_count }
 }
 

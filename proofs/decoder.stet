@@ -322,8 +322,7 @@ spec fn Decoder.is_past(self, direction: Direction, slots: Int) -> Bool {
   match @phase {
     :margin(_) | :opening_mark => false
     :reading(place) => place.direction == direction and slots_before(place) >= slots
-    :failed(found) =>
-      found.place is some(place) and place.direction == direction and slots_before(place) >= slots
+    :failed(found) => found.place.direction == direction and slots_before(found.place) >= slots
     :complete(moved) => moved == direction
   }
 }
