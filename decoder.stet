@@ -1,11 +1,13 @@
-// Decodes one swipe, an interval at a time, in a fixed amount of memory.
+// Decodes one swipe, an interval at a time, in a fixed amount of memory. If its data fails,
+// blame.stet says why.
 
 part proofs/decoder
 
 import ./aftermath { Aftermath }
+import ./blame { FailedSwipe, Trouble }
 import ./code { mark, word_bits, word_intervals }
-import ./diagnosis { Diagnosis, Fault, Place }
-import ./far_end { End, FarEnd, Margin }
+import ./diagnosis { Diagnosis, Fault, Place, slots_before }
+import ./far_end { FarEnd, Margin }
 import ./layout {
   CardText, Direction, Slot, Words, last_slot, margin_cells, slot_count, zeros_to_lock,
 }
@@ -14,15 +16,9 @@ import ./stumbles { Stumbles, most_halves }
 import ./tempo { Beat, Cell, Tempo }
 import ./word_times { WordTimes }
 
-// From the start of the opening mark to the end of the closing one.
-const data_intervals = slot_count * word_intervals
-
 // A run's first interval isn't counted, so a whole margin has one fewer than the most.
 type Zeros = Int where 0 <= it <= margin_cells
 type BitCount = u8 where it < word_bits
-
-// What was seen where the data failed, whoever is to blame. `interval` is how many came before it.
-data Trouble { symptom: Fault, place: Place, interval: Size }
 
 // The phases of a swipe, in order. Trouble before the data isn't a failure, since a hand is still
 // settling then, so the first two start over. In the data, the first trouble ends the reading.
@@ -79,7 +75,7 @@ pub fn Decoder.finish(self) -> CardText fails Diagnosis {
   match @phase {
     :margin(_) | :opening_mark => fail @conclude(@why_no_mark())
     :reading(place) => fail @conclude(@diagnose(@tempo.hand_fault() else :cut_short, place))
-    :failed(trouble) => fail @conclude(@with_hindsight(trouble))
+    :failed(trouble) => fail @conclude(@failed_swipe(trouble).diagnosis())
     :complete(direction) => layout.read(@words) catch flaw {
       fail @conclude(match flaw {
         :bad_character(slot) => @diagnose(:bad_character, Place { slot, direction })
@@ -225,106 +221,19 @@ fn Decoder.fail_at(edit self, symptom: Fault, place: Place, bits_read: Int) {
   @far_end = FarEnd.new(@tempo, @bits, slots_before(place) * word_bits + bits_read)
 }
 
-fn slots_before(place: Place) -> Slot {
-  if place.direction is :forward { place.slot } else { last_slot - place.slot }
-}
-
-fn Decoder.with_hindsight(self, trouble: Trouble) -> Diagnosis {
-  Trouble { symptom, place, interval } = trouble
-  seen = Diagnosis { fault: symptom, place, interval }
-  found = Diagnosis { ..seen, fault: @tempo.hand_fault() else seen.fault }
-  if @began_at_false_mark(place, @opening_margin) {
-    is_the_hands = if found.fault is :too_slow {
-      @stumbles.could_be_too_slow()
-    } else {
-      found.fault.is_the_hands
-    }
-
-    if is_the_hands and not @is_excused(seen) { return Diagnosis { ..found, place: none } }
-    if not @has_jerked_after_noise(seen.fault, place) { return @why_no_mark() }
-    return Diagnosis { ..seen, fault: :unsteady, place: none }
+fn Decoder.failed_swipe(self, trouble: Trouble) -> FailedSwipe {
+  FailedSwipe {
+    trouble,
+    tempo: @tempo,
+    words: @words,
+    interval_count: @interval_count,
+    count_before_mark: @count_before_mark,
+    opening_margin: @opening_margin,
+    aftermath: @aftermath,
+    word_times: @word_times,
+    stumbles: @stumbles,
+    far_end: @far_end,
   }
-
-  if found.fault is :too_slow and @could_be_forged() { return @why_no_mark() }
-  if found.fault is :too_fast | :too_slow { return found }
-  if @has_jerked(place) { return Diagnosis { ..seen, fault: :unsteady } }
-
-  // A wipe's ragged edge and a hand that stops for good both garble the last few intervals.
-  if @aftermath.is_cut_short(@tempo) { Diagnosis { ..seen, fault: :cut_short } } else { seen }
-}
-
-// Whether the real data clears a hand that seemed to be at fault after a false mark.
-fn Decoder.is_excused(self, seen: Diagnosis) -> Bool {
-  // That mark can be so late that the far margin is read as data.
-  is_in_far_margin = @interval_count - seen.interval <= @far_end.outside_count
-  (is_in_far_margin or @tempo.is_barely_out_of_range())
-    and @stumbles.unread.excuse(@far_end.has_passed) is not none
-}
-
-// How many reversals too few the swipe had between its marks. It's negative if there were too many.
-fn Decoder.lost_count(self) -> Int {
-  data_intervals - (@interval_count - @count_before_mark - @far_end.outside_count)
-}
-
-// A card that's tugged back shows some reversals three times, so extra ones can't excuse a stop.
-fn Decoder.has_hand_stopped(self) -> Bool {
-  @aftermath.is_long_silence(@tempo) and @far_end.has_passed and @lost_count() <= 0
-}
-
-fn Decoder.has_jerked(self, trouble: Place) -> Bool {
-  if @has_hand_stopped() { return true }
-  lost = @lost_count()
-  if lost == 0 and @could_be_smear() { return false }
-  if @tempo.hand_fault() is some(:unsteady) { return true }
-  if @aftermath.shows_jerk(@tempo, lost, may_be_miscounted: @could_be_scratched_mark(trouble)) {
-    return true
-  }
-
-  // A small jerk doesn't show that plainly. But damage can't change the stripe's length, so if
-  // every reversal arrived and the length seems wrong, it's the hand. A deep smear spoils that.
-  lost == 0 and @far_end.is_mistimed and not @aftermath.is_smeared(@tempo)
-}
-
-// Without its closing mark the data has no clear end, so noise beyond a scratch there can make up
-// for the reversals that it took.
-fn Decoder.could_be_scratched_mark(self, trouble: Place) -> Bool {
-  if @lost_count() == 0 and @far_end.ends_in_whole_margin() { return false }
-  slots = slots_before(trouble)
-  slots == last_slot or (slots == last_slot - 1 and not @far_end.has_mark())
-}
-
-// Noise can spoil the margin of a real mark. That may cost the swipe its place, but it's no excuse
-// for the hand.
-fn Decoder.has_jerked_after_noise(self, symptom: Fault, trouble: Place) -> Bool {
-  // The data after a mark that wipes have forged looks like a yank, but some of it is missing.
-  is_missing_data = symptom is not :gap and @lost_count() > 0
-  not is_missing_data and not @began_at_false_mark(trouble, :whole) and @has_jerked(trouble)
-}
-
-// A smear drags the tempo with it, and so can give every sign of a jerk. But it returns on every
-// swipe, and blaming the hand would keep the card in use, so the words' times have to agree.
-fn Decoder.could_be_smear(self) -> Bool {
-  @word_times.steady_micros() is some(micros) and not @aftermath.looks_snagged(micros)
-}
-
-fn Decoder.began_at_false_mark(self, trouble: Place, margin: Margin) -> Bool {
-  slots_read = slots_before(trouble)
-  if slots_read == last_slot and @lacks_only_mark(trouble.slot) { return false }
-  @far_end.refutes(End { direction: trouble.direction, margin, has_character: slots_read > 1 })
-}
-
-// Wipes can forge a margin and a mark at twice their size or more. That looks like a slow swipe,
-// until the far margin shows the real cell.
-fn Decoder.could_be_forged(self) -> Bool {
-  @far_end.ends_in_shorter_cells() and not @stumbles.could_be_too_slow() and not @has_hand_stopped()
-}
-
-// Words that pass every check began at a real mark, whatever the closing one has turned into.
-fn Decoder.lacks_only_mark(self, slot: Slot) -> Bool {
-  var words = @words
-  words[slot] = mark
-  _ = layout.read(words) catch _ { return false }
-  true
 }
 
 fn Decoder.diagnose(self, fault: Fault, place: Place) -> Diagnosis {

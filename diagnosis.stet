@@ -1,6 +1,6 @@
 // What went wrong with one swipe, and where.
 
-import ./layout { Direction, Slot }
+import ./layout { Direction, Slot, last_slot }
 
 // Some faults are plainly the hand's. From one swipe, the others could be the card's or bad luck.
 pub table Fault | is_the_hands: Bool | description: Str {
@@ -28,6 +28,11 @@ table advice_for(fault: Fault) -> Str {
 }
 
 pub data Place { slot: Slot, direction: Direction }
+
+// How many slots a swipe meets before it reaches a place.
+pub fn slots_before(place: Place) -> Slot {
+  if place.direction is :forward { place.slot } else { last_slot - place.slot }
+}
 
 // `place` is none if the swipe failed before it showed a mark. `interval` is how many intervals had
 // been taken before the trouble showed. A swipe `has_stopped_short` unless it went through, which
