@@ -4,14 +4,12 @@
 // card's damage gets it blamed every time, the card is never replaced. A hand that's wrongly
 // cleared can lose a good card.
 
-import ./aftermath { Aftermath }
 import ./code { mark, word_intervals }
 import ./diagnosis { Diagnosis, Fault, Place, slots_before }
-import ./far_end { End, FarEnd, Margin }
+import ./evidence { Evidence }
+import ./far_end { End, Margin }
 import ./layout { Words, last_slot, slot_count }
-import ./stumbles { Stumbles }
 import ./tempo { Tempo }
-import ./word_times { WordTimes }
 
 // From the start of the opening mark to the end of the closing one.
 const data_intervals = slot_count * word_intervals
@@ -26,12 +24,7 @@ pub data FailedSwipe {
   tempo: Tempo,
   words: read Words,
   interval_count: Size,
-  count_before_mark: Size,
-  opening_margin: Margin,
-  aftermath: read Aftermath,
-  word_times: read WordTimes,
-  stumbles: read Stumbles,
-  far_end: read FarEnd,
+  evidence: read Evidence,
 }
 
 // This is the whole policy. It asks these questions in order, and the first that applies decides:
@@ -48,7 +41,7 @@ pub data FailedSwipe {
 //    both garble the last few intervals, so the symptom says nothing.
 // 5. Otherwise the fault is the symptom that was seen.
 pub fn FailedSwipe.diagnosis(self) -> Diagnosis {
-  if @began_at_false_mark(@opening_margin) { return @diagnose_false_mark() }
+  if @began_at_false_mark(@evidence.opening_margin) { return @diagnose_false_mark() }
   if @began_at_forged_mark() { return @diagnose_missed_start() }
 
   Diagnosis { fault: @fault_after_real_mark(), place: @trouble.place, interval: @trouble.interval }
@@ -57,7 +50,7 @@ pub fn FailedSwipe.diagnosis(self) -> Diagnosis {
 fn FailedSwipe.fault_after_real_mark(self) -> Fault {
   if @tempo.hand_fault() is some(fault) and fault is :too_fast | :too_slow { return fault }
   if @has_jerked() { return :unsteady }
-  if @aftermath.is_cut_short(@tempo) { :cut_short } else { @trouble.symptom }
+  if @evidence.aftermath.is_cut_short(@tempo) { :cut_short } else { @trouble.symptom }
 }
 
 // A false mark costs a swipe its place, but it's no excuse for what the hand did after it.
@@ -68,7 +61,7 @@ fn FailedSwipe.diagnose_false_mark(self) -> Diagnosis {
 
 fn FailedSwipe.hand_fault_after_false_mark(self) -> Fault? {
   if @tempo.hand_fault() is some(fault)
-      and (fault is not :too_slow or @stumbles.could_be_too_slow())
+      and (fault is not :too_slow or @evidence.stumbles.could_be_too_slow())
       and not @is_excused() {
     return fault
   }
@@ -79,13 +72,13 @@ fn FailedSwipe.hand_fault_after_false_mark(self) -> Fault? {
 // Whether the real data clears a hand that seemed to be at fault after a false mark.
 fn FailedSwipe.is_excused(self) -> Bool {
   // That mark can be so late that the far margin is read as data.
-  is_in_far_margin = @interval_count - @trouble.interval <= @far_end.outside_count
+  is_in_far_margin = @interval_count - @trouble.interval <= @evidence.far_end.outside_count
   (is_in_far_margin or @tempo.is_barely_out_of_range())
-    and @stumbles.unread.excuse(@far_end.has_passed) is not none
+    and @evidence.stumbles.unread.excuse(@evidence.far_end.has_passed) is not none
 }
 
 fn FailedSwipe.diagnose_missed_start(self) -> Diagnosis {
-  @stumbles.diagnosis(@interval_count, @far_end.has_passed)
+  @evidence.diagnose_missed_start(@interval_count)
 }
 
 // Whether the far end refutes the opening mark, if the zeros before that are taken for `margin`.
@@ -93,7 +86,11 @@ fn FailedSwipe.began_at_false_mark(self, margin: Margin) -> Bool {
   place = @trouble.place
   slots_read = slots_before(place)
   if slots_read == last_slot and @lacks_only_mark() { return false }
-  @far_end.refutes(End { direction: place.direction, margin, has_character: slots_read > 1 })
+  @evidence.far_end.refutes(End {
+    direction: place.direction,
+    margin,
+    has_character: slots_read > 1,
+  })
 }
 
 // Words that pass every check began at a real mark, whatever the closing one has turned into.
@@ -108,8 +105,8 @@ fn FailedSwipe.lacks_only_mark(self) -> Bool {
 // until the far margin shows the real cell.
 fn FailedSwipe.began_at_forged_mark(self) -> Bool {
   @tempo.hand_fault() is some(:too_slow)
-    and @far_end.ends_in_shorter_cells()
-    and not @stumbles.could_be_too_slow()
+    and @evidence.far_end.ends_in_shorter_cells()
+    and not @evidence.stumbles.could_be_too_slow()
     and not @has_hand_stopped()
 }
 
@@ -126,33 +123,36 @@ fn FailedSwipe.has_jerked(self) -> Bool {
   lost = @lost_count()
   if lost == 0 and @could_be_smear() { return false }
   if @tempo.hand_fault() is some(:unsteady) { return true }
-  if @aftermath.shows_jerk(@tempo, lost, @could_be_scratched_mark()) { return true }
+  if @evidence.aftermath.shows_jerk(@tempo, lost, @could_be_scratched_mark()) { return true }
 
   // A small jerk doesn't show that plainly. But damage can't change the stripe's length, so if
   // every reversal arrived and the length seems wrong, it's the hand. A deep smear spoils that.
-  lost == 0 and @far_end.is_mistimed and not @aftermath.is_smeared(@tempo)
+  lost == 0 and @evidence.far_end.is_mistimed and not @evidence.aftermath.is_smeared(@tempo)
 }
 
 // A card that's tugged back shows some reversals three times, so extra ones can't excuse a stop.
 fn FailedSwipe.has_hand_stopped(self) -> Bool {
-  @aftermath.is_long_silence(@tempo) and @far_end.has_passed and @lost_count() <= 0
+  @evidence.aftermath.is_long_silence(@tempo)
+    and @evidence.far_end.has_passed
+    and @lost_count() <= 0
 }
 
 // A smear drags the tempo with it, and so can give every sign of a jerk. But it returns on every
 // swipe, and blaming the hand would keep the card in use, so the words' times have to agree.
 fn FailedSwipe.could_be_smear(self) -> Bool {
-  @word_times.steady_micros() is some(micros) and not @aftermath.looks_snagged(micros)
+  @evidence.word_times.steady_micros() is some(micros)
+    and not @evidence.aftermath.looks_snagged(micros)
 }
 
 // Without its closing mark the data has no clear end, so noise beyond a scratch there can make up
 // for the reversals that it took.
 fn FailedSwipe.could_be_scratched_mark(self) -> Bool {
-  if @lost_count() == 0 and @far_end.ends_in_whole_margin() { return false }
+  if @lost_count() == 0 and @evidence.far_end.ends_in_whole_margin() { return false }
   slots = slots_before(@trouble.place)
-  slots == last_slot or (slots == last_slot - 1 and not @far_end.has_mark())
+  slots == last_slot or (slots == last_slot - 1 and not @evidence.far_end.has_mark())
 }
 
 // How many reversals too few the swipe had between its marks. It's negative if there were too many.
 fn FailedSwipe.lost_count(self) -> Int {
-  data_intervals - (@interval_count - @count_before_mark - @far_end.outside_count)
+  data_intervals - (@interval_count - @evidence.count_before_mark - @evidence.far_end.outside_count)
 }

@@ -1,20 +1,18 @@
-// Decodes one swipe, an interval at a time, in a fixed amount of memory. If its data fails,
-// blame.stet says why.
+// Decodes one swipe, an interval at a time, in a fixed amount of memory. What else the swipe shows
+// goes to evidence.stet, and if its data fails, blame.stet says why.
 
 part proofs/decoder
 
-import ./aftermath { Aftermath }
 import ./blame { FailedSwipe, Trouble }
-import ./code { mark, word_bits, word_intervals }
+import ./code { mark, word_bits }
 import ./diagnosis { Diagnosis, Fault, Place, slots_before }
-import ./far_end { FarEnd, Margin }
+import ./evidence { Evidence }
 import ./layout {
   CardText, Direction, Slot, Words, last_slot, margin_cells, slot_count, zeros_to_lock,
 }
 import ./signal { Passage }
-import ./stumbles { Stumbles, most_halves }
+import ./stumbles { most_halves }
 import ./tempo { Beat, Cell, Tempo }
-import ./word_times { WordTimes }
 
 // A run's first interval isn't counted, so a whole margin has one fewer than the most.
 type Zeros = Int where 0 <= it <= margin_cells
@@ -34,14 +32,7 @@ pub type Decoder {
   // In the stripe's order, whichever way it's moving.
   pub readonly words: Words = [0; slot_count],
   interval_count: Size = 0,
-  // How many of those came before the opening mark.
-  count_before_mark: Size = 0,
-  aftermath: Aftermath = Aftermath.new(),
-  word_times: WordTimes = WordTimes.new(0),
-  stumbles: Stumbles = Stumbles.new(),
-  opening_margin: Margin = :partial,
-  // This is started afresh when the data fails or is complete.
-  far_end: FarEnd = FarEnd.before_mark(),
+  evidence: Evidence = Evidence.new(),
 }
 
 pub fn Decoder.new() -> Decoder { Decoder {} }
@@ -51,11 +42,14 @@ pub fn Decoder.push(edit self, interval: u32) {
     :reading(place) => @read_data(interval, place)
     :margin(zeros) => @read_margin(interval, zeros)
     :opening_mark => @read_opening_mark(interval)
-    :failed(_) => @follow_failure(interval)
-    :complete(_) => @far_end.watch(interval)
+    :failed(_) => @evidence.follow_failure(interval)
+    :complete(_) => @evidence.follow_complete_data(interval)
   }
 
-  if @phase is :failed(trouble) { @time_trouble(interval, trouble.place) }
+  if @phase is :failed(trouble) {
+    @evidence.time_trouble(interval, trouble.place, @interval_count)
+  }
+
   @interval_count += 1
 }
 
@@ -73,9 +67,9 @@ pub fn Decoder.finish(self) -> CardText fails Diagnosis {
   }
 
   match @phase {
-    :margin(_) | :opening_mark => fail @conclude(@why_no_mark())
+    :margin(_) | :opening_mark => fail @conclude(@diagnose_missed_start())
     :reading(place) => fail @conclude(@diagnose(@tempo.hand_fault() else :cut_short, place))
-    :failed(trouble) => fail @conclude(@failed_swipe(trouble).diagnosis())
+    :failed(trouble) => fail @conclude(@diagnose_trouble(trouble))
     :complete(direction) => layout.read(@words) catch flaw {
       fail @conclude(match flaw {
         :bad_character(slot) => @diagnose(:bad_character, Place { slot, direction })
@@ -87,42 +81,20 @@ pub fn Decoder.finish(self) -> CardText fails Diagnosis {
 
 // Adds how far the swipe went.
 fn Decoder.conclude(self, found: Diagnosis) -> Diagnosis {
-  Diagnosis { ..found, has_stopped_short: found.fault is :cut_short or not @far_end.has_passed }
-}
-
-// A swipe that never finds a mark may still go through, as a half-wiped card's does.
-fn Decoder.follow_search(edit self, interval: u32) {
-  sight = @far_end.search(
-    interval,
-    may_be_first_margin: @interval_count < margin_cells,
-    is_before_data: not @stumbles.unread.has_begun(),
-  )
-  @stumbles.push(interval, sight)
-}
-
-fn Decoder.follow_failure(edit self, interval: u32) {
-  sight = @far_end.push(interval)
-  @stumbles.push(interval, sight)
-}
-
-// Takes the interval that showed the trouble, and each one after it.
-fn Decoder.time_trouble(edit self, interval: u32, trouble: Place) {
-  slots = slots_before(trouble)
-  since_sound_word = @interval_count - @count_before_mark - slots * word_intervals
-  @word_times.follow(interval, since_sound_word, slots == last_slot)
-  @aftermath.push(interval)
+  Diagnosis {
+    ..found,
+    has_stopped_short: found.fault is :cut_short or not @evidence.far_end.has_passed,
+  }
 }
 
 fn Decoder.read_margin(edit self, interval: u32, zeros: Zeros) {
-  @follow_search(interval)
+  @evidence.follow_search(interval, @interval_count)
   match @tempo.step(interval) {
     :zero => @phase = :margin(min(zeros + 1, margin_cells))
 
     // Any sooner, this could be a zero after too long a guess at the cell.
     :half if zeros >= zeros_to_lock => {
-      @opening_margin = Margin.of(zeros + 1, @interval_count == zeros + 1)
-      @count_before_mark = @interval_count
-      @word_times = WordTimes.new(interval)
+      @evidence.begin_mark(interval, zeros + 1, @interval_count)
       @phase = :opening_mark
     }
     else => @start_over(interval)
@@ -132,14 +104,14 @@ fn Decoder.read_margin(edit self, interval: u32, zeros: Zeros) {
 // This mustn't be inline, though `read_data` is. It would bloat `push`, which runs for every
 // interval, and make a swipe a sixth slower.
 fn Decoder.read_opening_mark(edit self, interval: u32) {
-  @follow_search(interval)
+  @evidence.follow_search(interval, @interval_count)
   beat = @tempo.step(interval)
   if beat is :gap | :off_beat { return @start_over(interval) }
-  word = @collect(beat) else return @word_times.push(interval)
+  word = @collect(beat) else return @evidence.continue_word(interval)
   direction = layout.direction_of(word) else return @start_over(interval)
 
   // In case the mark turns out to be false.
-  @stumbles = @stumbles_so_far()
+  @end_run()
   slot = if direction is :forward { 0 } else { last_slot }
   @keep(word, Place { slot, direction }, interval)
 }
@@ -149,7 +121,7 @@ inline fn Decoder.read_data(edit self, interval: u32, place: Place) {
     :gap => @break_off(:gap, place, interval)
     :off_beat => @break_off(:off_beat, place, interval)
     beat => {
-      word = @collect(beat) else return @word_times.push(interval)
+      word = @collect(beat) else return @evidence.continue_word(interval)
       @keep(word, place, interval)
     }
   }
@@ -170,70 +142,59 @@ inline fn Decoder.keep(edit self, arrived: u8, place: Place, last_interval: u32)
   if not layout.fits_slot(word, slot) { return @fail_at(:bad_character, place, word_bits) }
 
   @words[slot] = word
-  @word_times.end_word(last_interval)
+  @evidence.end_word(last_interval)
   next = Slot.of(if direction is :forward { slot + 1 } else { slot - 1 })
   if next is some(s) {
     @phase = :reading(Place { slot: s, direction })
   } else {
     @phase = :complete(direction)
-    @far_end = FarEnd.new(@tempo, @bits, slot_count * word_bits)
+    @evidence.end_data(@tempo, @bits, slot_count * word_bits)
   }
 }
 
 fn Decoder.start_over(edit self, interval: u32) {
-  @stumbles = @stumbles_so_far()
+  @end_run()
   @phase = :margin(0)
   @tempo = Tempo.new(interval)
   @bits = 0
   @bit_count = 0
 }
 
-// Returns the stumbles, as if the run of zeros that's under way had led to no mark.
-fn Decoder.stumbles_so_far(self) -> Stumbles {
-  var stumbles = @stumbles
+// Notes the run of zeros that's under way, as one that has led to no mark.
+fn Decoder.end_run(edit self) {
   match @phase {
     // Until a margin has been found, the tempo is only a guess, and says nothing about the hand.
     :margin(zeros) => if zeros >= zeros_to_lock {
-      stumbles.note(@tempo, zeros + 1 <= most_halves, @interval_count)
+      @evidence.end_run(@tempo, zeros + 1 <= most_halves, @interval_count)
     }
-    :opening_mark => stumbles.note(@tempo, false, @interval_count)
+    :opening_mark => @evidence.end_run(@tempo, false, @interval_count)
     else => {}
   }
-
-  stumbles
-}
-
-fn Decoder.why_no_mark(self) -> Diagnosis {
-  @stumbles_so_far().diagnosis(@interval_count, @far_end.has_passed)
 }
 
 // Fails at an interval that's no part of a bit.
 fn Decoder.break_off(edit self, symptom: Fault, place: Place, interval: u32) {
   @bits = 0
   @fail_at(symptom, place, @bit_count)
-  _ = @far_end.push(interval)
+  @evidence.follow_break(interval)
 }
 
 fn Decoder.fail_at(edit self, symptom: Fault, place: Place, bits_read: Int) {
   require 0 <= bits_read <= word_bits
 
   @phase = :failed(Trouble { symptom, place, interval: @interval_count })
-  @far_end = FarEnd.new(@tempo, @bits, slots_before(place) * word_bits + bits_read)
+  @evidence.end_data(@tempo, @bits, slots_before(place) * word_bits + bits_read)
 }
 
-fn Decoder.failed_swipe(self, trouble: Trouble) -> FailedSwipe {
-  FailedSwipe {
-    trouble,
-    tempo: @tempo,
-    words: @words,
-    interval_count: @interval_count,
-    count_before_mark: @count_before_mark,
-    opening_margin: @opening_margin,
-    aftermath: @aftermath,
-    word_times: @word_times,
-    stumbles: @stumbles,
-    far_end: @far_end,
-  }
+fn Decoder.diagnose_missed_start(self) -> Diagnosis {
+  var ended = self
+  ended.end_run()
+  ended.evidence.diagnose_missed_start(@interval_count)
+}
+
+fn Decoder.diagnose_trouble(self, trouble: Trouble) -> Diagnosis {
+  Decoder { tempo, words, interval_count, evidence, .. } = self
+  FailedSwipe { trouble, tempo, words, interval_count, evidence }.diagnosis()
 }
 
 fn Decoder.diagnose(self, fault: Fault, place: Place) -> Diagnosis {

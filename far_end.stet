@@ -6,7 +6,7 @@
 // is false, and their margins say which, since only a real mark is 32 cells from the stripe's end.
 
 import ./code { word_bits }
-import ./layout { Direction, margin_cells, slot_count, zeros_to_lock }
+import ./layout { DataCells, Direction, margin_cells, slot_count, zeros_to_lock }
 import ./tempo { Tempo, longest_half_micros, shortest_half_micros, stop_cells }
 
 // How far off a length may be, if it isn't counted exactly. Fading moves a mark by at least four.
@@ -76,9 +76,7 @@ pub type FarEnd {
 }
 
 // `bits` are the last that were read, and `cells` is how many were, with the opening mark's.
-pub fn FarEnd.new(tempo: Tempo, bits: u64, cells: Int) -> FarEnd {
-  require 0 <= cells <= slot_count * word_bits
-
+pub fn FarEnd.new(tempo: Tempo, bits: u64, cells: DataCells) -> FarEnd {
   cell = tempo.cell_micros()
   half_cells = u16(2 * cells + Int(tempo.is_mid_cell()))
   FarEnd { bits, previous: cell, half_cells, tempo, first_cell: cell }

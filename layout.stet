@@ -32,6 +32,9 @@ const first_check_slot = max_text_size + 1
 // A place on the stripe.
 pub type Slot = Int where 0 <= it < slot_count
 
+// A number of cells, from the start of one mark up to the end of the other.
+pub type DataCells = Int where 0 <= it <= slot_count * code.word_bits
+
 // A forward swipe meets slot 0 first.
 pub type Direction = forward | backward
 

@@ -1,0 +1,84 @@
+// Gathers what a swipe shows besides its bits, in case it fails. The decoder says which part of the
+// swipe each interval is in, and blame.stet weighs what was found.
+//
+// A `count` here is how many intervals came before the one in hand.
+
+import ./aftermath { Aftermath }
+import ./code { word_intervals }
+import ./diagnosis { Diagnosis, Place, slots_before }
+import ./far_end { FarEnd, Margin }
+import ./layout { DataCells, last_slot, margin_cells }
+import ./stumbles { Stumbles }
+import ./tempo { Tempo }
+import ./word_times { WordTimes }
+
+pub type Evidence {
+  // How many intervals came before the opening mark, and the margin that they ended in.
+  pub readonly count_before_mark: Size = 0,
+  pub readonly opening_margin: Margin = :partial,
+  pub readonly word_times: WordTimes = WordTimes.new(0),
+  pub readonly aftermath: Aftermath = Aftermath.new(),
+  pub readonly stumbles: Stumbles = Stumbles.new(),
+  // This is started afresh when the data fails or is complete.
+  pub readonly far_end: FarEnd = FarEnd.before_mark(),
+}
+
+pub fn Evidence.new() -> Evidence { Evidence {} }
+
+// Takes each interval until a mark is found. A swipe that never finds one may still go through, as
+// a half-wiped card's does.
+pub fn Evidence.follow_search(edit self, interval: u32, count: Size) {
+  sight = @far_end.search(
+    interval,
+    may_be_first_margin: count < margin_cells,
+    is_before_data: not @stumbles.unread.has_begun(),
+  )
+  @stumbles.push(interval, sight)
+}
+
+// Notes a run of zeros that has ended, in case it leads to no real mark.
+pub fn Evidence.end_run(edit self, tempo: Tempo, may_be_ones: Bool, count: Size) {
+  @stumbles.note(tempo, may_be_ones, count)
+}
+
+// Takes the first interval of what may be the opening mark, and how many zeros led up to it.
+pub fn Evidence.begin_mark(edit self, interval: u32, zeros: Int, count: Size) {
+  @opening_margin = Margin.of(zeros, count == zeros)
+  @count_before_mark = count
+  @word_times = WordTimes.new(interval)
+}
+
+// These two take the other intervals of the words that are read.
+pub fn Evidence.continue_word(edit self, interval: u32) { @word_times.push(interval) }
+pub fn Evidence.end_word(edit self, interval: u32) { @word_times.end_word(interval) }
+
+// Notes that the data has failed or is complete. `bits` are the last that were read, and `cells` is
+// how many were, with the opening mark's.
+pub fn Evidence.end_data(edit self, tempo: Tempo, bits: u64, cells: DataCells) {
+  @far_end = FarEnd.new(tempo, bits, cells)
+}
+
+// Takes each interval after complete data, when all that matters is whether the swipe goes through.
+pub fn Evidence.follow_complete_data(edit self, interval: u32) { @far_end.watch(interval) }
+
+// Takes an interval that made the data fail by being no part of a bit.
+pub fn Evidence.follow_break(edit self, interval: u32) { _ = @far_end.push(interval) }
+
+// Takes each interval after the one that showed the trouble.
+pub fn Evidence.follow_failure(edit self, interval: u32) {
+  sight = @far_end.push(interval)
+  @stumbles.push(interval, sight)
+}
+
+// Takes the interval that showed the trouble, and each one after it.
+pub fn Evidence.time_trouble(edit self, interval: u32, trouble: Place, count: Size) {
+  slots = slots_before(trouble)
+  since_sound_word = count - @count_before_mark - slots * word_intervals
+  @word_times.follow(interval, since_sound_word, slots == last_slot)
+  @aftermath.push(interval)
+}
+
+// Returns the trouble with a swipe that has ended, and found no real mark.
+pub fn Evidence.diagnose_missed_start(self, count: Size) -> Diagnosis {
+  @stumbles.diagnosis(count, @far_end.has_passed)
+}
