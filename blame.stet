@@ -7,8 +7,8 @@
 import ./code { mark, word_intervals }
 import ./diagnosis { Diagnosis, Fault, Place, slots_before }
 import ./evidence { Evidence }
-import ./far_end { End, Margin }
-import ./layout { Words, last_slot, slot_count }
+import ./layout { Words, last_slot, margin_cells, slot_count }
+import ./marks { End, Margin }
 import ./tempo { Tempo }
 
 // From the start of the opening mark to the end of the closing one.
@@ -72,7 +72,7 @@ fn FailedSwipe.hand_fault_after_false_mark(self) -> Fault? {
 // Whether the real data clears a hand that seemed to be at fault after a false mark.
 fn FailedSwipe.is_excused(self) -> Bool {
   // That mark can be so late that the far margin is read as data.
-  is_in_far_margin = @interval_count - @trouble.interval <= @evidence.far_end.outside_count
+  is_in_far_margin = @interval_count - @trouble.interval <= @evidence.marks.outside_count
   (is_in_far_margin or @tempo.is_barely_out_of_range())
     and @evidence.stumbles.unread.excuse(@evidence.far_end.has_passed) is not none
 }
@@ -86,11 +86,8 @@ fn FailedSwipe.began_at_false_mark(self, margin: Margin) -> Bool {
   place = @trouble.place
   slots_read = slots_before(place)
   if slots_read == last_slot and @lacks_only_mark() { return false }
-  @evidence.far_end.refutes(End {
-    direction: place.direction,
-    margin,
-    has_character: slots_read > 1,
-  })
+  opening = End { direction: place.direction, margin, has_character: slots_read > 1 }
+  @evidence.marks.refutes(opening, @evidence.rough.has_met_one)
 }
 
 // Words that pass every check began at a real mark, whatever the closing one has turned into.
@@ -105,9 +102,15 @@ fn FailedSwipe.lacks_only_mark(self) -> Bool {
 // until the far margin shows the real cell.
 fn FailedSwipe.began_at_forged_mark(self) -> Bool {
   @tempo.hand_fault() is some(:too_slow)
-    and @evidence.far_end.ends_in_shorter_cells()
+    and @ends_in_shorter_cells()
     and not @evidence.stumbles.could_be_too_slow()
     and not @has_hand_stopped()
+}
+
+// Whether the signal ends in a whole margin, with cells too short to be those that were being read.
+fn FailedSwipe.ends_in_shorter_cells(self) -> Bool {
+  rough = @evidence.rough
+  rough.zero_count() == margin_cells and 4 * Int(rough.latest) < 3 * Int(@tempo.cell_micros())
 }
 
 // Noise can spoil the margin of a real mark, and so get it taken for a false one.
@@ -127,7 +130,7 @@ fn FailedSwipe.has_jerked(self) -> Bool {
 
   // A small jerk doesn't show that plainly. But damage can't change the stripe's length, so if
   // every reversal arrived and the length seems wrong, it's the hand. A deep smear spoils that.
-  lost == 0 and @evidence.far_end.is_mistimed and not @evidence.aftermath.is_smeared(@tempo)
+  lost == 0 and @evidence.marks.is_mistimed and not @evidence.aftermath.is_smeared(@tempo)
 }
 
 // A card that's tugged back shows some reversals three times, so extra ones can't excuse a stop.
@@ -149,10 +152,10 @@ fn FailedSwipe.could_be_smear(self) -> Bool {
 fn FailedSwipe.could_be_scratched_mark(self) -> Bool {
   if @lost_count() == 0 and @evidence.far_end.ends_in_whole_margin() { return false }
   slots = slots_before(@trouble.place)
-  slots == last_slot or (slots == last_slot - 1 and not @evidence.far_end.has_mark())
+  slots == last_slot or (slots == last_slot - 1 and not @evidence.marks.has_closing_mark())
 }
 
 // How many reversals too few the swipe had between its marks. It's negative if there were too many.
 fn FailedSwipe.lost_count(self) -> Int {
-  data_intervals - (@interval_count - @evidence.count_before_mark - @evidence.far_end.outside_count)
+  data_intervals - (@interval_count - @evidence.count_before_mark - @evidence.marks.outside_count)
 }

@@ -6,8 +6,11 @@
 import ./aftermath { Aftermath }
 import ./code { word_intervals }
 import ./diagnosis { Diagnosis, Place, slots_before }
-import ./far_end { FarEnd, Margin }
+import ./far_end { FarEnd }
 import ./layout { DataCells, last_slot, margin_cells }
+import ./marks { Margin, Marks }
+import ./rough_bits { RoughBits }
+import ./sight { Sight }
 import ./stumbles { Stumbles }
 import ./tempo { Tempo }
 import ./word_times { WordTimes }
@@ -19,8 +22,11 @@ pub type Evidence {
   pub readonly word_times: WordTimes = WordTimes.new(0),
   pub readonly aftermath: Aftermath = Aftermath.new(),
   pub readonly stumbles: Stumbles = Stumbles.new(),
-  // This is started afresh when the data fails or is complete.
-  pub readonly far_end: FarEnd = FarEnd.before_mark(),
+  // These two follow the swipe until a mark is found, and start afresh when the data ends.
+  pub readonly rough: RoughBits = RoughBits.before_mark(),
+  pub readonly far_end: FarEnd = FarEnd.new(),
+  // This only starts then.
+  pub readonly marks: Marks = Marks.new(Tempo.new(0), 0),
 }
 
 pub fn Evidence.new() -> Evidence { Evidence {} }
@@ -28,11 +34,11 @@ pub fn Evidence.new() -> Evidence { Evidence {} }
 // Takes each interval until a mark is found. A swipe that never finds one may still go through, as
 // a half-wiped card's does.
 pub fn Evidence.follow_search(edit self, interval: u32, count: Size) {
-  sight = @far_end.search(
-    interval,
-    may_be_first_margin: count < margin_cells,
-    is_before_data: not @stumbles.unread.has_begun(),
-  )
+  before = @rough
+  @read_roughly(interval)
+  sight = Sight.of(before, @rough)
+  if not @stumbles.unread.has_begun() { @rough.reread_after_hum(before) }
+  if count < margin_cells { @far_end.discount_first_margin() }
   @stumbles.push(interval, sight)
 }
 
@@ -55,19 +61,28 @@ pub fn Evidence.end_word(edit self, interval: u32) { @word_times.end_word(interv
 // Notes that the data has failed or is complete. `bits` are the last that were read, and `cells` is
 // how many were, with the opening mark's.
 pub fn Evidence.end_data(edit self, tempo: Tempo, bits: u64, cells: DataCells) {
-  @far_end = FarEnd.new(tempo, bits, cells)
+  @rough = RoughBits.new(bits, tempo.cell_micros())
+  @far_end = FarEnd.new()
+  @marks = Marks.new(tempo, cells)
 }
 
 // Takes each interval after complete data, when all that matters is whether the swipe goes through.
-pub fn Evidence.follow_complete_data(edit self, interval: u32) { @far_end.watch(interval) }
+pub fn Evidence.follow_complete_data(edit self, interval: u32) {
+  if not @far_end.has_passed { @read_roughly(interval) }
+}
 
 // Takes an interval that made the data fail by being no part of a bit.
-pub fn Evidence.follow_break(edit self, interval: u32) { _ = @far_end.push(interval) }
+pub fn Evidence.follow_break(edit self, interval: u32) {
+  @read_roughly(interval)
+  @marks.push(@rough, @far_end)
+}
 
 // Takes each interval after the one that showed the trouble.
 pub fn Evidence.follow_failure(edit self, interval: u32) {
-  sight = @far_end.push(interval)
-  @stumbles.push(interval, sight)
+  before = @rough
+  @read_roughly(interval)
+  @marks.push(@rough, @far_end)
+  @stumbles.push(interval, Sight.of(before, @rough))
 }
 
 // Takes the interval that showed the trouble, and each one after it.
@@ -81,4 +96,9 @@ pub fn Evidence.time_trouble(edit self, interval: u32, trouble: Place, count: Si
 // Returns the trouble with a swipe that has ended, and found no real mark.
 pub fn Evidence.diagnose_missed_start(self, count: Size) -> Diagnosis {
   @stumbles.diagnosis(count, @far_end.has_passed)
+}
+
+inline fn Evidence.read_roughly(edit self, interval: u32) {
+  @rough.push(interval)
+  @far_end.push(@rough)
 }

@@ -7,8 +7,8 @@
 
 import ./code { word_intervals }
 import ./diagnosis { Diagnosis, Fault }
-import ./far_end { Sight }
 import ./layout { last_slot, margin_cells, stripe_cells, zeros_to_lock }
+import ./sight { Sight }
 import ./tempo { Tempo, longest_half_micros, shortest_half_micros }
 import ./unread_data { UnreadData }
 

@@ -5,8 +5,8 @@
 // the hand didn't stop before the closing mark, a run that says otherwise is excused.
 
 import ./code { word_bits }
-import ./far_end { Sight }
 import ./layout { margin_cells }
+import ./sight { Sight }
 import ./tempo { longest_half_micros, shortest_half_micros }
 
 // What a run that puts the hand at fault is taken for, if it isn't why the mark was missed.
