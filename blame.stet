@@ -72,7 +72,7 @@ fn FailedSwipe.hand_fault_after_false_mark(self) -> Fault? {
 // Whether the real data clears a hand that seemed to be at fault after a false mark.
 fn FailedSwipe.is_excused(self) -> Bool {
   // That mark can be so late that the far margin is read as data.
-  is_in_far_margin = @interval_count - @trouble.interval <= @evidence.marks.outside_count
+  is_in_far_margin = @interval_count - @trouble.interval <= @evidence.marks.count_after_data()
   (is_in_far_margin or @tempo.is_barely_out_of_range())
     and @evidence.stumbles.unread.excuse(@evidence.far_end.has_passed) is not none
 }
@@ -130,7 +130,7 @@ fn FailedSwipe.has_jerked(self) -> Bool {
 
   // A small jerk doesn't show that plainly. But damage can't change the stripe's length, so if
   // every reversal arrived and the length seems wrong, it's the hand. A deep smear spoils that.
-  lost == 0 and @evidence.marks.is_mistimed and not @evidence.aftermath.is_smeared(@tempo)
+  lost == 0 and @evidence.marks.is_mistimed() and not @evidence.aftermath.is_smeared(@tempo)
 }
 
 // A card that's tugged back shows some reversals three times, so extra ones can't excuse a stop.
@@ -157,5 +157,6 @@ fn FailedSwipe.could_be_scratched_mark(self) -> Bool {
 
 // How many reversals too few the swipe had between its marks. It's negative if there were too many.
 fn FailedSwipe.lost_count(self) -> Int {
-  data_intervals - (@interval_count - @evidence.count_before_mark - @evidence.marks.outside_count)
+  data_intervals
+    - (@interval_count - @evidence.count_before_mark - @evidence.marks.count_after_data())
 }

@@ -57,7 +57,7 @@ pub fn RoughBits.cell_micros(self) -> Int {
 }
 
 // How many zeros the latest bits end in.
-pub fn RoughBits.zero_count(self) -> Int { Int(@bits.trailing_zeros()) }
+pub fn RoughBits.zero_count(self) -> u8 { u8(@bits.trailing_zeros()) }
 
 // Whether the latest interval is a zero, and there has been a one since the last gap.
 pub fn RoughBits.is_zero_after_one(self) -> Bool { @has_met_one and not @is_short and @bits != 0 }
