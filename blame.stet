@@ -60,21 +60,13 @@ fn FailedSwipe.diagnose_false_mark(self) -> Diagnosis {
 }
 
 fn FailedSwipe.hand_fault_after_false_mark(self) -> Fault? {
-  if @tempo.hand_fault() is some(fault)
-      and (fault is not :too_slow or @evidence.stumbles.could_be_too_slow())
-      and not @is_excused() {
-    return fault
-  }
-
-  if @has_jerked_after_noise() { :unsteady } else { none }
-}
-
-// Whether the real data clears a hand that seemed to be at fault after a false mark.
-fn FailedSwipe.is_excused(self) -> Bool {
-  // That mark can be so late that the far margin is read as data.
-  is_in_far_margin = @interval_count - @trouble.interval <= @evidence.marks.count_after_data()
-  (is_in_far_margin or @tempo.is_barely_out_of_range())
-    and @evidence.stumbles.unread.excuse(@evidence.far_end.has_passed) is not none
+  shown_by_tempo = @evidence.missed_start.fault_after_false_mark(
+    @tempo,
+    is_in_far_margin: @interval_count - @trouble.interval <= @evidence.marks.count_after_data(),
+    has_passed: @evidence.far_end.has_passed,
+    speed: @evidence.speed,
+  )
+  shown_by_tempo else if @has_jerked_after_noise() { :unsteady } else { none }
 }
 
 fn FailedSwipe.diagnose_missed_start(self) -> Diagnosis {
@@ -103,7 +95,7 @@ fn FailedSwipe.lacks_only_mark(self) -> Bool {
 fn FailedSwipe.began_at_forged_mark(self) -> Bool {
   @tempo.hand_fault() is some(:too_slow)
     and @ends_in_shorter_cells()
-    and not @evidence.stumbles.could_be_too_slow()
+    and not @evidence.speed.could_be_too_slow()
     and not @has_hand_stopped()
 }
 

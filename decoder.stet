@@ -11,7 +11,6 @@ import ./layout {
   CardText, Direction, Slot, Words, last_slot, margin_cells, slot_count, zeros_to_lock,
 }
 import ./signal { Passage }
-import ./stumbles { most_halves }
 import ./tempo { Beat, Cell, Tempo }
 
 // A run's first interval isn't counted, so a whole margin has one fewer than the most.
@@ -163,11 +162,8 @@ fn Decoder.start_over(edit self, interval: u32) {
 // Notes the run of zeros that's under way, as one that has led to no mark.
 fn Decoder.end_run(edit self) {
   match @phase {
-    // Until a margin has been found, the tempo is only a guess, and says nothing about the hand.
-    :margin(zeros) => if zeros >= zeros_to_lock {
-      @evidence.end_run(@tempo, zeros + 1 <= most_halves, @interval_count)
-    }
-    :opening_mark => @evidence.end_run(@tempo, false, @interval_count)
+    :margin(zeros) => @evidence.end_run(:broken_off(zeros), @tempo, @interval_count)
+    :opening_mark => @evidence.end_run(:led_to_half, @tempo, @interval_count)
     else => {}
   }
 }

@@ -9,9 +9,10 @@ import ./diagnosis { Diagnosis, Place, slots_before }
 import ./far_end { FarEnd }
 import ./layout { DataCells, last_slot, margin_cells }
 import ./marks { Margin, Marks }
+import ./missed_start { MissedStart, Run }
 import ./rough_bits { RoughBits }
 import ./sight { Sight }
-import ./stumbles { Stumbles }
+import ./speed_signs { SpeedSigns }
 import ./tempo { Tempo }
 import ./word_times { WordTimes }
 
@@ -21,7 +22,9 @@ pub type Evidence {
   pub readonly opening_margin: Margin = :partial,
   pub readonly word_times: WordTimes = WordTimes.new(0),
   pub readonly aftermath: Aftermath = Aftermath.new(),
-  pub readonly stumbles: Stumbles = Stumbles.new(),
+  // These two go on after any trouble, since the mark may turn out to be false.
+  pub readonly missed_start: MissedStart = MissedStart.new(),
+  pub readonly speed: SpeedSigns = SpeedSigns.new(),
   // These two follow the swipe until a mark is found, and start afresh when the data ends.
   pub readonly rough: RoughBits = RoughBits.before_mark(),
   pub readonly far_end: FarEnd = FarEnd.new(),
@@ -37,14 +40,15 @@ pub fn Evidence.follow_search(edit self, interval: u32, count: Size) {
   before = @rough
   @read_roughly(interval)
   sight = Sight.of(before, @rough)
-  if not @stumbles.unread.has_begun() { @rough.reread_after_hum(before) }
+  if not @missed_start.has_seen_data() { @rough.reread_after_hum(before) }
   if count < margin_cells { @far_end.discount_first_margin() }
-  @stumbles.push(interval, sight)
+  @missed_start.push(sight)
+  @speed.push(interval)
 }
 
 // Notes a run of zeros that has ended, in case it leads to no real mark.
-pub fn Evidence.end_run(edit self, tempo: Tempo, may_be_ones: Bool, count: Size) {
-  @stumbles.note(tempo, may_be_ones, count)
+pub fn Evidence.end_run(edit self, run: Run, tempo: Tempo, count: Size) {
+  @missed_start.end_run(run, tempo, count)
 }
 
 // Takes the first interval of what may be the opening mark, and how many zeros led up to it.
@@ -82,7 +86,8 @@ pub fn Evidence.follow_failure(edit self, interval: u32) {
   before = @rough
   @read_roughly(interval)
   @marks.push(@rough, @far_end)
-  @stumbles.push(interval, Sight.of(before, @rough))
+  @missed_start.push(Sight.of(before, @rough))
+  @speed.push(interval)
 }
 
 // Takes the interval that showed the trouble, and each one after it.
@@ -95,7 +100,7 @@ pub fn Evidence.time_trouble(edit self, interval: u32, trouble: Place, count: Si
 
 // Returns the trouble with a swipe that has ended, and found no real mark.
 pub fn Evidence.diagnose_missed_start(self, count: Size) -> Diagnosis {
-  @stumbles.diagnosis(count, @far_end.has_passed)
+  @missed_start.diagnosis(count, @far_end.has_passed, @speed)
 }
 
 inline fn Evidence.read_roughly(edit self, interval: u32) {

@@ -153,6 +153,13 @@ test "a card with only its closing mark left isn't blamed on a hand that brakes 
   expect answer(swipe(card, Hand { direction: :backward, speeds: ending_at(600, 50) })) == no_start
 }
 
+test "with both marks lost, a run that comes late is still taken for the far margin" {
+  var card = Card.new("Room 412")
+  card.erase(0, 60)
+  card.erase(100, 383)
+  expect answer(swipe(card, Hand { speeds: ending_at(600, 50) })) == no_start
+}
+
 test "a wiped card is found worn after any smooth change of speed in the far margin" (
   guest: Guest,
   speed: SpeedWellInRange,
