@@ -5,17 +5,14 @@
 // cleared can lose a good card.
 
 import ./code { mark, word_intervals }
-import ./diagnosis { Diagnosis, Fault, Place, slots_before }
-import ./evidence { Evidence }
+import ./diagnosis { Diagnosis, Fault, slots_before }
+import ./evidence { Evidence, Trouble }
 import ./layout { Words, last_slot, margin_cells, slot_count }
 import ./marks { End, Margin }
 import ./tempo { Tempo }
 
 // From the start of the opening mark to the end of the closing one.
 const data_intervals = slot_count * word_intervals
-
-// What was seen where the data failed, whoever is to blame. `interval` is how many came before it.
-pub data Trouble { symptom: Fault, place: Place, interval: Size }
 
 // A swipe that had trouble in its data, and has ended.
 pub data FailedSwipe {

@@ -3,10 +3,10 @@
 
 part proofs/decoder
 
-import ./blame { FailedSwipe, Trouble }
+import ./blame { FailedSwipe }
 import ./code { mark, word_bits }
 import ./diagnosis { Diagnosis, Fault, Place, slots_before }
-import ./evidence { Evidence }
+import ./evidence { Evidence, Trouble }
 import ./layout {
   CardText, Direction, Slot, Words, last_slot, margin_cells, slot_count, zeros_to_lock,
 }
@@ -45,10 +45,7 @@ pub fn Decoder.push(edit self, interval: u32) {
     :complete(_) => @evidence.follow_complete_data(interval)
   }
 
-  if @phase is :failed(trouble) {
-    @evidence.time_trouble(interval, trouble.place, @interval_count)
-  }
-
+  if @phase is :failed(trouble) { @evidence.time_trouble(interval, trouble, @interval_count) }
   @interval_count += 1
 }
 
@@ -86,7 +83,7 @@ fn Decoder.conclude(self, found: Diagnosis) -> Diagnosis {
   }
 }
 
-fn Decoder.read_margin(edit self, interval: u32, zeros: Zeros) {
+inline fn Decoder.read_margin(edit self, interval: u32, zeros: Zeros) {
   @evidence.follow_search(interval, @interval_count)
   match @tempo.step(interval) {
     :zero => @phase = :margin(min(zeros + 1, margin_cells))
@@ -100,8 +97,8 @@ fn Decoder.read_margin(edit self, interval: u32, zeros: Zeros) {
   }
 }
 
-// This mustn't be inline, though `read_data` is. It would bloat `push`, which runs for every
-// interval, and make a swipe a sixth slower.
+// This mustn't be inline, though `read_margin` and `read_data` are. It would bloat `push`, which
+// runs for every interval, and make a swipe a sixth slower.
 fn Decoder.read_opening_mark(edit self, interval: u32) {
   @evidence.follow_search(interval, @interval_count)
   beat = @tempo.step(interval)

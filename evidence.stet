@@ -5,7 +5,7 @@
 
 import ./aftermath { Aftermath }
 import ./code { word_intervals }
-import ./diagnosis { Diagnosis, Place, slots_before }
+import ./diagnosis { Diagnosis, Fault, Place, slots_before }
 import ./far_end { FarEnd }
 import ./layout { DataCells, last_slot, margin_cells }
 import ./marks { Margin, Marks }
@@ -15,6 +15,9 @@ import ./sight { Sight }
 import ./speed_signs { SpeedSigns }
 import ./tempo { Tempo }
 import ./word_times { WordTimes }
+
+// What was seen where the data failed, whoever is to blame. `interval` is how many came before it.
+pub data Trouble { symptom: Fault, place: Place, interval: Size }
 
 pub type Evidence {
   // How many intervals came before the opening mark, and the margin that they ended in.
@@ -91,8 +94,11 @@ pub fn Evidence.follow_failure(edit self, interval: u32) {
 }
 
 // Takes the interval that showed the trouble, and each one after it.
-pub fn Evidence.time_trouble(edit self, interval: u32, trouble: Place, count: Size) {
-  slots = slots_before(trouble)
+pub fn Evidence.time_trouble(edit self, interval: u32, trouble: Trouble, count: Size) {
+  // Nothing is timed beyond the word with the trouble and the next.
+  if count - trouble.interval >= 2 * word_intervals { return }
+
+  slots = slots_before(trouble.place)
   since_sound_word = count - @count_before_mark - slots * word_intervals
   @word_times.follow(interval, since_sound_word, slots == last_slot)
   @aftermath.push(interval)
@@ -104,6 +110,6 @@ pub fn Evidence.diagnose_missed_start(self, count: Size) -> Diagnosis {
 }
 
 inline fn Evidence.read_roughly(edit self, interval: u32) {
-  @rough.push(interval)
-  @far_end.push(@rough)
+  is_alike = @rough.push(interval)
+  @far_end.push(@rough, is_alike)
 }

@@ -21,9 +21,10 @@ pub type FarEnd {
 
 pub fn FarEnd.new() -> FarEnd { FarEnd {} }
 
-// Takes the rough bits after each interval that isn't read as data.
-pub fn FarEnd.push(edit self, rough: RoughBits) {
-  @alike_count = if rough.is_alike { @alike_count.saturating_add(1) } else { 1 }
+// Takes the rough bits after each interval that isn't read as data, and whether that interval
+// is like the one before.
+pub fn FarEnd.push(edit self, rough: RoughBits, is_alike: Bool) {
+  @alike_count = if is_alike { @alike_count.saturating_add(1) } else { 1 }
   if rough.latest < shortest_margin_micros {
     @alike_count = 0
   } else if @is_in_margin() or rough.mark_before_margin() is not none {

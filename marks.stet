@@ -45,7 +45,7 @@ pub fn Marks.new(tempo: Tempo, cells: DataCells) -> Marks {
 }
 
 // Takes the rough bits and the far end after each interval.
-pub fn Marks.push(edit self, rough: RoughBits, far_end: FarEnd) {
+pub inline fn Marks.push(edit self, rough: RoughBits, far_end: FarEnd) {
   @odometer.push(rough.latest)
   if edit @closing is some(closing) {
     if closing.end.margin is :whole { closing.end.margin = :nearly_whole }

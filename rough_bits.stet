@@ -12,11 +12,9 @@ const ones_and_then_zero = 0b110
 pub type RoughBits {
   // The latest bits, with the last one lowest. A gap clears them.
   bits: u64,
-  // The latest interval, whether it's taken for half of a one, and whether it's like the one
-  // before.
+  // The latest interval, and whether it's taken for half of a one.
   pub readonly latest: u32,
   pub readonly is_short: Bool = false,
-  pub readonly is_alike: Bool = false,
   has_first_half: Bool = false,
   pub readonly has_met_one: Bool = false,
 }
@@ -29,7 +27,8 @@ pub fn RoughBits.new(bits: u64, cell_micros: u32) -> RoughBits {
 // With no cell to go by, the first interval is taken for a half, since a one puts that right.
 pub fn RoughBits.before_mark() -> RoughBits { RoughBits.new(0, u32.max_value()) }
 
-pub fn RoughBits.push(edit self, interval: u32) {
+// Returns whether the interval is like the one before.
+pub fn RoughBits.push(edit self, interval: u32) -> Bool {
   time = Int(interval)
   before = Int(replace(edit @latest, interval))
   is_gap = 2 * time > if @is_short { 6 * before } else { 3 * before }
@@ -39,9 +38,9 @@ pub fn RoughBits.push(edit self, interval: u32) {
   if is_shorter { @is_short = true }
   if @is_short { @has_met_one = true }
 
-  @is_alike = not (is_longer or is_shorter)
   @has_first_half = @is_short and not @has_first_half
   if is_gap { @bits = 0 } else if not @has_first_half { @bits = (@bits <<% 1) | u64(@is_short) }
+  not (is_longer or is_shorter)
 }
 
 // Ones that follow a fast hum are taken for zeros, until a real zero shows that they were halves.
