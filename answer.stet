@@ -18,9 +18,9 @@ pub type Answer =
 // Returns what staff should do next.
 pub fn Answer.advice(self) -> Str {
   match self {
-    :read(_) => "The card is good."
+    :read(_) => diagnosis.good_card_advice
     :bad_swipe(failure) | :unsure(failure) => diagnosis.advice(failure)
-    :worn(_) | :unreadable(_) => "Replace the card."
+    :worn(_) | :unreadable(_) => diagnosis.bad_card_advice
     :check_reader(_) => "Clean the reader, and try a card that's known to be good."
   }
 }

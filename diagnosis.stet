@@ -16,6 +16,10 @@ pub table Fault | is_the_hands: Bool | description: Str {
   final_check   | false              | "the final check failed"
 }
 
+// What a Reader and a desk both tell staff, when there's no need for another swipe.
+pub const good_card_advice = "The card is good."
+pub const bad_card_advice = "Replace the card."
+
 // What to tell the guest before the next swipe.
 table advice_for(fault: Fault) -> Str {
   :too_fast  => "Swipe again, more slowly."
@@ -39,10 +43,15 @@ pub fn slots_before(place: Place) -> Slot {
 // is to show the stripe's far end and not have ended early.
 pub data Diagnosis { fault: Fault, place: Place?, interval: Size, has_stopped_short: Bool = false }
 
+// A swipe that has a place and stopped short may only have been lifted out.
+pub fn may_be_lift(failure: Diagnosis) -> Bool {
+  failure.place is not none and failure.has_stopped_short
+}
+
 pub fn advice(failure: Diagnosis) -> Str {
   // The other end tells a card that was lifted out from one whose far end is wiped.
-  needs_turn = failure.has_stopped_short and failure.place is not none
-  advice_for(if needs_turn and not failure.fault.is_the_hands { :cut_short } else { failure.fault })
+  needs_turn = may_be_lift(failure) and not failure.fault.is_the_hands
+  advice_for(if needs_turn { :cut_short } else { failure.fault })
 }
 
 pub Diagnosis is Shown {

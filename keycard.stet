@@ -29,9 +29,9 @@ pub type Verdict = read(CardText) | bad_swipe(Diagnosis) | unsure(Diagnosis) | w
 // Returns what staff should do next.
 pub fn Verdict.advice(self) -> Str {
   match self {
-    :read(_) => "The card is good."
+    :read(_) => diagnosis.good_card_advice
     :bad_swipe(failure) | :unsure(failure) => diagnosis.advice(failure)
-    :worn(_) => "Replace the card."
+    :worn(_) => diagnosis.bad_card_advice
   }
 }
 

@@ -118,8 +118,7 @@ pub fn Ledger.cleaned(edit self) {
 fn Ledger.note_failure(edit self, failure: Diagnosis, is_worn: Bool) -> Answer {
   proved require not failure.fault.is_the_hands
 
-  // A swipe that found the start and then stopped short may only have been lifted out.
-  is_strike = failure.place is none or not failure.has_stopped_short
+  is_strike = not diagnosis.may_be_lift(failure)
   given: Answer = if (is_strike or is_worn) and @is_in_doubt() {
     :check_reader(failure)
   } else if is_worn {
