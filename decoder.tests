@@ -1,9 +1,8 @@
-import ./code { Value }
 import ./simulator { Card, Hand, first_cell, swipe }
+import ./tests/helpers/cards { Letters, text_of }
+import ./tests/helpers/ranges { Jitter }
 
-type Values = List<Value> where it.size <= 40
 type HandSpeed = Int where 100 <= it <= 1500
-type Jitter = u8 where it <= 4
 
 const sample = "Room 412/2027-01-06 15:00"
 
@@ -20,12 +19,12 @@ fn trouble(intervals: [u32]) -> (Fault, Slot?) {
 }
 
 test "a clean card gives its text in either direction" (
-  values: Values,
+  letters: Letters,
   speed: HandSpeed,
   jitter_percent: Jitter,
   seed: Int,
 ) {
-  text = values.filter_map(value => code.character_of(value)).utf8_lossy()
+  text = text_of(letters)
   for direction in Direction.all {
     hand = Hand { direction, speeds: [speed], jitter_percent, seed }
     expect decode(swipe(Card.new(text), hand)) == text

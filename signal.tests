@@ -3,14 +3,14 @@
 
 import ./code { Value }
 import ./simulator { Card, Hand, swipe }
+import ./tests/helpers/ranges { SpeedInRange }
 
 type Values = List<Value> where it.size <= 40
-type Speed = Int where 25 <= it <= 2000
 
 data Sensed { words: Words, intervals: List<u32>, cells: List<Cell> }
 
 // Swipes a card with a hand that slows to half of its speed, or speeds up to twice it.
-fn sense(values: Values, direction: Direction, speed: Speed) -> Sensed {
+fn sense(values: Values, direction: Direction, speed: SpeedInRange) -> Sensed {
   tested claim succeeds
     and Passage { words: result.words, direction, margin: 32, cells: result.cells }.begins(
       result.intervals
@@ -36,7 +36,11 @@ fn sense(values: Values, direction: Direction, speed: Speed) -> Sensed {
   Sensed { words: layout.write(text), intervals, cells }
 }
 
-test "a simulated swipe is a smooth passage" (values: Values, direction: Direction, speed: Speed) {
+test "a simulated swipe is a smooth passage" (
+  values: Values,
+  direction: Direction,
+  speed: SpeedInRange,
+) {
   sensed = sense(values, direction, speed)
   expect sensed.intervals.size == sensed.cells.count(cell => cell.middle is not none) + 416
 }

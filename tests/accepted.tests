@@ -2,8 +2,8 @@
 
 import keycard { Desk }
 import keycard/simulator { Card, Hand, swipe }
-import ./cards { fade }
-import ./desks { answer, answers, jerked }
+import ./helpers/cards { fade }
+import ./helpers/desks { answer, answers, jerked }
 
 const backward = Hand { direction: :backward }
 

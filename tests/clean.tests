@@ -2,12 +2,11 @@
 
 import keycard { Direction, Reader }
 import keycard/simulator { Card, Hand, Speed, swipe }
-import ./cards { Letters, text_of }
+import ./helpers/cards { Letters, text_of }
+import ./helpers/ranges { Jitter, SpeedInRange }
 
-type SpeedInRange = Int where 25 <= it <= 2000
-type Percent = Int where 50 <= it <= 200
-type Changes = List<Percent> where it.size <= 7
-type Jitter = u8 where it <= 4
+type SpeedPercent = Int where 50 <= it <= 200
+type Changes = List<SpeedPercent> where it.size <= 7
 
 // Whether one reader gives the text from each end.
 fn reads_both_ways(text: Str, hand: Hand) -> Bool {

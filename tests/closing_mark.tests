@@ -1,17 +1,17 @@
 // Checks that noise beyond the closing mark doesn't move the blame for trouble in it.
 
 import keycard/simulator { Card, Hand, swipe }
-import ./cards { erase_as_met, met }
-import ./desks { answer, answers, jerked, no_start }
-import ./hands { Guest, Pulses }
+import ./helpers/cards { erase_as_met, met }
+import ./helpers/desks { answer, answers, jerked, no_start }
+import ./helpers/hands { Guest, Pulses }
+import ./helpers/ranges { LongStop }
 
-type Width = Int where 1 <= it <= 8
-type LongStop = u32 where 16 <= it <= 2000
+type ScratchWidth = Int where 1 <= it <= 8
 
 // These count from the end of the card that goes in first.
 type MarkCell = Int where 376 <= it < 384
-type MarginCell = Int where 384 <= it < 416
-type Flips = List<MarginCell> where it.size <= 8
+type FarMarginCell = Int where 384 <= it < 416
+type Flips = List<FarMarginCell> where it.size <= 8
 
 const missing = "reversals are missing at slot 43, going forward"
 
@@ -39,7 +39,7 @@ test "a good card that snags in its closing mark has jerked" {
 test "nothing beyond a scratch in the closing mark changes the answer" (
   guest: Guest,
   from: MarkCell,
-  width: Width,
+  width: ScratchWidth,
   flips: Flips,
   pulses: Pulses,
 ) {

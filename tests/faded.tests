@@ -2,17 +2,12 @@
 
 import keycard { Direction, Reader, Verdict }
 import keycard/simulator { Card, Cell, Hand, first_cell, swipe }
-import ./cards { Letters, card_of, erase_as_met, fade, fade_as_met, met }
+import ./helpers/cards { Letters, card_of, erase_as_met, fade, fade_as_met, met }
+import ./helpers/ranges { CalmSpeeds, DataCell, SpeedInRange, WipeWidth }
 
 const no_start = "unsure: the start of the data wasn't found"
 
-type SteadySpeed = Int where 25 <= it <= 2000
-type CalmSpeed = Int where 250 <= it <= 1500
-type CalmSpeeds = List<CalmSpeed> where 1 <= it.size <= 4
-type Width = Int where 1 <= it <= 150
-
-// These count from the end of the card that goes in first.
-type DataCell = Int where 40 <= it < 376
+// This counts from the end of the card that goes in first.
 type Depth = Int where 32 <= it < 368
 
 fn faded(first: Cell, last: Cell) -> Card {
@@ -98,8 +93,8 @@ test "a faded first mark has no start when the card is wiped or scratched too" (
   depth: Depth,
   wiped: Cell,
   scratch: DataCell,
-  width: Width,
-  speed: SteadySpeed,
+  width: WipeWidth,
+  speed: SpeedInRange,
 ) {
   var card = card_of(letters)
   fade_as_met(edit card, direction, 32, depth)
@@ -163,7 +158,7 @@ test "after a sound mark, a fade to the far end is found where it starts" (
   letters: Letters,
   direction: Direction,
   from: DataCell,
-  speed: SteadySpeed,
+  speed: SpeedInRange,
 ) {
   var card = card_of(letters)
   hand = Hand { direction, speeds: [speed] }
@@ -182,7 +177,7 @@ test "after a sound mark, a fade to the far end is found where it starts" (
 test "after a sound mark, a wiped patch keeps its place, whatever came before the mark" (
   direction: Direction,
   from: DataCell,
-  width: Width,
+  width: WipeWidth,
   speeds: CalmSpeeds,
   noise: List<u32>,
 ) {

@@ -3,13 +3,13 @@
 
 import keycard { Diagnosis, Direction, Reader }
 import keycard/simulator { Card, Cell, Hand, first_cell, swipe }
-import ./cards { Letters, card_of, erase_as_met }
+import ./helpers/cards { Letters, card_of, erase_as_met }
+import ./helpers/ranges { SpeedInRange }
 
 const mark = "11010001"
 
 type Scale = Int where 2 <= it <= 8
 type Zeros = Int where 9 <= it <= 36
-type SpeedInRange = Int where 25 <= it <= 2000
 type SlowSpeed = Int where 20 <= it < 25
 
 // Wipes a card up to the cell `from`, and then leaves reversals that spell `bits`, with `scale`

@@ -2,14 +2,12 @@
 
 import keycard { Direction, Reader, Slot, Verdict }
 import keycard/simulator { Card, Cell, Hand, first_cell, swipe }
+import ./helpers/ranges { CalmSpeeds, WildSpeed }
 
 const sample = "Room 412/2027-01-06 15:00"
 
-type CalmSpeed = Int where 250 <= it <= 1500
-type CalmSpeeds = List<CalmSpeed> where 1 <= it.size <= 4
-type WildSpeed = Int where 1 <= it <= 5000
 type WildSpeeds = List<WildSpeed> where 1 <= it.size <= 30
-type Width = Int where 2 <= it <= 100
+type PatchWidth = Int where 2 <= it <= 100
 
 fn calm(direction: Direction, speeds: CalmSpeeds, seed: Int) -> Hand {
   Hand { direction, speeds: speeds.map(speed => speed), jitter_percent: 3, seed }
@@ -53,7 +51,7 @@ test "no hand gets the wrong text" (
 
 test "an erased patch is found worn at its near edge, by two different hands" (
   slot: Slot,
-  width: Width,
+  width: PatchWidth,
   speeds: CalmSpeeds,
   seed: Int,
 ) {

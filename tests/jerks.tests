@@ -2,19 +2,14 @@
 
 import keycard { Direction, Reader }
 import keycard/simulator { Card, Cell, Hand, Speed, swipe }
-import ./cards { Letters, card_of, erase_as_met, fade_as_met, met }
+import ./helpers/cards { Letters, card_of, erase_as_met, fade_as_met, met }
+import ./helpers/ranges { EarlyDataCell, SpeedInRange, SpeedWellInRange, TimePercent }
 
 const jerked = "bad swipe: the swipe jerked or stopped"
 
-type SpeedWellInRange = Int where 30 <= it <= 1800
-type SpeedInRange = Int where 25 <= it <= 2000
-type Percent = Int where 30 <= it <= 300
-type Width = Int where 1 <= it <= 12
+type FewCells = Int where 1 <= it <= 12
 
-// This counts from the end of the card that goes in first.
-type DataCell = Int where 40 <= it < 368
-
-type Damage = flip | fade | scratch(Width)
+type Damage = flip | fade | scratch(FewCells)
 
 // A card, and a hand that keeps to one speed apart from its jitter.
 data Guest { letters: Letters, direction: Direction, speed: SpeedWellInRange, seed: Int }
@@ -24,11 +19,11 @@ fn Guest.hand(self) -> Hand {
 }
 
 // The card stops dead for as long as so many cells would take.
-fn Guest.snagging_hand(self, at: Cell, cells: Width) -> Hand {
+fn Guest.snagging_hand(self, at: Cell, cells: FewCells) -> Hand {
   Hand { ..@hand(), mishap: :snag(met(@direction, at), 200ms * cells / @speed) }
 }
 
-fn Guest.damaged_card(self, damage: Damage, from: DataCell) -> Card {
+fn Guest.damaged_card(self, damage: Damage, from: EarlyDataCell) -> Card {
   var card = card_of(@letters)
   match damage {
     :flip => card.flip(met(@direction, from))
@@ -69,7 +64,7 @@ test "a half-wiped card with a ragged edge is found worn" {
 test "a steady hand finds a damaged card worn, however little of the stripe follows the damage" (
   guest: Guest,
   damage: Damage,
-  from: DataCell,
+  from: EarlyDataCell,
 ) {
   var card = guest.damaged_card(damage, from)
   for edge in reverse from..from + 30 {
@@ -92,7 +87,7 @@ test "a half-wiped card is found worn by a hand that slows as the card leaves" {
 
 test "a wiped start is blamed on no hand for what it does in the far margin" (
   guest: Guest,
-  depth: DataCell,
+  depth: EarlyDataCell,
   last_speed: SpeedInRange,
 ) {
   var card = card_of(guest.letters), reader = Reader.new()
@@ -118,7 +113,7 @@ test "noise after the stripe turns neither a snag into wear, nor a scratch into 
 test "nothing beyond eight cells of the far margin moves the blame" (
   guest: Guest,
   damage: Damage,
-  from: DataCell,
+  from: EarlyDataCell,
   noise: List<u32>,
 ) {
   snagged = swipe(card_of(guest.letters), guest.snagging_hand(from, 10))
@@ -136,8 +131,8 @@ test "a brief snag doesn't get a good card called worn" {
 
 test "on a good card, a snag of a cell or more is blamed on the hand" (
   guest: Guest,
-  at: DataCell,
-  cells: Width,
+  at: EarlyDataCell,
+  cells: FewCells,
 ) {
   intervals = swipe(card_of(guest.letters), guest.snagging_hand(at, cells))
   expect when_repeated(intervals).starts_with(jerked)
@@ -145,22 +140,20 @@ test "on a good card, a snag of a cell or more is blamed on the hand" (
 
 test "on a good card, a sudden change of speed is read or blamed on the hand" (
   guest: Guest,
-  from: DataCell,
-  percent: Percent,
+  from: EarlyDataCell,
+  percent: TimePercent,
 ) {
   // A milder one may leave the stripe's length looking right. test/limits.stet counts those.
   if 60 < percent < 85 or 125 < percent < 170 { return }
   var intervals = swipe(card_of(guest.letters), guest.hand())
-  for edit interval in intervals[32 + (from - 32) * 3 / 2..] {
-    interval = interval * u32(percent) / 100
-  }
+  for edit interval in intervals[32 + (from - 32) * 3 / 2..] { interval = interval * percent / 100 }
 
   expect when_repeated(intervals).cut(':').0 is "read" | "bad swipe"
 }
 
 test "a scratch isn't taken for a snag because flips have made up the count of reversals" (
   guest: Guest,
-  from: DataCell,
+  from: EarlyDataCell,
 ) {
   var card = guest.damaged_card(:scratch(1), from)
   for cell in from + 2..min(from + 40, 376) {

@@ -2,21 +2,16 @@
 
 import keycard { Direction, Reader }
 import keycard/simulator { Card, Cell, Hand, Mishap, swipe }
-import ./cards { Letters, card_of, erase_as_met, fade, met }
+import ./helpers/cards { Letters, card_of, erase_as_met, fade, met }
+import ./helpers/ranges { CalmSpeeds, DataCell, ShiftPercent }
 
 const turn = "Swipe from the other end, all the way through."
 const missing_at_12 = "reversals are missing at slot 12, going forward"
 const no_start = "unsure: the start of the data wasn't found"
 const noise: List<u32> = [5000, 90, 333, 2000, 70, 900, 150, 4000, 60, 1200, 300, 2500, 80, 700]
 
-type CalmSpeed = Int where 250 <= it <= 1500
-type CalmSpeeds = List<CalmSpeed> where 1 <= it.size <= 4
-type Percent = Int where -20 <= it <= 20
 type SnagMillis = Int where 1 <= it <= 100
 type WhipSpeed = Int where 2600 <= it <= 20_000
-
-// This counts from the end of the card that goes in first.
-type DataCell = Int where 40 <= it < 376
 
 type Stumble = snag(SnagMillis) | spike
 
@@ -183,7 +178,7 @@ test "a fade of a margin's length passes for the far end" {
   expect verdicts([lifted(card, 260), lifted(card, 260)])[1].starts_with("worn")
 }
 
-test "a smear in the closing mark doesn't hide a whole margin" (shifts: [Percent; 12]) {
+test "a smear in the closing mark doesn't hide a whole margin" (shifts: [ShiftPercent; 12]) {
   var card = Card.new("Room 412")
   card.smear(376, shifts.map(percent => F64(percent) / 100.0))
   expect not verdicts([swipe(card)])[0].ends_with("so turn")

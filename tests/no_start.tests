@@ -1,26 +1,23 @@
 // Checks that a swipe with no start is only blamed for what the hand did while the data passed.
 
 import keycard/simulator { Card, Hand, Speed, swipe }
-import ./cards { erase_as_met, fade_as_met }
-import ./desks { answer, answers, jerked, no_start }
-import ./hands { Guest }
+import ./helpers/cards { erase_as_met, fade_as_met }
+import ./helpers/desks { answer, answers, jerked, no_start }
+import ./helpers/hands { Guest }
+import ./helpers/ranges { DataCell, SpeedInRange, SpeedWellInRange, WildSpeed }
 
-type SpeedInRange = Int where 25 <= it <= 2000
-type SpeedWellInRange = Int where 30 <= it <= 1800
-type WildSpeed = Int where 1 <= it <= 5000
-type Count = Int where 1 <= it <= 100
+type PulseCount = Int where 1 <= it <= 100
 
-// These count from the end of the card that goes in first.
-type DataCell = Int where 40 <= it < 376
+// This counts from the end of the card that goes in first.
 type CellBeforeData = Int where 0 <= it < 40
 
 type FastMicros = u32 where 40 <= it < 100
 type SlowMicros = u32 where 8000 < it <= 20_000
-type Percent = u32 where 20 <= it <= 300
+type CellPercent = u32 where 20 <= it <= 300
 
 // Hum that's near the length of a cell runs on into the data.
-type Period = fast(FastMicros) | slow(SlowMicros) | percent_of_cell(Percent)
-type Hum { period: Period, count: Count }
+type Period = fast(FastMicros) | slow(SlowMicros) | percent_of_cell(CellPercent)
+type Hum { period: Period, count: PulseCount }
 
 fn Hum.intervals(self, cell_micros: u32) -> List<u32> {
   List.filled(@count, match @period {
@@ -164,7 +161,7 @@ test "a wiped card is found worn after any smooth change of speed in the far mar
   guest: Guest,
   speed: SpeedWellInRange,
   depth: DataCell,
-  percent: Percent,
+  percent: CellPercent,
 ) {
   // At up to two and a half times the speed, each cell is within a tenth of the one before. The end
   // is shown unless the reader loses it, below 20 mm a second or above 2,200.
@@ -222,7 +219,7 @@ test "a far margin that's whipped until pulses are lost doesn't pass for data" {
 
 test "hum doesn't excuse a hand that's outside the range for a stretch of the data" (
   guest: Guest,
-  count: Count,
+  count: PulseCount,
   from: DataCell,
 ) {
   var card = guest.card()

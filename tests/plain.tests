@@ -3,6 +3,7 @@
 
 import keycard { Direction, Reader, Slot }
 import keycard/simulator { Card, Hand, first_cell, swipe }
+import ./helpers/cards { Letters, text_of }
 
 const alphabet = " -/0123456789:ABCDEFGHIJKLMNOPQRSTUVWXYZabcdefghijklmnopqrstuvwxyz"
 const mark = "11010001"
@@ -43,15 +44,13 @@ fn plain_text(bits: Str) -> Text? {
   values.map(value => alphabet[value - 1..value]).join("")
 }
 
-type Letter = Int where 0 <= it < 66
-type Letters = List<Letter> where it.size <= 40
 type Bit = Int where 0 <= it < 8
 
 // Two flips in a slot often pass its check, and the same bit twice is no damage at all.
 type Damage = List<(Slot, Bit, Bit)> where it.size <= 3
 
 test "the reader gives text exactly when a plain one does" (letters: Letters, damage: Damage) {
-  written = letters.map(letter => alphabet[letter..letter + 1]).join("")
+  written = text_of(letters)
   var card = Card.new(written)
   for (slot, first, second) in damage {
     card.flip(first_cell(slot) + first)

@@ -3,12 +3,14 @@
 
 import keycard { Direction, Reader }
 import keycard/simulator { Card, Hand, swipe }
-import ./cards { Letters, card_of }
+import ./helpers/cards { Letters, card_of }
+import ./helpers/ranges { ShiftPercent }
 
 // A smear can make the speed seem to be up to a quarter more or less than it is.
-type SpeedWellInRange = Int where 35 <= it <= 1400
-type Percent = Int where -20 <= it <= 20
-type DataCell = Int where 41 <= it < 364
+type SpeedFarInRange = Int where 35 <= it <= 1400
+
+// The twelve reversals from here on are all between the marks.
+type SmearStart = Int where 41 <= it < 364
 
 fn twice(card: Card, hand: Hand) -> List<Text> {
   var reader = Reader.new()
@@ -36,9 +38,9 @@ test "a reversal that has moved toward slot 43 gets the card found worn" {
 test "with any one reversal moved, two steady swipes read the card or find it worn" (
   letters: Letters,
   direction: Direction,
-  speed: SpeedWellInRange,
-  from: DataCell,
-  percent: Percent,
+  speed: SpeedFarInRange,
+  from: SmearStart,
+  percent: ShiftPercent,
 ) {
   // Any eight cells have some reversals that are between cells, and some that are in the middle.
   for count in 0..12 {

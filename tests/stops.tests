@@ -1,15 +1,14 @@
 // Checks that a good card never pays for a stop in its data, if it then goes through.
 
 import keycard/simulator { Card, Hand, swipe }
-import ./cards { met }
-import ./desks { answer, answers, jerked }
-import ./hands { Guest, Pulses }
+import ./helpers/cards { met }
+import ./helpers/desks { answer, answers, jerked }
+import ./helpers/hands { Guest, Pulses }
+import ./helpers/ranges { LongStop, TimePercent }
 
 // The data's intervals. Two cells take three of them, on average.
 type DataInterval = Int where 44 <= it <= 548
-type LongStop = u32 where 16 <= it <= 2000
 type AnyStop = u32 where 1 <= it <= 2000
-type Percent = u32 where 30 <= it <= 300
 
 // The card stops after `at` intervals, is pulled back over `tug` of them, stops again and goes on.
 fn tugged(intervals: [u32], at: Size, tug: Size, stop: u32, second_stop: u32) -> List<u32> {
@@ -102,7 +101,7 @@ test "pulses before the stripe don't excuse a sudden change of speed" (
   guest: Guest,
   pulses: Pulses,
   at: DataInterval,
-  percent: Percent,
+  percent: TimePercent,
 ) {
   var intervals = swipe(guest.card(), guest.hand())
   for edit interval in intervals[at..] { interval = interval * percent / 100 }

@@ -2,16 +2,15 @@
 
 import keycard { Direction, Fault, Reader }
 import keycard/simulator { Card, Cell, Hand, swipe }
-import ./cards { Letters, card_of }
+import ./helpers/cards { Letters, card_of }
+import ./helpers/ranges { SpeedInRange, SpeedWellInRange }
 
-type SpeedInRange = Int where 25 <= it <= 2000
-type SpeedWellInRange = Int where 30 <= it <= 1800
 type FastSpeed = Int where 2100 <= it <= 20_000
-type Width = Int where 1 <= it <= 6
-type Count = Int where 1 <= it <= 416
+type StripeWidth = Int where 1 <= it <= 6
+type StripeCount = Int where 1 <= it <= 416
 
 // `stripes` is a row of equal wipes, with just one reversal left between each and the next.
-type Wipe = start(Cell) | end(Cell) | patch(Cell, Cell) | stripes(Cell, Width, Count)
+type Wipe = start(Cell) | end(Cell) | patch(Cell, Cell) | stripes(Cell, StripeWidth, StripeCount)
 type Wipes = List<Wipe> where 1 <= it.size <= 4
 
 fn wipe(edit card: Card, how: Wipe) {

@@ -2,26 +2,22 @@
 // lists. These tests show where those stop, and test/limits.stet counts how often they happen.
 
 import keycard { Direction, Place, Reader }
-import keycard/simulator { Card, Cell, Hand, swipe }
-import ./cards { Letters, card_of, erase_as_met, fade_as_met, met }
+import keycard/simulator { Card, Hand, swipe }
+import ./helpers/cards { Letters, card_of, erase_as_met, fade_as_met, met }
+import ./helpers/ranges { CalmSpeeds, EarlyDataCell, WipeWidth }
 
-type CalmSpeed = Int where 250 <= it <= 1500
-type CalmSpeeds = List<CalmSpeed> where 1 <= it.size <= 4
-type Width = Int where 1 <= it <= 150
+// This counts from the end of the card that goes in first.
+type FirstMarginCell = Int where 0 <= it < 31
 
-// These count from the end of the card that goes in first. The last character is left sound.
-type MarginCell = Int where 0 <= it < 31
-type DataCell = Int where 40 <= it < 368
+type Margin = whole | wiped(FirstMarginCell) | nicked(FirstMarginCell)
 
-type Margin = whole | wiped(MarginCell) | nicked(MarginCell)
-
-// What else is met between the marks.
+// What else is met between the marks. The last character is left sound.
 type Trouble =
-  | flip(DataCell)
-  | wipe(DataCell, Width)
-  | spike(DataCell)
-  | snag(DataCell)
-  | lost_reversal(DataCell)
+  | flip(EarlyDataCell)
+  | wipe(EarlyDataCell, WipeWidth)
+  | spike(EarlyDataCell)
+  | snag(EarlyDataCell)
+  | lost_reversal(EarlyDataCell)
 
 data Swipe { letters: Letters, direction: Direction, speeds: CalmSpeeds, seed: Int }
 
@@ -79,14 +75,14 @@ test "with a sound far end, a place always has the real direction" (
 test "if every cell between the marks can be counted, no place is given" (
   how: Swipe,
   margin: Margin,
-  cell: DataCell,
+  cell: EarlyDataCell,
 ) {
   expect places_given(how, margin, :flip(cell)).is_empty()
 }
 
 test "if the first margin is whole, a stray or lost reversal gets no place given" (
   how: Swipe,
-  cell: DataCell,
+  cell: EarlyDataCell,
 ) {
   expect places_given(how, :whole, :spike(cell)).is_empty()
   expect places_given(how, :whole, :lost_reversal(cell)).is_empty()

@@ -3,15 +3,12 @@
 import keycard { Direction }
 import keycard/simulator { Card, Cell, Hand, swipe }
 import ./cards { Letters, card_of }
+import ./ranges { CalmSpeeds, SpeedWellInRange, TimePercent }
 
-type SpeedWellInRange = Int where 30 <= it <= 1800
-type CalmSpeed = Int where 250 <= it <= 1500
-type CalmSpeeds = List<CalmSpeed> where 1 <= it.size <= 4
 type Pace = steady(SpeedWellInRange) | calm(CalmSpeeds)
 
 // Noise does most harm when it's about as long as a cell, which few random intervals are.
-type Percent = u32 where 30 <= it <= 300
-type Pulse = like_cell | percent_of_cell(Percent) | micros(u32)
+type Pulse = like_cell | percent_of_cell(TimePercent) | micros(u32)
 pub type Pulses = List<Pulse> where 1 <= it.size <= 8
 
 // A good card, and a hand that moves smoothly and inside the range of speeds.
