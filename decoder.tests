@@ -1,10 +1,8 @@
 import ./simulator { Card, Hand, first_cell, swipe }
-import ./tests/helpers/cards { Letters, text_of }
+import ./tests/helpers/cards { Letters, sample, text_of }
 import ./tests/helpers/ranges { Jitter }
 
 type HandSpeed = Int where 100 <= it <= 1500
-
-const sample = "Room 412/2027-01-06 15:00"
 
 fn decode(intervals: [u32]) -> Text {
   var decoder = Decoder.new()

@@ -1,6 +1,6 @@
 import ./simulator { Card, Hand, first_cell, swipe }
+import ./tests/helpers/cards { sample }
 
-const sample = "Room 412/2027-01-06 15:00"
 const forward = Hand { speeds: [150, 500, 300], jitter_percent: 3 }
 const backward = Hand { direction: :backward, speeds: [700, 250], jitter_percent: 3 }
 

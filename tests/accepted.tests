@@ -4,8 +4,7 @@ import keycard { Desk }
 import keycard/simulator { Card, Hand, swipe }
 import ./helpers/cards { fade }
 import ./helpers/desks { answer, answers, jerked }
-
-const backward = Hand { direction: :backward }
+import ./helpers/guests { backward }
 
 fn last_of(count: Size, intervals: List<u32>) -> Text {
   answers(List.filled(count, intervals))[count - 1]

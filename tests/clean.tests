@@ -2,7 +2,9 @@
 
 import keycard { Direction, Reader }
 import keycard/simulator { Card, Hand, Speed, swipe }
-import ./helpers/cards { Letters, text_of }
+import ./helpers/cards { Letters, sample, text_of }
+import ./helpers/desks { answer }
+import ./helpers/guests { Guest, backward }
 import ./helpers/ranges { Jitter, SpeedInRange }
 
 type SpeedPercent = Int where 50 <= it <= 200
@@ -61,4 +63,20 @@ test "nine cells of the first margin are enough, and eight aren't" {
   var reader = Reader.new()
   expect "{reader.swipe(intervals[32 - 9..])}" == "read: Room 412"
   expect reader.swipe(intervals[32 - 8..]) is :unsure(failure) and failure.fault is :no_mark
+}
+
+test "a clean card reads both ways as the speed changes" (guest: Guest) {
+  for direction in Direction.all {
+    expect answer(swipe(Card.new(sample), Hand { ..guest.calm_hand(), direction }))
+      == "read: {sample}"
+  }
+}
+
+test "a flaw in a margin only matters near the mark, and never from the other end" {
+  for cell in 0..32 {
+    var card = Card.new(sample)
+    card.flip(cell)
+    expect answer(swipe(card, backward)) == "read: {sample}"
+    if cell < 16 { expect answer(swipe(card)) == "read: {sample}" }
+  }
 }

@@ -3,7 +3,7 @@
 import keycard/simulator { Card, Hand, swipe }
 import ./helpers/cards { erase_as_met, met }
 import ./helpers/desks { answer, answers, jerked, no_start }
-import ./helpers/hands { Guest, Pulses }
+import ./helpers/guests { Guest, Pulses }
 import ./helpers/ranges { LongStop }
 
 type ScratchWidth = Int where 1 <= it <= 8

@@ -3,6 +3,7 @@
 import keycard { Direction, Reader, Verdict }
 import keycard/simulator { Card, Cell, Hand, first_cell, swipe }
 import ./helpers/cards { Letters, card_of, erase_as_met, fade, fade_as_met, met }
+import ./helpers/guests { Guest }
 import ./helpers/ranges { CalmSpeeds, DataCell, SpeedInRange, WipeWidth }
 
 const no_start = "unsure: the start of the data wasn't found"
@@ -67,22 +68,18 @@ test "a sound mark is believed when the far end is wiped" {
 }
 
 test "a card that has faded over its first mark has no start, under any calm hand" (
-  letters: Letters,
-  direction: Direction,
+  guest: Guest,
   depth: Depth,
-  speeds: CalmSpeeds,
-  seed: Int,
 ) {
-  var card = card_of(letters)
-  fade_as_met(edit card, direction, 32, depth)
-  hand = Hand { direction, speeds: speeds.map(speed => speed), jitter_percent: 3, seed }
+  var card = guest.card()
+  fade_as_met(edit card, guest.direction, 32, depth)
 
   // A slot's worth of depths puts the fade's edge at every bit of a word.
   for cell in depth..=depth + 8 {
-    fade_as_met(edit card, direction, cell, cell)
+    fade_as_met(edit card, guest.direction, cell, cell)
 
     // A hand that's lurching just then is blamed, but with no place either.
-    verdict = first_verdict(swipe(card, hand))
+    verdict = first_verdict(swipe(card, guest.calm_hand()))
     expect verdict == no_start or verdict == "bad swipe: the swipe jerked or stopped"
   }
 }

@@ -1,9 +1,10 @@
 // Checks that a swipe is said to have jerked when the hand did, and not for the card's damage.
 
-import keycard { Direction, Reader }
+import keycard { Reader }
 import keycard/simulator { Card, Cell, Hand, Speed, swipe }
-import ./helpers/cards { Letters, card_of, erase_as_met, fade_as_met, met }
-import ./helpers/ranges { EarlyDataCell, SpeedInRange, SpeedWellInRange, TimePercent }
+import ./helpers/cards { erase_as_met, fade_as_met, met }
+import ./helpers/guests { Guest }
+import ./helpers/ranges { EarlyDataCell, SpeedInRange, TimePercent }
 
 const jerked = "bad swipe: the swipe jerked or stopped"
 
@@ -11,20 +12,13 @@ type FewCells = Int where 1 <= it <= 12
 
 type Damage = flip | fade | scratch(FewCells)
 
-// A card, and a hand that keeps to one speed apart from its jitter.
-data Guest { letters: Letters, direction: Direction, speed: SpeedWellInRange, seed: Int }
-
-fn Guest.hand(self) -> Hand {
-  Hand { direction: @direction, speeds: [@speed], jitter_percent: 3, seed: @seed }
-}
-
 // The card stops dead for as long as so many cells would take.
 fn Guest.snagging_hand(self, at: Cell, cells: FewCells) -> Hand {
-  Hand { ..@hand(), mishap: :snag(met(@direction, at), 200ms * cells / @speed) }
+  Hand { ..@steady_hand(), mishap: :snag(met(@direction, at), 200ms * cells / @speed) }
 }
 
 fn Guest.damaged_card(self, damage: Damage, from: EarlyDataCell) -> Card {
-  var card = card_of(@letters)
+  var card = @card()
   match damage {
     :flip => card.flip(met(@direction, from))
     :fade => fade_as_met(edit card, @direction, from, from + 7)
@@ -69,7 +63,7 @@ test "a steady hand finds a damaged card worn, however little of the stripe foll
   var card = guest.damaged_card(damage, from)
   for edge in reverse from..from + 30 {
     erase_as_met(edit card, guest.direction, edge, 415)
-    expect when_turned_twice(card, guest.hand()).starts_with("worn")
+    expect when_turned_twice(card, guest.steady_hand()).starts_with("worn")
   }
 }
 
@@ -90,7 +84,7 @@ test "a wiped start is blamed on no hand for what it does in the far margin" (
   depth: EarlyDataCell,
   last_speed: SpeedInRange,
 ) {
-  var card = card_of(guest.letters), reader = Reader.new()
+  var card = guest.card(), reader = Reader.new()
   erase_as_met(edit card, guest.direction, 0, depth)
 
   // The last of these 13 stretches is the far margin.
@@ -116,8 +110,8 @@ test "nothing beyond eight cells of the far margin moves the blame" (
   from: EarlyDataCell,
   noise: List<u32>,
 ) {
-  snagged = swipe(card_of(guest.letters), guest.snagging_hand(from, 10))
-  damaged = swipe(guest.damaged_card(damage, from), guest.hand())
+  snagged = swipe(guest.card(), guest.snagging_hand(from, 10))
+  damaged = swipe(guest.damaged_card(damage, from), guest.steady_hand())
   for unseen in 0..=24 {
     expect when_repeated(snagged[..snagged.size - unseen] + noise).starts_with(jerked)
     expect when_repeated(damaged[..damaged.size - unseen] + noise).starts_with("worn")
@@ -134,7 +128,7 @@ test "on a good card, a snag of a cell or more is blamed on the hand" (
   at: EarlyDataCell,
   cells: FewCells,
 ) {
-  intervals = swipe(card_of(guest.letters), guest.snagging_hand(at, cells))
+  intervals = swipe(guest.card(), guest.snagging_hand(at, cells))
   expect when_repeated(intervals).starts_with(jerked)
 }
 
@@ -145,7 +139,7 @@ test "on a good card, a sudden change of speed is read or blamed on the hand" (
 ) {
   // A milder one may leave the stripe's length looking right. test/limits.stet counts those.
   if 60 < percent < 85 or 125 < percent < 170 { return }
-  var intervals = swipe(card_of(guest.letters), guest.hand())
+  var intervals = swipe(guest.card(), guest.steady_hand())
   for edit interval in intervals[32 + (from - 32) * 3 / 2..] { interval = interval * percent / 100 }
 
   expect when_repeated(intervals).cut(':').0 is "read" | "bad swipe"
@@ -158,6 +152,6 @@ test "a scratch isn't taken for a snag because flips have made up the count of r
   var card = guest.damaged_card(:scratch(1), from)
   for cell in from + 2..min(from + 40, 376) {
     card.flip(met(guest.direction, cell))
-    expect when_repeated(swipe(card, guest.hand())).starts_with("worn")
+    expect when_repeated(swipe(card, guest.steady_hand())).starts_with("worn")
   }
 }

@@ -1,9 +1,10 @@
 // Checks that a card is only called worn once some swipe of it has gone through.
 
-import keycard { Direction, Reader }
+import keycard { Reader }
 import keycard/simulator { Card, Cell, Hand, Mishap, swipe }
 import ./helpers/cards { Letters, card_of, erase_as_met, fade, met }
-import ./helpers/ranges { CalmSpeeds, DataCell, ShiftPercent }
+import ./helpers/guests { Guest }
+import ./helpers/ranges { DataCell, ShiftPercent }
 
 const turn = "Swipe from the other end, all the way through."
 const missing_at_12 = "reversals are missing at slot 12, going forward"
@@ -15,24 +16,13 @@ type WhipSpeed = Int where 2600 <= it <= 20_000
 
 type Stumble = snag(SnagMillis) | spike
 
-data Guest { direction: Direction, speeds: CalmSpeeds, seed: Int }
-
-fn Guest.hand(self) -> Hand {
-  Hand {
-    direction: @direction,
-    speeds: @speeds.map(speed => speed),
-    jitter_percent: 3,
-    seed: @seed,
-  }
-}
-
 fn Guest.stumbling_hand(self, stumble: Stumble, at: Cell) -> Hand {
   mishap: Mishap = match stumble {
     :snag(millis) => :snag(met(@direction, at), 1ms * millis)
     :spike => :spike(met(@direction, at))
   }
 
-  Hand { ..@hand(), mishap }
+  Hand { ..@calm_hand(), mishap }
 }
 
 // Gives one reader each signal in turn, and returns its verdicts, without their counts of
@@ -95,12 +85,11 @@ test "a card with a scratched closing mark goes through, since its far margin is
 }
 
 test "a good card that's lifted out in its data is never worn, whatever came before the lift" (
-  letters: Letters,
   guest: Guest,
   stumble: Stumble,
   at: DataCell,
 ) {
-  card = card_of(letters)
+  card = guest.card()
   for lift in at..376 by 23 {
     fumble = with_lift(card, guest.stumbling_hand(stumble, at), met(guest.direction, lift))
     for verdict in verdicts([fumble, fumble, fumble + noise]) {
@@ -146,18 +135,17 @@ test "whatever has become of the closing mark, it takes 28 cells of margin to go
 }
 
 test "a card that's wiped from anywhere in its data to one end is found worn by three calm swipes" (
-  letters: Letters,
   guest: Guest,
   from: DataCell,
 ) {
-  steady = Hand { ..guest.hand(), speeds: [guest.speeds[0]] }
+  steady = Hand { ..guest.calm_hand(), speeds: [guest.calm_speeds[0]] }
   turned = Hand {
-    ..guest.hand(),
+    ..guest.calm_hand(),
     direction: if guest.direction is :forward { :backward } else { :forward },
   }
 
   for edge in [40, 41, 42, 43, 44, from] {
-    var card = card_of(letters)
+    var card = guest.card()
     erase_as_met(edit card, guest.direction, edge, 415)
     found = verdicts([swipe(card, steady), swipe(card, turned), swipe(card, steady)])
     expect found[1] == no_start and found[2].starts_with("worn")
@@ -198,12 +186,11 @@ test "a good card that's lifted out three times stays unsure" {
 }
 
 test "no swipe of a good card that ends before the closing mark backs up a lift" (
-  letters: Letters,
   guest: Guest,
   stumble: Stumble,
   at: Cell,
 ) {
-  card = card_of(letters)
+  card = guest.card()
   for lift in (at % 5)..376 by 5 {
     // Most stumbles that cost a swipe its start are in or near the first mark.
     fumble = with_lift(card, guest.stumbling_hand(stumble, at % 48), met(guest.direction, lift))

@@ -3,7 +3,7 @@
 import keycard/simulator { Card, Hand, Speed, swipe }
 import ./helpers/cards { erase_as_met, fade_as_met }
 import ./helpers/desks { answer, answers, jerked, no_start }
-import ./helpers/hands { Guest }
+import ./helpers/guests { Guest }
 import ./helpers/ranges { DataCell, SpeedInRange, SpeedWellInRange, WildSpeed }
 
 type PulseCount = Int where 1 <= it <= 100

@@ -3,7 +3,7 @@
 import keycard/simulator { Card, Hand, swipe }
 import ./helpers/cards { met }
 import ./helpers/desks { answer, answers, jerked }
-import ./helpers/hands { Guest, Pulses }
+import ./helpers/guests { Guest, Pulses }
 import ./helpers/ranges { LongStop, TimePercent }
 
 // The data's intervals. Two cells take three of them, on average.

@@ -1,10 +1,11 @@
 // A card that's worn over its first mark can still get a wrong place, in the cases that README.md
 // lists. These tests show where those stop, and test/limits.stet counts how often they happen.
 
-import keycard { Direction, Place, Reader }
+import keycard { Place, Reader }
 import keycard/simulator { Card, Hand, swipe }
-import ./helpers/cards { Letters, card_of, erase_as_met, fade_as_met, met }
-import ./helpers/ranges { CalmSpeeds, EarlyDataCell, WipeWidth }
+import ./helpers/cards { erase_as_met, fade_as_met, met }
+import ./helpers/guests { Guest }
+import ./helpers/ranges { EarlyDataCell, WipeWidth }
 
 // This counts from the end of the card that goes in first.
 type FirstMarginCell = Int where 0 <= it < 31
@@ -19,8 +20,6 @@ type Trouble =
   | snag(EarlyDataCell)
   | lost_reversal(EarlyDataCell)
 
-data Swipe { letters: Letters, direction: Direction, speeds: CalmSpeeds, seed: Int }
-
 fn place_of(intervals: [u32]) -> Place? {
   var reader = Reader.new()
   match reader.swipe(intervals) {
@@ -31,10 +30,9 @@ fn place_of(intervals: [u32]) -> Place? {
 
 // Returns the places that are given as a fade spreads over the mark and the three slots after it.
 // Those are the depths that leave most false marks.
-fn places_given(how: Swipe, margin: Margin, trouble: Trouble) -> List<Place> {
-  Swipe { letters, direction, speeds, seed } = how
-  var card = card_of(letters)
-  var hand = Hand { direction, speeds: speeds.map(speed => speed), jitter_percent: 3, seed }
+fn places_given(guest: Guest, margin: Margin, trouble: Trouble) -> List<Place> {
+  direction = guest.direction
+  var card = guest.card(), hand = guest.calm_hand()
   match margin {
     :whole => {}
     :wiped(last) => erase_as_met(edit card, direction, 0, last)
@@ -65,27 +63,27 @@ fn places_given(how: Swipe, margin: Margin, trouble: Trouble) -> List<Place> {
 }
 
 test "with a sound far end, a place always has the real direction" (
-  how: Swipe,
+  guest: Guest,
   margin: Margin,
   trouble: Trouble,
 ) {
-  expect places_given(how, margin, trouble).all(place => place.direction == how.direction)
+  expect places_given(guest, margin, trouble).all(place => place.direction == guest.direction)
 }
 
 test "if every cell between the marks can be counted, no place is given" (
-  how: Swipe,
+  guest: Guest,
   margin: Margin,
   cell: EarlyDataCell,
 ) {
-  expect places_given(how, margin, :flip(cell)).is_empty()
+  expect places_given(guest, margin, :flip(cell)).is_empty()
 }
 
 test "if the first margin is whole, a stray or lost reversal gets no place given" (
-  how: Swipe,
+  guest: Guest,
   cell: EarlyDataCell,
 ) {
-  expect places_given(how, :whole, :spike(cell)).is_empty()
-  expect places_given(how, :whole, :lost_reversal(cell)).is_empty()
+  expect places_given(guest, :whole, :spike(cell)).is_empty()
+  expect places_given(guest, :whole, :lost_reversal(cell)).is_empty()
 }
 
 test "if the first margin is whole, eight cells of the far one are enough" {

@@ -5,6 +5,8 @@ import keycard/simulator { Card, Cell }
 
 const alphabet = " -/0123456789:ABCDEFGHIJKLMNOPQRSTUVWXYZabcdefghijklmnopqrstuvwxyz"
 
+pub const sample = "Room 412/2027-01-06 15:00"
+
 pub type Letter = Int where 0 <= it < 66
 pub type Letters = List<Letter> where it.size <= 40
 

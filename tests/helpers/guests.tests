@@ -5,24 +5,39 @@ import keycard/simulator { Card, Cell, Hand, swipe }
 import ./cards { Letters, card_of }
 import ./ranges { CalmSpeeds, SpeedWellInRange, TimePercent }
 
-type Pace = steady(SpeedWellInRange) | calm(CalmSpeeds)
+pub const backward = Hand { direction: :backward }
 
 // Noise does most harm when it's about as long as a cell, which few random intervals are.
 type Pulse = like_cell | percent_of_cell(TimePercent) | micros(u32)
 pub type Pulses = List<Pulse> where 1 <= it.size <= 8
 
-// A good card, and a hand that moves smoothly and inside the range of speeds.
-pub data Guest { letters: Letters, direction: Direction, pace: Pace, has_jitter: Bool, seed: Int }
+// A good card, and the ways that its owner may swipe it. Each is smooth, and inside the range of
+// speeds.
+pub data Guest {
+  letters: Letters,
+  direction: Direction,
+  speed: SpeedWellInRange,
+  calm_speeds: CalmSpeeds,
+  is_steady: Bool,
+  has_jitter: Bool,
+  seed: Int,
+}
 
 pub fn Guest.card(self) -> Card { card_of(@letters) }
 
-pub fn Guest.hand(self) -> Hand {
-  speeds: List<simulator.Speed> = match @pace {
-    :steady(speed) => [speed]
-    :calm(speeds) => speeds.map(speed => speed)
-  }
+// Keeps to one speed, apart from its jitter.
+pub fn Guest.steady_hand(self) -> Hand {
+  Hand { direction: @direction, speeds: [@speed], jitter_percent: 3, seed: @seed }
+}
 
-  Hand { direction: @direction, speeds, jitter_percent: 3 * u8(@has_jitter), seed: @seed }
+pub fn Guest.calm_hand(self) -> Hand {
+  Hand { ..@steady_hand(), speeds: @calm_speeds.map(speed => speed) }
+}
+
+// Either of those, with or without jitter.
+pub fn Guest.hand(self) -> Hand {
+  hand = if @is_steady { @steady_hand() } else { @calm_hand() }
+  if @has_jitter { hand } else { Hand { ..hand, jitter_percent: 0 } }
 }
 
 // How long a cell takes to pass. Cells count from the end of the card that goes in first.
