@@ -1,7 +1,7 @@
 import ./simulator { Card, Cell, Hand }
+import ./tests/helpers/answers { missing_at_12 }
 
 const read = "read: Room 412"
-const missing_at_12 = "reversals are missing at slot 12, going forward"
 const nothing_sensed = "nothing was sensed, after 0 intervals"
 
 fn good(hand: Hand = Hand {}) -> List<u32> { simulator.swipe(Card.new("Room 412"), hand) }

@@ -1,8 +1,10 @@
 import ./simulator { Card, Hand, first_cell, swipe }
+import ./tests/helpers/answers { verdicts }
 import ./tests/helpers/cards { sample }
+import ./tests/helpers/guests { backward, forward, swipes }
 
-const forward = Hand { speeds: [150, 500, 300], jitter_percent: 3 }
-const backward = Hand { direction: :backward, speeds: [700, 250], jitter_percent: 3 }
+const usual_forward = Hand { speeds: [150, 500, 300], jitter_percent: 3 }
+const usual_backward = Hand { direction: :backward, speeds: [700, 250], jitter_percent: 3 }
 
 fn erased(first: simulator.Cell, last: simulator.Cell) -> Card {
   var card = Card.new(sample)
@@ -10,25 +12,22 @@ fn erased(first: simulator.Cell, last: simulator.Cell) -> Card {
   card
 }
 
-// Swipes one card with each hand in turn.
-fn verdicts(card: Card, hands: [Hand]) -> List<Text> {
-  var reader = Reader.new()
-  hands.map(hand => "{reader.swipe(swipe(card, hand))}")
-}
-
 test "one reader reads a clean card both ways" {
-  expect verdicts(Card.new(sample), [forward, backward]) == ["read: {sample}", "read: {sample}"]
+  expect verdicts(swipes(Card.new(sample), [usual_forward, usual_backward]))
+    == ["read: {sample}", "read: {sample}"]
 }
 
 test "a scratch is unsure at first, and worn when it's met again from the other end" {
-  expect verdicts(erased(first_cell(12) + 2, first_cell(12) + 4), [forward, backward]) == [
+  card = erased(first_cell(12) + 2, first_cell(12) + 4)
+  expect verdicts(swipes(card, [usual_forward, usual_backward])) == [
     "unsure: reversals are missing at slot 12, going forward",
     "worn: reversals are missing at slot 12, going backward",
   ]
 }
 
 test "a wide scuff has two edges, so it takes a third swipe if the card is turned" {
-  expect verdicts(erased(first_cell(12) + 2, first_cell(15) + 4), [forward, backward, forward]) == [
+  card = erased(first_cell(12) + 2, first_cell(15) + 4)
+  expect verdicts(swipes(card, [usual_forward, usual_backward, usual_forward])) == [
     "unsure: reversals are missing at slot 12, going forward",
     "unsure: reversals are missing at slot 15, going backward",
     "worn: reversals are missing at slot 12, going forward",
@@ -38,14 +37,15 @@ test "a wide scuff has two edges, so it takes a third swipe if the card is turne
 test "two swapped characters, which no one slot explains, are placed at the final check" {
   var card = Card.new("Room 412")
   for cell in [83, 84, 91, 92] { card.flip(cell) }
-  expect verdicts(card, [Hand {}, Hand { direction: :backward }]) == [
+  expect verdicts(swipes(card, [forward, backward])) == [
     "unsure: the final check failed at slot 41, going forward",
     "worn: the final check failed at slot 41, going backward",
   ]
 }
 
 test "a half-wiped card is found worn by following the advice" {
-  expect verdicts(erased(first_cell(30) + 3, 415), [forward, backward, forward]) == [
+  card = erased(first_cell(30) + 3, 415)
+  expect verdicts(swipes(card, [usual_forward, usual_backward, usual_forward]), :full) == [
     "unsure: the signal ended early at slot 30, going forward",
     "unsure: the start of the data wasn't found, after 395 intervals",
     "worn: the signal ended early at slot 30, going forward",
@@ -60,7 +60,7 @@ test "a guest who fumbles at the same place each time doesn't lose a good card" 
     Hand { speeds: [500, 3500] },
     Hand { speeds: [40, 10] },
   )
-  found = verdicts(Card.new(sample), [hand, hand, hand, hand, forward])
+  found = verdicts(swipes(Card.new(sample), [hand, hand, hand, hand, usual_forward]))
   expect found[..4].all(
     verdict => verdict.starts_with("bad swipe") or verdict.starts_with("unsure")
   )
@@ -69,7 +69,7 @@ test "a guest who fumbles at the same place each time doesn't lose a good card" 
 
 test "noise in different places isn't wear, and a good read forgets it" {
   hands = [60, 100, 140].map(cell => Hand { mishap: :spike(cell) })
-  found = verdicts(Card.new(sample), hands + [forward] + hands)
+  found = verdicts(swipes(Card.new(sample), hands + [usual_forward] + hands))
   expect found.map(verdict => verdict.cut(':').0)
     == ["unsure", "unsure", "unsure", "read", "unsure", "unsure", "unsure"]
 }

@@ -2,7 +2,7 @@ import ./diagnosis { Fault, Place }
 import ./layout { Slot }
 
 // Returns whether each failure in turn shows wear.
-fn verdicts(failures: [(Fault, Slot?)]) -> List<Bool> {
+fn wear_after_each(failures: [(Fault, Slot?)]) -> List<Bool> {
   var wear = Wear.new()
   failures.map(((fault, slot)) => {
     place = slot.map(at => Place { slot: at, direction: :forward })
@@ -10,7 +10,7 @@ fn verdicts(failures: [(Fault, Slot?)]) -> List<Bool> {
   })
 }
 
-test verdicts {
+test wear_after_each {
   [(:gap, 7), (:gap, 7), (:gap, 7)]                    => [false, true, true]
   [(:gap, 7), (:bad_character, 7)]                     => [false, true]
   [(:gap, 7), (:gap, 8), (:gap, 6), (:gap, 7)]         => [false, false, false, true]

@@ -2,8 +2,8 @@
 
 import keycard { Desk }
 import keycard/simulator { Card, Hand, swipe }
+import ./helpers/answers { answer, answers, jerked }
 import ./helpers/cards { fade }
-import ./helpers/desks { answer, answers, jerked }
 import ./helpers/guests { backward }
 
 fn last_of(count: Size, intervals: List<u32>) -> Text {

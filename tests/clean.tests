@@ -2,8 +2,8 @@
 
 import keycard { Direction, Reader }
 import keycard/simulator { Card, Hand, Speed, swipe }
+import ./helpers/answers { first_verdict }
 import ./helpers/cards { Letters, sample, text_of }
-import ./helpers/desks { answer }
 import ./helpers/guests { Guest, backward }
 import ./helpers/ranges { Jitter, SpeedInRange }
 
@@ -67,7 +67,7 @@ test "nine cells of the first margin are enough, and eight aren't" {
 
 test "a clean card reads both ways as the speed changes" (guest: Guest) {
   for direction in Direction.all {
-    expect answer(swipe(Card.new(sample), Hand { ..guest.calm_hand(), direction }))
+    expect first_verdict(swipe(Card.new(sample), Hand { ..guest.calm_hand(), direction }))
       == "read: {sample}"
   }
 }
@@ -76,7 +76,7 @@ test "a flaw in a margin only matters near the mark, and never from the other en
   for cell in 0..32 {
     var card = Card.new(sample)
     card.flip(cell)
-    expect answer(swipe(card, backward)) == "read: {sample}"
-    if cell < 16 { expect answer(swipe(card)) == "read: {sample}" }
+    expect first_verdict(swipe(card, backward)) == "read: {sample}"
+    if cell < 16 { expect first_verdict(swipe(card)) == "read: {sample}" }
   }
 }

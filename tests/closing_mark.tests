@@ -1,8 +1,8 @@
 // Checks that noise beyond the closing mark doesn't move the blame for trouble in it.
 
 import keycard/simulator { Card, Hand, swipe }
+import ./helpers/answers { answer, answers, jerked, no_start }
 import ./helpers/cards { erase_as_met, met }
-import ./helpers/desks { answer, answers, jerked, no_start }
 import ./helpers/guests { Guest, Pulses }
 import ./helpers/ranges { LongStop }
 

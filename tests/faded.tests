@@ -1,12 +1,11 @@
 // Swipes cards whose ones have faded into zeros, which can leave data that looks like a mark.
 
-import keycard { Direction, Reader, Verdict }
+import keycard { Direction }
 import keycard/simulator { Card, Cell, Hand, first_cell, swipe }
+import ./helpers/answers { first_verdict, no_start, verdicts }
 import ./helpers/cards { Letters, card_of, erase_as_met, fade, fade_as_met, met }
-import ./helpers/guests { Guest }
+import ./helpers/guests { Guest, backward, forward, swipes }
 import ./helpers/ranges { CalmSpeeds, DataCell, SpeedInRange, WipeWidth }
-
-const no_start = "unsure: the start of the data wasn't found"
 
 // This counts from the end of the card that goes in first.
 type Depth = Int where 32 <= it < 368
@@ -17,23 +16,10 @@ fn faded(first: Cell, last: Cell) -> Card {
   card
 }
 
-// Leaves out how many intervals there were.
-fn brief(verdict: Verdict) -> Text { "{verdict}".cut_text(", after ").0 }
-
-fn verdicts(card: Card, directions: [Direction]) -> List<Text> {
-  var reader = Reader.new()
-  directions.map(direction => brief(reader.swipe(swipe(card, Hand { direction }))))
-}
-
-fn first_verdict(intervals: [u32]) -> Text {
-  var reader = Reader.new()
-  brief(reader.swipe(intervals))
-}
-
 fn slot_of(cell: Cell) -> Int { (cell - 32) / 8 }
 
 test "a faded first mark counts against no slot, and is found from the other end" {
-  expect verdicts(faded(32, 33), [:forward, :forward, :backward, :backward]) == [
+  expect verdicts(swipes(faded(32, 33), [forward, forward, backward, backward])) == [
     no_start,
     no_start,
     "unsure: a character failed its check at slot 0, going backward",
@@ -42,16 +28,16 @@ test "a faded first mark counts against no slot, and is found from the other end
 }
 
 test "a fade that goes past the first mark has no start from that end" {
-  expect verdicts(faded(32, 48), [:forward, :backward])
+  expect verdicts(swipes(faded(32, 48), [forward, backward]))
     == [no_start, "unsure: a character failed its check at slot 2, going backward"]
-  expect verdicts(faded(359, 383), [:backward, :forward])
+  expect verdicts(swipes(faded(359, 383), [backward, forward]))
     == [no_start, "unsure: a character failed its check at slot 40, going forward"]
 }
 
 test "damage soon after a sound mark keeps its place" {
   var card = Card.new("Room 412")
   card.flip(346)
-  expect verdicts(card, [:backward, :forward]) == [
+  expect verdicts(swipes(card, [backward, forward])) == [
     "unsure: a character failed its check at slot 39, going backward",
     "worn: a character failed its check at slot 39, going forward",
   ]
@@ -60,7 +46,7 @@ test "damage soon after a sound mark keeps its place" {
 test "a sound mark is believed when the far end is wiped" {
   var card = Card.new("Room 412")
   card.erase(200, 415)
-  expect verdicts(card, [:forward, :backward, :forward]) == [
+  expect verdicts(swipes(card, [forward, backward, forward])) == [
     "unsure: the signal ended early at slot 21, going forward",
     no_start,
     "worn: the signal ended early at slot 21, going forward",
@@ -108,7 +94,7 @@ test "a wipe that leaves a false mark just a margin's worth of zeros doesn't mak
   for wiped in max(last - 40, 0)..=last - 24 {
     var card = faded(32, last)
     card.erase(0, wiped)
-    expect verdicts(card, [:forward]) == [no_start]
+    expect first_verdict(swipe(card)) == no_start
   }
 }
 
@@ -120,7 +106,7 @@ test "a false mark with a margin's worth of zeros is found out across a scratch"
   card.erase(first, end)
   for last in 32..=42 {
     fade(edit card, last, last)
-    expect verdicts(card, [:forward]) == [no_start]
+    expect first_verdict(swipe(card)) == no_start
   }
 }
 
@@ -128,11 +114,7 @@ test "whatever a mark turns into, it's missed from its own end and found from th
   // After an x, the mark can seem to be just one cell late.
   text = each("Room 412", "x")
   slot = each(0, 43)
-  (own, other): (Direction, Direction) = if slot == 0 {
-    (:forward, :backward)
-  } else {
-    (:backward, :forward)
-  }
+  (own, other) = if slot == 0 { (forward, backward) } else { (backward, forward) }
 
   for flips in 1..256 {
     var card = Card.new(text)
@@ -140,8 +122,10 @@ test "whatever a mark turns into, it's missed from its own end and found from th
       if (flips >> bit) & 1 == 1 { card.flip(first_cell(slot) + bit) }
     }
 
-    expect verdicts(card, [own, other])
-      == [no_start, "unsure: a character failed its check at slot {slot}, going {other.name}"]
+    expect verdicts(swipes(card, [own, other])) == [
+      no_start,
+      "unsure: a character failed its check at slot {slot}, going {other.direction.name}",
+    ]
   }
 }
 

@@ -1,8 +1,9 @@
 // Swipes cards whose wipes forge a margin and a mark at twice their size or more. That's the one
 // way for wipes to make a steady swipe look too slow, and these tests show where it stops.
 
-import keycard { Diagnosis, Direction, Reader }
+import keycard { Direction, Reader }
 import keycard/simulator { Card, Cell, Hand, first_cell, swipe }
+import ./helpers/answers { failure_of, first_verdict, no_start }
 import ./helpers/cards { Letters, card_of, erase_as_met }
 import ./helpers/ranges { SpeedInRange }
 
@@ -36,19 +37,10 @@ fn scrap(scale: Scale, bits: Str) -> Card {
   card
 }
 
-fn failure_of(card: Card, hand: Hand) -> Diagnosis {
-  var reader = Reader.new()
-  match reader.swipe(swipe(card, hand)) {
-    :read(text) => panic("it read as {text}")
-    :bad_swipe(failure) | :unsure(failure) | :worn(failure) => failure
-  }
-}
-
 test "a forged mark doesn't get a steady swipe called too slow if the far end is sound" {
   var card = Card.new("Room 412")
   _ = forge(edit card, :forward, 44, 2, "0".repeat(each(9, 32)) + mark)
-  failure = failure_of(card, Hand { speeds: [40] })
-  expect failure.fault is :no_mark and failure.place is none
+  expect first_verdict(swipe(card, Hand { speeds: [40] })) == no_start
 }
 
 test "with a sound far end, no forgery gets the speed blamed or the direction wrong" (
@@ -65,7 +57,7 @@ test "with a sound far end, no forgery gets the speed blamed or the direction wr
     var card = card_of(letters)
     _ = forge(edit card, direction, from, scale, "0".repeat(zeros) + forged_mark)
     for speed in [25, 25 + any_speed % (25 * scale - 25), any_speed, 2000] {
-      failure = failure_of(card, Hand { direction, speeds: [speed] })
+      failure = failure_of(swipe(card, Hand { direction, speeds: [speed] })) else panic("it read")
       expect failure.fault is not :too_fast | :too_slow
       expect failure.place is not some(place) or place.direction == direction
     }
@@ -76,7 +68,7 @@ test "with no far end, a forgery is the same signal as a slow swipe that's lifte
   forged = scrap(2, "0".repeat(32) + mark)
   slow = Hand { speeds: [20], mishap: :lift(first_cell(1)) }
   expect swipe(forged, Hand { speeds: [40] }) == swipe(Card.new("Room 412"), slow)
-  expect failure_of(forged, Hand { speeds: [40] }).fault is :too_slow
+  expect failure_of(swipe(forged, Hand { speeds: [40] }))?.fault == :too_slow
 }
 
 test "with no far end, the speed is only blamed if the forged cells are too long" (
@@ -86,17 +78,17 @@ test "with no far end, the speed is only blamed if the forged cells are too long
 ) {
   forged = scrap(scale, "0".repeat(zeros) + mark)
   for speed in [25 * scale - 1, 25 * scale, any_speed] {
-    fault = failure_of(forged, Hand { speeds: [speed] }).fault
+    fault = failure_of(swipe(forged, Hand { speeds: [speed] }))?.fault
     expect fault == if speed < 25 * scale { :too_slow } else { :cut_short }
   }
 }
 
 test "with no far end, it still takes nine zeros and every bit of a mark" (scale: Scale) {
   slowest = Hand { speeds: [25] }
-  expect failure_of(scrap(scale, "0".repeat(8) + mark), slowest).fault is :no_mark
+  expect failure_of(swipe(scrap(scale, "0".repeat(8) + mark), slowest))?.fault == :no_mark
   for at in 0..8 {
     flipped = mark[..at] + (if mark[at] == '1' { "0" } else { "1" }) + mark[at + 1..]
-    expect failure_of(scrap(scale, "0".repeat(32) + flipped), slowest).fault is :no_mark
+    expect failure_of(swipe(scrap(scale, "0".repeat(32) + flipped), slowest))?.fault == :no_mark
   }
 }
 
@@ -108,15 +100,15 @@ test "a swipe that really is too slow is still blamed, with its place" (
   if slot == 0 or slot == 43 { return }  // One of these is the opening mark.
   var card = Card.new("Room 412")
   card.erase(first_cell(slot) + 2, first_cell(slot) + 5)
-  failure = failure_of(card, Hand { direction, speeds: [speed] })
-  expect failure.fault is :too_slow and failure.place?.slot == slot
+  failure = failure_of(swipe(card, Hand { direction, speeds: [speed] }))
+  expect failure?.fault == :too_slow and failure?.place?.slot == slot
 }
 
 test "a hand that crawls at a scratch and then speeds up is still blamed" {
   var card = Card.new("Room 412")
   card.erase(first_cell(5) + 2, first_cell(5) + 5)
-  failure = failure_of(card, Hand { speeds: [22, 22, each(40, 400, 2000)] })
-  expect failure.fault is :too_slow and failure.place?.slot == 5
+  failure = failure_of(swipe(card, Hand { speeds: [22, 22, each(40, 400, 2000)] }))
+  expect failure?.fault == :too_slow and failure?.place?.slot == 5
 }
 
 test "a crawl over a scratch is still blamed wherever the card is lifted out" {

@@ -2,11 +2,10 @@
 
 import keycard { Reader }
 import keycard/simulator { Card, Cell, Hand, Speed, swipe }
+import ./helpers/answers { failure_of, jerked, verdicts, when_repeated, when_turned_twice }
 import ./helpers/cards { erase_as_met, fade_as_met, met }
-import ./helpers/guests { Guest }
+import ./helpers/guests { Guest, swipes, turned }
 import ./helpers/ranges { EarlyDataCell, SpeedInRange, TimePercent }
-
-const jerked = "bad swipe: the swipe jerked or stopped"
 
 type FewCells = Int where 1 <= it <= 12
 
@@ -28,30 +27,11 @@ fn Guest.damaged_card(self, damage: Damage, from: EarlyDataCell) -> Card {
   card
 }
 
-// Gives one reader the same signal twice, and returns its second verdict.
-fn when_repeated(intervals: [u32]) -> Text {
-  var reader = Reader.new()
-  _ = reader.swipe(intervals)
-  "{reader.swipe(intervals)}"
-}
-
-// Swipes a card one way, the other way and the first way again, and returns the last verdict.
-fn when_turned_twice(card: Card, hand: Hand) -> Text {
-  turned = Hand { ..hand, direction: if hand.direction is :forward { :backward } else { :forward } }
-  var reader = Reader.new()
-  _ = reader.swipe(swipe(card, hand))
-  if reader.swipe(swipe(card, turned)).advice() == "Swipe again, more slowly." {
-    _ = reader.swipe(swipe(card, Hand { ..turned, speeds: [900] }))
-  }
-
-  "{reader.swipe(swipe(card, hand))}"
-}
-
 test "a half-wiped card with a ragged edge is found worn" {
   var card = Card.new("Room 412")
   card.erase(196, 197)
   card.erase(200, 415)
-  expect when_turned_twice(card, Hand {})
+  expect when_turned_twice(card, Hand {})[2]
     == "worn: the signal ended early at slot 20, going forward"
 }
 
@@ -63,7 +43,15 @@ test "a steady hand finds a damaged card worn, however little of the stripe foll
   var card = guest.damaged_card(damage, from)
   for edge in reverse from..from + 30 {
     erase_as_met(edit card, guest.direction, edge, 415)
-    expect when_turned_twice(card, guest.steady_hand()).starts_with("worn")
+
+    // A flip that makes seven ones in a row can get a brisk guest told to slow down.
+    var hands: List<Hand> = [guest.steady_hand(), turned(guest.steady_hand())]
+    if failure_of(swipe(card, hands[1]))?.fault == :too_fast {
+      hands.push(Hand { ..hands[1], speeds: [900] })
+    }
+
+    hands.push(guest.steady_hand())
+    expect verdicts(swipes(card, hands))[hands.size - 1].starts_with("worn")
   }
 }
 
@@ -75,7 +63,7 @@ test "a hand that falters and then stops for good doesn't get a good card called
 test "a half-wiped card is found worn by a hand that slows as the card leaves" {
   var card = Card.new("Room 412")
   card.erase(200, 415)
-  expect when_turned_twice(card, Hand { speeds: [100, 1200, 100] })
+  expect when_turned_twice(card, Hand { speeds: [100, 1200, 100] })[2]
     == "worn: the signal ended early at slot 21, going forward"
 }
 

@@ -2,13 +2,11 @@
 
 import keycard { Reader }
 import keycard/simulator { Card, Cell, Hand, Mishap, swipe }
+import ./helpers/answers { missing_at_12, no_start, verdicts }
 import ./helpers/cards { Letters, card_of, erase_as_met, fade, met }
-import ./helpers/guests { Guest }
+import ./helpers/guests { Guest, backward, forward, swipes, turned }
 import ./helpers/ranges { DataCell, ShiftPercent }
 
-const turn = "Swipe from the other end, all the way through."
-const missing_at_12 = "reversals are missing at slot 12, going forward"
-const no_start = "unsure: the start of the data wasn't found"
 const noise: List<u32> = [5000, 90, 333, 2000, 70, 900, 150, 4000, 60, 1200, 300, 2500, 80, 700]
 
 type SnagMillis = Int where 1 <= it <= 100
@@ -23,16 +21,6 @@ fn Guest.stumbling_hand(self, stumble: Stumble, at: Cell) -> Hand {
   }
 
   Hand { ..@calm_hand(), mishap }
-}
-
-// Gives one reader each signal in turn, and returns its verdicts, without their counts of
-// intervals. The advice to turn the card is shown as ", so turn".
-fn verdicts(signals: [List<u32>]) -> List<Text> {
-  var reader = Reader.new()
-  signals.map(intervals => {
-    verdict = reader.swipe(intervals)
-    "{verdict}".cut_text(", after ").0 + if verdict.advice() == turn { ", so turn" } else { "" }
-  })
 }
 
 fn lifted(card: Card, cell: Cell) -> List<u32> { swipe(card, Hand { mishap: :lift(cell) }) }
@@ -53,15 +41,14 @@ test "a good card that snags and is lifted out stays unsure" {
   card = Card.new("Room 412")
   fumble = with_lift(card, Hand { mishap: :snag(200, 20ms) }, 260)
   unsure = "unsure: reversals are missing at slot 21, going forward, so turn"
-  expect verdicts([fumble, fumble, fumble, swipe(card, Hand { direction: :backward })])
+  expect verdicts([fumble, fumble, fumble, swipe(card, backward)], :with_turn)
     == [unsure, unsure, unsure, "read: Room 412"]
 }
 
 test "a scratched card with a wiped end is found worn once it has been turned" {
   var card = erased(130, 133)
   card.erase(260, 415)
-  forward = swipe(card)
-  expect verdicts([forward, forward, swipe(card, Hand { direction: :backward }), forward]) == [
+  expect verdicts(swipes(card, [forward, forward, backward, forward]), :with_turn) == [
     "unsure: {missing_at_12}, so turn",
     "unsure: {missing_at_12}, so turn",
     no_start,
@@ -71,7 +58,7 @@ test "a scratched card with a wiped end is found worn once it has been turned" {
 
 test "a swipe that stopped short counts as the earlier failure for one that goes through" {
   card = erased(130, 133)
-  expect verdicts([lifted(card, 260), lifted(card, 393)])
+  expect verdicts([lifted(card, 260), lifted(card, 393)], :with_turn)
     == ["unsure: {missing_at_12}, so turn", "worn: {missing_at_12}"]
 }
 
@@ -92,7 +79,7 @@ test "a good card that's lifted out in its data is never worn, whatever came bef
   card = guest.card()
   for lift in at..376 by 23 {
     fumble = with_lift(card, guest.stumbling_hand(stumble, at), met(guest.direction, lift))
-    for verdict in verdicts([fumble, fumble, fumble + noise]) {
+    for verdict in verdicts([fumble, fumble, fumble + noise], :with_turn) {
       expect verdict.starts_with("bad swipe") or verdict.ends_with("so turn")
     }
   }
@@ -110,7 +97,7 @@ test "after any trouble, a swipe goes through at the eighth cell beyond a sound 
 
   for cell in 260..416 {
     for after in [noise[..0], noise[..]] {
-      second = verdicts([swipe(card), lifted(card, cell) + after])[1]
+      second = verdicts([swipe(card), lifted(card, cell) + after], :with_turn)[1]
       if cell < 392 {
         expect not second.starts_with("worn")
       } else {
@@ -128,7 +115,7 @@ test "whatever has become of the closing mark, it takes 28 cells of margin to go
 
       // A flip can leave four zeros of the mark, which pass for margin.
       lift = if first == last and last == 383 { 407 } else { 411 }
-      expect verdicts([swipe(card), lifted(card, lift), lifted(card, 412) + noise])
+      expect verdicts([swipe(card), lifted(card, lift), lifted(card, 412) + noise], :with_turn)
         == ["unsure: {missing_at_12}", "unsure: {missing_at_12}, so turn", "worn: {missing_at_12}"]
     }
   }
@@ -139,49 +126,46 @@ test "a card that's wiped from anywhere in its data to one end is found worn by 
   from: DataCell,
 ) {
   steady = Hand { ..guest.calm_hand(), speeds: [guest.calm_speeds[0]] }
-  turned = Hand {
-    ..guest.calm_hand(),
-    direction: if guest.direction is :forward { :backward } else { :forward },
-  }
-
   for edge in [40, 41, 42, 43, 44, from] {
     var card = guest.card()
     erase_as_met(edit card, guest.direction, edge, 415)
-    found = verdicts([swipe(card, steady), swipe(card, turned), swipe(card, steady)])
+    found = verdicts(
+      [swipe(card, steady), swipe(card, turned(guest.calm_hand())), swipe(card, steady)],
+      :with_turn,
+    )
     expect found[1] == no_start and found[2].starts_with("worn")
   }
 }
 
 test "a wipe over the closing mark and into the margin hides the far end, and costs a turn" {
   card = erased(300, 388)
-  forward = swipe(card)
   unsure = "unsure: reversals are missing at slot 33, going forward, so turn"
-  expect verdicts([forward, forward, swipe(card, Hand { direction: :backward }), forward])
+  expect verdicts(swipes(card, [forward, forward, backward, forward]), :with_turn)
     == [unsure, unsure, no_start, "worn: reversals are missing at slot 33, going forward"]
 }
 
 test "a fade of a margin's length passes for the far end" {
   var card = Card.new("Room 412")
   fade(edit card, 130, 170)
-  expect verdicts([lifted(card, 260), lifted(card, 260)])[1].starts_with("worn")
+  expect verdicts([lifted(card, 260), lifted(card, 260)], :with_turn)[1].starts_with("worn")
 }
 
 test "a smear in the closing mark doesn't hide a whole margin" (shifts: [ShiftPercent; 12]) {
   var card = Card.new("Room 412")
   card.smear(376, shifts.map(percent => F64(percent) / 100.0))
-  expect not verdicts([swipe(card)])[0].ends_with("so turn")
+  expect not verdicts([swipe(card)], :with_turn)[0].ends_with("so turn")
 }
 
 test "a smeared closing mark that takes two cells of the margin doesn't hide it" {
   var card = Card.new("Room 412")
   card.smear(378, [0.08, -0.15, 0.0, 0.0, -0.08, 0.03, -0.06])
-  expect verdicts([swipe(card), swipe(card)])[1].starts_with("worn")
+  expect verdicts([swipe(card), swipe(card)], :with_turn)[1].starts_with("worn")
 }
 
 test "a good card that's lifted out three times stays unsure" {
   card = Card.new("Room 412")
   ended_early = "unsure: the signal ended early at slot 21, going forward, so turn"
-  expect verdicts([lifted(card, 200), lifted(card, 20), lifted(card, 200)])
+  expect verdicts([lifted(card, 200), lifted(card, 20), lifted(card, 200)], :with_turn)
     == [ended_early, no_start, ended_early]
 }
 
@@ -195,7 +179,7 @@ test "no swipe of a good card that ends before the closing mark backs up a lift"
     // Most stumbles that cost a swipe its start are in or near the first mark.
     fumble = with_lift(card, guest.stumbling_hand(stumble, at % 48), met(guest.direction, lift))
     for signal in [fumble, noise + fumble + noise] {
-      found = verdicts([lifted(card, 200), signal, lifted(card, 200)])
+      found = verdicts([lifted(card, 200), signal, lifted(card, 200)], :with_turn)
       expect not found.any(verdict => verdict.starts_with("worn"))
     }
   }
@@ -205,8 +189,8 @@ test "a half-wiped card's swipe from its wiped end counts from the eighth cell b
   for edge in 40..376 {
     card = erased(edge, 415)
     for (lift, outcome) in [(24, "unsure"), (23, "worn")] {
-      turned = swipe(card, Hand { direction: :backward, mishap: :lift(lift) }) + noise
-      found = verdicts([swipe(card), turned, swipe(card)])
+      from_wiped_end = swipe(card, Hand { direction: :backward, mishap: :lift(lift) }) + noise
+      found = verdicts([swipe(card), from_wiped_end, swipe(card)], :with_turn)
       expect found[1] == no_start and found[2].starts_with(outcome)
     }
   }
@@ -214,8 +198,8 @@ test "a half-wiped card's swipe from its wiped end counts from the eighth cell b
 
 test "a swipe with no start and a spoiled closing mark goes through by its margin" {
   card = erased(200, 415)
-  turned = swipe(card, Hand { direction: :backward, mishap: :spike(each(32..40)) })
-  expect verdicts([swipe(card), turned, swipe(card)])[2].starts_with("worn")
+  from_wiped_end = swipe(card, Hand { direction: :backward, mishap: :spike(each(32..40)) })
+  expect verdicts([swipe(card), from_wiped_end, swipe(card)], :with_turn)[2].starts_with("worn")
 }
 
 test "a hand so fast that the ones lose their middles doesn't pass for a far margin" (
@@ -237,12 +221,13 @@ test "a hand so fast that the ones lose their middles doesn't pass for a far mar
 test "a good card that's whipped and lifted out doesn't back up a lift" {
   card = Card.new("Room 412")
   fumble = swipe(card, Hand { speeds: [4800, 1800, 1600, 1000, 1700, 1400], mishap: :lift(360) })
-  expect verdicts([lifted(card, 200), fumble, lifted(card, 200)])[2].ends_with("so turn")
+  expect verdicts([lifted(card, 200), fumble, lifted(card, 200)], :with_turn)[2]
+    .ends_with("so turn")
 }
 
 test "a card that's pushed in and pulled back shows a mark and a margin, and so seems to go through" {
   card = Card.new("Room 412")
   pulled_back = lifted(card, 100) + lifted(card, 100).reversed()
-  expect verdicts([lifted(card, 200), pulled_back, lifted(card, 200)])[1..]
+  expect verdicts([lifted(card, 200), pulled_back, lifted(card, 200)], :with_turn)[1..]
     == [no_start, "worn: the signal ended early at slot 21, going forward"]
 }

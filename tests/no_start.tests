@@ -1,9 +1,9 @@
 // Checks that a swipe with no start is only blamed for what the hand did while the data passed.
 
 import keycard/simulator { Card, Hand, Speed, swipe }
+import ./helpers/answers { answer, answers, jerked, no_start, when_turned_twice }
 import ./helpers/cards { erase_as_met, fade_as_met }
-import ./helpers/desks { answer, answers, jerked, no_start }
-import ./helpers/guests { Guest }
+import ./helpers/guests { Guest, turned }
 import ./helpers/ranges { DataCell, SpeedInRange, SpeedWellInRange, WildSpeed }
 
 type PulseCount = Int where 1 <= it <= 100
@@ -37,15 +37,6 @@ fn half_wiped() -> Card {
   var card = Card.new("Room 412")
   card.erase(200, 415)
   card
-}
-
-fn turned(hand: Hand) -> Hand {
-  Hand { ..hand, direction: if hand.direction is :forward { :backward } else { :forward } }
-}
-
-// Swipes a card one way, the other way and the first way again, each time after the same noise.
-fn when_turned_twice(card: Card, hand: Hand, noise: [u32] = []) -> List<Text> {
-  answers([hand, turned(hand), hand].map(each_hand => noise + swipe(card, each_hand)))
 }
 
 test "a half-wiped card is found worn after a slow hum" {

@@ -1,9 +1,11 @@
 // Swipes cards whose reversals have moved. A smear returns on every swipe, so a card is never
 // replaced if the hand is blamed for it.
 
-import keycard { Direction, Reader }
+import keycard { Direction }
 import keycard/simulator { Card, Hand, swipe }
+import ./helpers/answers { verdicts, when_repeated }
 import ./helpers/cards { Letters, card_of }
+import ./helpers/guests { backward, forward, swipes }
 import ./helpers/ranges { ShiftPercent }
 
 // A smear can make the speed seem to be up to a quarter more or less than it is.
@@ -12,15 +14,10 @@ type SpeedFarInRange = Int where 35 <= it <= 1400
 // The twelve reversals from here on are all between the marks.
 type SmearStart = Int where 41 <= it < 364
 
-fn twice(card: Card, hand: Hand) -> List<Text> {
-  var reader = Reader.new()
-  [hand, hand].map(same => "{reader.swipe(swipe(card, same))}")
-}
-
 test "a reversal that has moved toward slot 0 gets the card found worn" {
   var card = Card.new("Room 412")
   card.smear(203, [-0.2])
-  expect twice(card, Hand {}) == [
+  expect verdicts(swipes(card, [forward, forward])) == [
     "unsure: a reversal is out of place at slot 21, going forward",
     "worn: a reversal is out of place at slot 21, going forward",
   ]
@@ -29,7 +26,7 @@ test "a reversal that has moved toward slot 0 gets the card found worn" {
 test "a reversal that has moved toward slot 43 gets the card found worn" {
   var card = Card.new("Room 412")
   card.smear(204, [0.2])
-  expect twice(card, Hand { direction: :backward }) == [
+  expect verdicts(swipes(card, [backward, backward])) == [
     "unsure: a reversal is out of place at slot 21, going backward",
     "worn: a reversal is out of place at slot 21, going backward",
   ]
@@ -46,6 +43,7 @@ test "with any one reversal moved, two steady swipes read the card or find it wo
   for count in 0..12 {
     var card = card_of(letters)
     card.smear(from, List.filled(count, 0.0) + [F64(percent) / 100.0])
-    expect twice(card, Hand { direction, speeds: [speed] })[1].cut(':').0 is "read" | "worn"
+    expect when_repeated(swipe(card, Hand { direction, speeds: [speed] })).cut(':').0 is "read"
+      | "worn"
   }
 }

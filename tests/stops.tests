@@ -1,8 +1,8 @@
 // Checks that a good card never pays for a stop in its data, if it then goes through.
 
 import keycard/simulator { Card, Hand, swipe }
+import ./helpers/answers { answer, answers, jerked, missing_at_12 }
 import ./helpers/cards { met }
-import ./helpers/desks { answer, answers, jerked }
 import ./helpers/guests { Guest, Pulses }
 import ./helpers/ranges { LongStop, TimePercent }
 
@@ -38,8 +38,7 @@ test "a scratch isn't taken for a tug because stray pulses outnumber the reversa
     intervals = intervals[..before] + spiked[before..before + 2] + intervals[before + 1..]
   }
 
-  missing = "reversals are missing at slot 12, going forward"
-  expect answers([intervals, intervals]) == ["unsure: {missing}", "worn: {missing}"]
+  expect answers([intervals, intervals]) == ["unsure: {missing_at_12}", "worn: {missing_at_12}"]
 }
 
 test "a good card that stops in its data and goes through has jerked, whatever the tug" (

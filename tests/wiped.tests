@@ -1,8 +1,10 @@
 // Swipes cards that have been wiped in part, and checks that the hand's speed isn't blamed for it.
 
-import keycard { Direction, Fault, Reader }
+import keycard { Direction }
 import keycard/simulator { Card, Cell, Hand, swipe }
+import ./helpers/answers { failure_of, verdicts }
 import ./helpers/cards { Letters, card_of }
+import ./helpers/guests { swipes, turned }
 import ./helpers/ranges { SpeedInRange, SpeedWellInRange }
 
 type FastSpeed = Int where 2100 <= it <= 20_000
@@ -24,20 +26,6 @@ fn wipe(edit card: Card, how: Wipe) {
   }
 }
 
-// Returns none if the card is read.
-fn fault_of(card: Card, hand: Hand) -> Fault? {
-  var reader = Reader.new()
-  match reader.swipe(swipe(card, hand)) {
-    :read(_) => none
-    :bad_swipe(failure) | :unsure(failure) | :worn(failure) => failure.fault
-  }
-}
-
-fn verdicts(card: Card, hands: [Hand]) -> List<Text> {
-  var reader = Reader.new()
-  hands.map(hand => "{reader.swipe(swipe(card, hand))}")
-}
-
 fn wiped_at_start() -> Card {
   var card = Card.new("Room 504")
   card.erase(0, 60)
@@ -45,14 +33,13 @@ fn wiped_at_start() -> Card {
 }
 
 test "a card that's wiped where it goes in has no start, at any speed in the range" {
-  expect verdicts(wiped_at_start(), [Hand { speeds: [each(300, 1100, 1200, 1900)] }])
+  expect verdicts(swipes(wiped_at_start(), [Hand { speeds: [each(300, 1100, 1200, 1900)] }]), :full)
     == ["unsure: the start of the data wasn't found, after 455 intervals"]
 }
 
 test "a brisk guest's wiped card is found worn" {
-  forward = Hand { speeds: [1200] }
-  backward = Hand { ..forward, direction: :backward }
-  expect verdicts(wiped_at_start(), [backward, forward, backward]) == [
+  brisk = Hand { speeds: [1200] }
+  expect verdicts(swipes(wiped_at_start(), [turned(brisk), brisk, turned(brisk)]), :full) == [
     "unsure: the signal ended early at slot 3, going backward",
     "unsure: the start of the data wasn't found, after 455 intervals",
     "worn: the signal ended early at slot 3, going backward",
@@ -60,8 +47,10 @@ test "a brisk guest's wiped card is found worn" {
 }
 
 test "a clean card is read at a brisk speed, and is a bad swipe when it's too fast" {
-  expect verdicts(Card.new("Room 504"), [Hand { speeds: [1200] }, Hand { speeds: [3000] }])
-    == ["read: Room 504", "bad swipe: the swipe was too fast, after 416 intervals"]
+  expect verdicts(
+    swipes(Card.new("Room 504"), [Hand { speeds: [1200] }, Hand { speeds: [3000] }]),
+    :full,
+  ) == ["read: Room 504", "bad swipe: the swipe was too fast, after 416 intervals"]
 }
 
 test "no wipe gets a steady swipe in the range called too fast or too slow" (
@@ -73,7 +62,8 @@ test "no wipe gets a steady swipe in the range called too fast or too slow" (
   for how in wipes { wipe(edit card, how) }
   for direction in Direction.all {
     for speed in [25, any_speed, 2000] {
-      expect fault_of(card, Hand { direction, speeds: [speed] }) is not some(:too_fast | :too_slow)
+      expect failure_of(swipe(card, Hand { direction, speeds: [speed] }))?.fault
+        is not some(:too_fast | :too_slow)
     }
   }
 }
@@ -89,7 +79,8 @@ test "with jitter, it takes a row of wipes to get a speed well inside the range 
   has_row = wipes.any(how => how is :stripes(_, _, _))
   for direction in Direction.all {
     for speed in [30, any_speed, 1800] {
-      fault = fault_of(card, Hand { direction, speeds: [speed], jitter_percent: 3, seed })
+      fault =
+        failure_of(swipe(card, Hand { direction, speeds: [speed], jitter_percent: 3, seed }))?.fault
       expect fault != :too_fast
       expect fault != :too_slow or has_row
     }
@@ -99,13 +90,13 @@ test "with jitter, it takes a row of wipes to get a speed well inside the range 
 test "jitter can't be told from a change of speed, so a row of wipes can then look too slow" {
   var card = Card.new("Room 504")
   wipe(edit card, :stripes(1, 2, 20))
-  expect fault_of(card, Hand { speeds: [40] }) == :no_mark
+  expect failure_of(swipe(card, Hand { speeds: [40] }))?.fault == :no_mark
 
   // The data shows the real speed, as it does after hum, unless it has been wiped too.
-  expect fault_of(card, Hand { speeds: [40], jitter_percent: 1 }) == :no_mark
+  expect failure_of(swipe(card, Hand { speeds: [40], jitter_percent: 1 }))?.fault == :no_mark
   card.erase(41, 415)
-  expect fault_of(card, Hand { speeds: [40] }) == :no_mark
-  expect fault_of(card, Hand { speeds: [40], jitter_percent: 1 }) == :too_slow
+  expect failure_of(swipe(card, Hand { speeds: [40] }))?.fault == :no_mark
+  expect failure_of(swipe(card, Hand { speeds: [40], jitter_percent: 1 }))?.fault == :too_slow
 }
 
 test "a card that's wiped past its first mark has no start, whatever its text" (
@@ -117,7 +108,7 @@ test "a card that's wiped past its first mark has no start, whatever its text" (
   for direction in Direction.all {
     var card = card_of(letters)
     wipe(edit card, if direction is :forward { :start(last) } else { :end(415 - last) })
-    expect fault_of(card, Hand { direction, speeds: [speed] }) == :no_mark
+    expect failure_of(swipe(card, Hand { direction, speeds: [speed] }))?.fault == :no_mark
   }
 }
 
@@ -129,7 +120,7 @@ test "any short piece of a stripe is safe at the top speed" {
       var piece = copy card
       piece.erase(0, first - 1)
       piece.erase(first + size, 415)
-      expect fault_of(piece, Hand { speeds: [2000] }) is some(:no_mark | :no_signal)
+      expect failure_of(swipe(piece, Hand { speeds: [2000] }))?.fault is some(:no_mark | :no_signal)
     }
   }
 }
@@ -139,32 +130,33 @@ test "a clean card that fails at too high a speed is a bad swipe" (
   direction: Direction,
   speed: FastSpeed,
 ) {
-  expect fault_of(card_of(letters), Hand { direction, speeds: [speed] }) is none | some(:too_fast)
+  expect failure_of(swipe(card_of(letters), Hand { direction, speeds: [speed] }))?.fault is none
+    | some(:too_fast)
 }
 
 test "a swipe that's too fast for any run of zeros to show it is a bad swipe" {
-  expect fault_of(Card.new(""), Hand { speeds: [each(5013, 5103)] }) == :too_fast
+  expect failure_of(swipe(Card.new(""), Hand { speeds: [each(5013, 5103)] }))?.fault == :too_fast
 }
 
 test "a speed outside the range is still blamed when no mark is found" {
   var flawed = Card.new("Room 504")
   flawed.flip(33)
-  expect fault_of(flawed, Hand { speeds: [2400] }) == :too_fast
-  expect fault_of(wiped_at_start(), Hand { speeds: [2400] }) == :too_fast
-  expect fault_of(flawed, Hand { speeds: [22] }) == :too_slow
-  expect fault_of(Card.new("Room 504"), Hand { speeds: [21, 1] }) == :too_slow
+  expect failure_of(swipe(flawed, Hand { speeds: [2400] }))?.fault == :too_fast
+  expect failure_of(swipe(wiped_at_start(), Hand { speeds: [2400] }))?.fault == :too_fast
+  expect failure_of(swipe(flawed, Hand { speeds: [22] }))?.fault == :too_slow
+  expect failure_of(swipe(Card.new("Room 504"), Hand { speeds: [21, 1] }))?.fault == :too_slow
 }
 
 test "a flip that makes seven ones in a row can pass for a margin at twice the speed" {
   var card = Card.new("")
   card.erase(0, 60)
   card.flip(372)
-  expect fault_of(card, Hand { speeds: [1000] }) == :no_mark
+  expect failure_of(swipe(card, Hand { speeds: [1000] }))?.fault == :no_mark
 
   // The rest of the data shows the real speed, unless it has been wiped too.
-  expect fault_of(card, Hand { speeds: [1100] }) == :no_mark
+  expect failure_of(swipe(card, Hand { speeds: [1100] }))?.fault == :no_mark
   card.erase(0, 367)
   card.erase(379, 415)
-  expect fault_of(card, Hand { speeds: [1000] }) == :no_mark
-  expect fault_of(card, Hand { speeds: [1100] }) == :too_fast
+  expect failure_of(swipe(card, Hand { speeds: [1000] }))?.fault == :no_mark
+  expect failure_of(swipe(card, Hand { speeds: [1100] }))?.fault == :too_fast
 }

@@ -1,8 +1,9 @@
 // A card that's worn over its first mark can still get a wrong place, in the cases that README.md
 // lists. These tests show where those stop, and test/limits.stet counts how often they happen.
 
-import keycard { Place, Reader }
+import keycard { Place }
 import keycard/simulator { Card, Hand, swipe }
+import ./helpers/answers { failure_of }
 import ./helpers/cards { erase_as_met, fade_as_met, met }
 import ./helpers/guests { Guest }
 import ./helpers/ranges { EarlyDataCell, WipeWidth }
@@ -19,14 +20,6 @@ type Trouble =
   | spike(EarlyDataCell)
   | snag(EarlyDataCell)
   | lost_reversal(EarlyDataCell)
-
-fn place_of(intervals: [u32]) -> Place? {
-  var reader = Reader.new()
-  match reader.swipe(intervals) {
-    :read(text) => panic("it read as {text}")
-    :bad_swipe(failure) | :unsure(failure) | :worn(failure) => failure.place
-  }
-}
 
 // Returns the places that are given as a fade spreads over the mark and the three slots after it.
 // Those are the depths that leave most false marks.
@@ -56,7 +49,8 @@ fn places_given(guest: Guest, margin: Margin, trouble: Trouble) -> List<Place> {
       intervals[at] += lost
     }
 
-    if place_of(intervals) is some(place) { places.push(place) }
+    failure = failure_of(intervals) else panic("it read")
+    if failure.place is some(place) { places.push(place) }
   }
 
   places
@@ -89,8 +83,9 @@ test "if the first margin is whole, a stray or lost reversal gets no place given
 test "if the first margin is whole, eight cells of the far one are enough" {
   var card = Card.new("Room 412")
   fade_as_met(edit card, :forward, 32, each(33, 48))
-  expect place_of(swipe(card, Hand { mishap: :lift(391) })) is not none
+  expect failure_of(swipe(card, Hand { mishap: :lift(391) }))?.place is not none
   for cell in 392..416 {
-    expect place_of(swipe(card, Hand { mishap: :lift(cell) })) is none
+    expect failure_of(swipe(card, Hand { mishap: :lift(cell) })) is some(failure)
+      and failure.place is none
   }
 }

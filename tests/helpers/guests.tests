@@ -1,11 +1,19 @@
-// Generated guests, for the other tests.
+// Hands and generated guests, for the tests.
 
 import keycard { Direction }
 import keycard/simulator { Card, Cell, Hand, swipe }
 import ./cards { Letters, card_of }
 import ./ranges { CalmSpeeds, SpeedWellInRange, TimePercent }
 
+pub const forward = Hand {}
 pub const backward = Hand { direction: :backward }
+
+pub fn turned(hand: Hand) -> Hand {
+  Hand { ..hand, direction: if hand.direction is :forward { :backward } else { :forward } }
+}
+
+// Returns a card's signal from each hand in turn.
+pub fn swipes(card: Card, hands: [Hand]) -> List<List<u32>> { hands.map(hand => swipe(card, hand)) }
 
 // Noise does most harm when it's about as long as a cell, which few random intervals are.
 type Pulse = like_cell | percent_of_cell(TimePercent) | micros(u32)
