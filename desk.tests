@@ -1,22 +1,19 @@
 import ./simulator { Card, Cell, Hand }
 import ./tests/helpers/answers { missing_at_12 }
+import ./tests/helpers/cards { erased }
+import ./tests/helpers/guests { backward, lifted }
 
+const good_card = Card.new("Room 412")
 const read = "read: Room 412"
 const nothing_sensed = "nothing was sensed, after 0 intervals"
 
-fn good(hand: Hand = Hand {}) -> List<u32> { simulator.swipe(Card.new("Room 412"), hand) }
+fn good(hand: Hand = Hand {}) -> List<u32> { simulator.swipe(good_card, hand) }
 
 fn spiked(cell: Cell) -> List<u32> { good(Hand { mishap: :spike(cell) }) }
 
-fn lifted(cell: Cell) -> List<u32> { good(Hand { mishap: :lift(cell) }) }
+fn scratched(hand: Hand = Hand {}) -> List<u32> { simulator.swipe(erased(130, 133), hand) }
 
-fn erased(first: Cell, last: Cell, hand: Hand = Hand {}) -> List<u32> {
-  var card = Card.new("Room 412")
-  card.erase(first, last)
-  simulator.swipe(card, hand)
-}
-
-fn scratched(hand: Hand = Hand {}) -> List<u32> { erased(130, 133, hand) }
+fn half_wiped(hand: Hand = Hand {}) -> List<u32> { simulator.swipe(erased(200, 415), hand) }
 
 fn Desk.answers(edit self, signals: [List<u32>]) -> List<Text> {
   signals.map(intervals => "{@swipe(intervals)}")
@@ -51,7 +48,7 @@ test "a snag and a lift aren't strikes, and a card that's given up can still be 
   expect desk.outlines([spiked(50), spiked(100), spiked(150), spiked(200)])
     == ["unsure at 2", "unsure at 8", "unsure at 14", "unsure at 21"]
   expect desk.swipe(good(Hand { speeds: [40], mishap: :snag(200, 20ms) })) is :bad_swipe(_)
-  expect desk.swipe(lifted(300)) is :unsure(failure) and failure.fault is :cut_short
+  expect desk.swipe(lifted(good_card, 300)) is :unsure(failure) and failure.fault is :cut_short
   expect desk.outlines([spiked(250), good()]) == ["unreadable at 27", "read"]
 }
 
@@ -64,8 +61,11 @@ test "a fifth strike that makes the card worn is answered worn" {
 test "after the fifth strike, only strikes are unreadable" {
   var desk = Desk.new()
   for _ in 0..300 { _ = desk.swipe([]) }
-  expect desk.outlines([lifted(300), good(Hand { speeds: [3500] }), lifted(20)])
-    == ["unsure at 33", "bad swipe", "unreadable"]
+  expect desk.outlines([
+    lifted(good_card, 300),
+    good(Hand { speeds: [3500] }),
+    lifted(good_card, 20),
+  ]) == ["unsure at 33", "bad swipe", "unreadable"]
 }
 
 test "a read, next card and cleaned each forget the card's failures and strikes" {
@@ -92,14 +92,19 @@ test "next card and cleaned drop a swipe that's under way" {
 
 test "a half-wiped card is found worn by three calm swipes, though two of them aren't strikes" {
   var desk = Desk.new()
-  forward = erased(200, 415)
-  expect desk.outlines([forward, erased(200, 415, Hand { direction: :backward }), forward])
+  expect desk.outlines([half_wiped(), half_wiped(backward), half_wiped()])
     == ["unsure at 21", "unsure", "worn at 21"]
 }
 
 test "a desk words a Reader's verdicts and advice as it does, from intervals one at a time" {
   var desk = Desk.new(), reader = Reader.new()
-  for intervals in [good(), good(Hand { speeds: [3500] }), lifted(300), scratched(), scratched()] {
+  for intervals in [
+    good(),
+    good(Hand { speeds: [3500] }),
+    lifted(good_card, 300),
+    scratched(),
+    scratched(),
+  ] {
     for interval in intervals { desk.push(interval) }
     (answer, verdict) = (desk.finish(), reader.swipe(intervals))
     expect "{answer}" == "{verdict}" and answer.advice() == verdict.advice()
@@ -121,7 +126,7 @@ test "a snag is told to go smoothly" {
 
 test "a swipe that finds no start is told to try the other end" {
   var desk = Desk.new()
-  expect desk.swipe(erased(200, 415, Hand { direction: :backward })).advice()
+  expect desk.swipe(half_wiped(backward)).advice()
     == "Swipe from the other end. If neither end works, it isn't a usable room card."
 }
 
@@ -175,7 +180,11 @@ test "a lift and a swipe with no place don't make a read rough" {
   var desk = Desk.new()
   for _ in 0..3 {
     desk.next_card()
-    for (intervals, outline) in [(lifted(200), "unsure at 21"), ([], "unsure"), (good(), "read")] {
+    for (intervals, outline) in [
+      (lifted(good_card, 200), "unsure at 21"),
+      ([], "unsure"),
+      (good(), "read"),
+    ] {
       expect desk.outlines([intervals]) == [outline] and not desk.is_in_doubt()
     }
   }
@@ -198,8 +207,7 @@ test "in doubt, neither a blank card nor a half-wiped one is given up" {
     expect "{desk.swipe([])}" == "check the reader: {nothing_sensed}"
   }
 
-  forward = erased(200, 415)
-  expect desk.serve([forward, erased(200, 415, Hand { direction: :backward }), forward])
+  expect desk.serve([half_wiped(), half_wiped(backward), half_wiped()])
     == ["unsure at 21", "check the reader", "check the reader at 21"]
   expect desk.swipe(good(Hand { speeds: [3500] })) is :bad_swipe(_)
 }

@@ -1,16 +1,10 @@
 import ./simulator { Card, Hand, first_cell, swipe }
 import ./tests/helpers/answers { verdicts }
-import ./tests/helpers/cards { sample }
+import ./tests/helpers/cards { erased, sample }
 import ./tests/helpers/guests { backward, forward, swipes }
 
 const usual_forward = Hand { speeds: [150, 500, 300], jitter_percent: 3 }
 const usual_backward = Hand { direction: :backward, speeds: [700, 250], jitter_percent: 3 }
-
-fn erased(first: simulator.Cell, last: simulator.Cell) -> Card {
-  var card = Card.new(sample)
-  card.erase(first, last)
-  card
-}
 
 test "one reader reads a clean card both ways" {
   expect verdicts(swipes(Card.new(sample), [usual_forward, usual_backward]))
@@ -18,7 +12,7 @@ test "one reader reads a clean card both ways" {
 }
 
 test "a scratch is unsure at first, and worn when it's met again from the other end" {
-  card = erased(first_cell(12) + 2, first_cell(12) + 4)
+  card = erased(first_cell(12) + 2, first_cell(12) + 4, sample)
   expect verdicts(swipes(card, [usual_forward, usual_backward])) == [
     "unsure: reversals are missing at slot 12, going forward",
     "worn: reversals are missing at slot 12, going backward",
@@ -26,7 +20,7 @@ test "a scratch is unsure at first, and worn when it's met again from the other 
 }
 
 test "a wide scuff has two edges, so it takes a third swipe if the card is turned" {
-  card = erased(first_cell(12) + 2, first_cell(15) + 4)
+  card = erased(first_cell(12) + 2, first_cell(15) + 4, sample)
   expect verdicts(swipes(card, [usual_forward, usual_backward, usual_forward])) == [
     "unsure: reversals are missing at slot 12, going forward",
     "unsure: reversals are missing at slot 15, going backward",
@@ -44,7 +38,7 @@ test "two swapped characters, which no one slot explains, are placed at the fina
 }
 
 test "a half-wiped card is found worn by following the advice" {
-  card = erased(first_cell(30) + 3, 415)
+  card = erased(first_cell(30) + 3, 415, sample)
   expect verdicts(swipes(card, [usual_forward, usual_backward, usual_forward]), :full) == [
     "unsure: the signal ended early at slot 30, going forward",
     "unsure: the start of the data wasn't found, after 395 intervals",
@@ -76,7 +70,7 @@ test "noise in different places isn't wear, and a good read forgets it" {
 
 test "each verdict has advice" {
   var reader = Reader.new()
-  scratched = swipe(erased(100, 103))
+  scratched = swipe(erased(100, 103, sample))
   expect reader.swipe(swipe(Card.new(sample))).advice() == "The card is good."
   expect reader.swipe([]).advice().ends_with("the card is blank.")
   expect reader.swipe(List.filled(400, u32(50))).advice() == "Swipe again, more slowly."

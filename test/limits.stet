@@ -1,12 +1,13 @@
 // Counts the wrong diagnoses that README.md admits to, on the same random swipes each time, and
 // fails if any kind has become more common. If one becomes rarer, lower its limit.
 
-import keycard { Diagnosis, Direction, Reader }
+import keycard { Direction, Reader }
 import random { Rng }
 import keycard/simulator { Card, Cell, Hand, Speed, swipe }
+import ../tests/helpers/cards { alphabet, erase_as_met, fade_as_met, met }
+import ../tests/helpers/failures { failure_of }
 
 const trials = 10_000
-const alphabet = " -/0123456789:ABCDEFGHIJKLMNOPQRSTUVWXYZabcdefghijklmnopqrstuvwxyz"
 
 // What else is wrong, when a card that has faded over its first mark is given a place.
 table Excuse                | limit: Int {
@@ -67,24 +68,24 @@ fn check(name: Str, limit: Int, is_wrong: fn(edit Rng) -> Bool) -> Bool {
 fn places_faded_mark(edit rng: Rng, excuse: Excuse) -> Bool {
   var card = random_card(edit rng), hand = calm_hand(edit rng)
   direction = hand.direction
-  fade(edit card, direction, 32, 32 + rng.below(64))
+  fade_as_met(edit card, direction, 32, 32 + rng.below(64))
   if excuse is :broken_margin | :broken_margin_and_spike | :broken_margin_and_snag
       | :broken_margin_and_scratch {
-    erase(edit card, direction, 0, rng.below(32))
+    erase_as_met(edit card, direction, 0, rng.below(32))
   }
 
   cell = 40 + rng.below(328)
   var noise = List<u32>()
   match excuse {
     :nothing | :broken_margin => {}
-    :far_end_wiped => erase(edit card, direction, 376 + rng.below(40), 415)
+    :far_end_wiped => erase_as_met(edit card, direction, 376 + rng.below(40), 415)
     :lifted_early => hand.mishap = :lift(met(direction, 376 + rng.below(40)))
     :noise_after => for _ in 0..=rng.below(20) { noise.push(u32(40 + rng.below(3000))) }
     :hand_at_rest => hand.speeds = [1] + hand.speeds + [1]
     :spike | :broken_margin_and_spike => hand.mishap = :spike(met(direction, cell))
     :snag | :broken_margin_and_snag => hand.mishap = :snag(met(direction, cell), 20ms)
     :scratch | :broken_margin_and_scratch =>
-      erase(edit card, direction, cell, min(cell + 1 + rng.below(150), 367))
+      erase_as_met(edit card, direction, cell, min(cell + 1 + rng.below(150), 367))
   }
 
   failure_of(swipe(card, hand) + noise)?.place is not none
@@ -97,10 +98,10 @@ fn loses_sound_mark(edit rng: Rng, margin: Margin) -> Bool {
   from = 40 + rng.below(300)
   match rng.below(3) {
     0 => {
-      fade(edit card, direction, from, 415)
+      fade_as_met(edit card, direction, from, 415)
       hand.mishap = :lift(met(direction, from + rng.below(64)))
     }
-    1 => erase(edit card, direction, from, min(from + 1 + rng.below(300), 367))
+    1 => erase_as_met(edit card, direction, from, min(from + 1 + rng.below(300), 367))
     else => hand.mishap = :spike(met(direction, from))
   }
 
@@ -138,7 +139,7 @@ fn forges_far_end(edit rng: Rng) -> Bool {
 fn excuses_snag(edit rng: Rng) -> Bool {
   var card = random_card(edit rng), hand = calm_hand(edit rng)
   hand.mishap = :snag(met(hand.direction, 40 + rng.below(200)), 1ms * (2 + rng.below(30)))
-  erase(edit card, hand.direction, 250, 251 + rng.below(8))
+  erase_as_met(edit card, hand.direction, 250, 251 + rng.below(8))
   failure_of(swipe(card, hand)) is some(failure) and not failure.fault.is_the_hands
 }
 
@@ -186,7 +187,7 @@ fn excuses_crawl(edit rng: Rng) -> Bool {
   var card = random_card(edit rng), hand = calm_hand(edit rng)
   count = 1 + rng.below(8)
   hand.speeds = random_speeds(edit rng, count, 20, 24)
-  fade(edit card, hand.direction, 32, 32 + rng.below(64))
+  fade_as_met(edit card, hand.direction, 32, 32 + rng.below(64))
   failure_of(swipe(card, hand)) is some(failure) and not failure.fault.is_the_hands
 }
 
@@ -194,20 +195,12 @@ fn blames_calm_hand(edit rng: Rng) -> Bool {
   var card = random_card(edit rng), hand = calm_hand(edit rng)
   from = 40 + rng.below(328)
   if rng.below(2) == 0 {
-    erase(edit card, hand.direction, from, from + 1 + rng.below(8))
+    erase_as_met(edit card, hand.direction, from, from + 1 + rng.below(8))
   } else {
     hand.mishap = :spike(met(hand.direction, from))
   }
 
   failure_of(swipe(card, hand)) is some(failure) and failure.fault.is_the_hands
-}
-
-fn failure_of(intervals: [u32]) -> Diagnosis? {
-  var reader = Reader.new()
-  match reader.swipe(intervals) {
-    :read(_) => none
-    :bad_swipe(failure) | :unsure(failure) | :worn(failure) => failure
-  }
 }
 
 fn random_card(edit rng: Rng) -> Card {
@@ -233,22 +226,9 @@ fn random_speeds(edit rng: Rng, count: Size, lowest: Speed, highest: Speed) -> L
   speeds
 }
 
-// The cells below count from the end of the card that goes in first.
-fn met(direction: Direction, cell: Cell) -> Cell {
-  if direction is :forward { cell } else { 415 - cell }
-}
-
+// The cell counts from the end of the card that goes in first.
 fn speed_at(hand: Hand, cell: Cell) -> Int {
   along = cell * (hand.speeds.size - 1)
   (from, to) = (hand.speeds[along / 416], hand.speeds[along.ceil_div(416)])
   (from * from + (to * to - from * from) * (along % 416) / 416).isqrt()
-}
-
-fn erase(edit card: Card, direction: Direction, first: Cell, last: Cell) {
-  (one, other) = (met(direction, first), met(direction, last))
-  card.erase(min(one, other), max(one, other))
-}
-
-fn fade(edit card: Card, direction: Direction, first: Cell, last: Cell) {
-  for cell in first..=last { erase(edit card, direction, cell, cell) }
 }

@@ -3,8 +3,9 @@
 
 import keycard { Direction, Reader }
 import keycard/simulator { Card, Cell, Hand, first_cell, swipe }
-import ./helpers/answers { failure_of, first_verdict, no_start }
+import ./helpers/answers { first_verdict, no_start }
 import ./helpers/cards { Letters, card_of, erase_as_met }
+import ./helpers/failures { failure_of }
 import ./helpers/ranges { SpeedInRange }
 
 const mark = "11010001"

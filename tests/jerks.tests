@@ -1,10 +1,12 @@
 // Checks that a swipe is said to have jerked when the hand did, and not for the card's damage.
 
-import keycard { Reader }
-import keycard/simulator { Card, Cell, Hand, Speed, swipe }
-import ./helpers/answers { failure_of, jerked, verdicts, when_repeated, when_turned_twice }
+import keycard/simulator { Card, Cell, Hand, swipe }
+import ./helpers/answers {
+  first_verdict, jerked, no_start, verdicts, when_repeated, when_turned_twice,
+}
 import ./helpers/cards { erase_as_met, fade_as_met, met }
-import ./helpers/guests { Guest, swipes, turned }
+import ./helpers/failures { failure_of }
+import ./helpers/guests { Guest, crackle, ending_at, swipes, turned }
 import ./helpers/ranges { EarlyDataCell, SpeedInRange, TimePercent }
 
 type FewCells = Int where 1 <= it <= 12
@@ -72,23 +74,19 @@ test "a wiped start is blamed on no hand for what it does in the far margin" (
   depth: EarlyDataCell,
   last_speed: SpeedInRange,
 ) {
-  var card = guest.card(), reader = Reader.new()
+  var card = guest.card()
   erase_as_met(edit card, guest.direction, 0, depth)
-
-  // The last of these 13 stretches is the far margin.
-  speeds = List<Speed>.filled(13, guest.speed) + [last_speed]
-  verdict = reader.swipe(swipe(card, Hand { direction: guest.direction, speeds }))
-  expect "{verdict}".starts_with("unsure: the start of the data wasn't found")
+  hand = Hand { direction: guest.direction, speeds: ending_at(guest.speed, last_speed) }
+  expect first_verdict(swipe(card, hand)) == no_start
 }
 
 test "noise after the stripe turns neither a snag into wear, nor a scratch into a snag" {
-  noise: List<u32> = [5000, 90, 333, 2000, 70, 900, 150, 4000, 60, 1200, 300, 2500, 80, 700]
   var card = Card.new("Room 412")
-  expect when_repeated(swipe(card, Hand { mishap: :snag(200, 20ms) }) + noise)
+  expect when_repeated(swipe(card, Hand { mishap: :snag(200, 20ms) }) + crackle)
     == "bad swipe: the swipe jerked or stopped at slot 21, going forward"
 
   card.erase(130, 139)
-  expect when_repeated(swipe(card) + noise)
+  expect when_repeated(swipe(card) + crackle)
     == "worn: reversals are missing at slot 12, going forward"
 }
 

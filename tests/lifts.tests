@@ -3,11 +3,9 @@
 import keycard { Reader }
 import keycard/simulator { Card, Cell, Hand, Mishap, swipe }
 import ./helpers/answers { missing_at_12, no_start, verdicts }
-import ./helpers/cards { Letters, card_of, erase_as_met, fade, met }
-import ./helpers/guests { Guest, backward, forward, swipes, turned }
+import ./helpers/cards { Letters, card_of, erase_as_met, erased, fade, met }
+import ./helpers/guests { Guest, backward, crackle, forward, lifted, swipes, turned }
 import ./helpers/ranges { DataCell, ShiftPercent }
-
-const noise: List<u32> = [5000, 90, 333, 2000, 70, 900, 150, 4000, 60, 1200, 300, 2500, 80, 700]
 
 type SnagMillis = Int where 1 <= it <= 100
 type WhipSpeed = Int where 2600 <= it <= 20_000
@@ -23,18 +21,10 @@ fn Guest.stumbling_hand(self, stumble: Stumble, at: Cell) -> Hand {
   Hand { ..@calm_hand(), mishap }
 }
 
-fn lifted(card: Card, cell: Cell) -> List<u32> { swipe(card, Hand { mishap: :lift(cell) }) }
-
 // A hand has just one mishap, so this cuts its signal where a lift would.
 fn with_lift(card: Card, hand: Hand, cell: Cell) -> List<u32> {
   count = swipe(card, Hand { ..hand, mishap: :lift(cell) }).size
   copy swipe(card, hand).first_items(count)
-}
-
-fn erased(first: Cell, last: Cell) -> Card {
-  var card = Card.new("Room 412")
-  card.erase(first, last)
-  card
 }
 
 test "a good card that snags and is lifted out stays unsure" {
@@ -79,7 +69,7 @@ test "a good card that's lifted out in its data is never worn, whatever came bef
   card = guest.card()
   for lift in at..376 by 23 {
     fumble = with_lift(card, guest.stumbling_hand(stumble, at), met(guest.direction, lift))
-    for verdict in verdicts([fumble, fumble, fumble + noise], :with_turn) {
+    for verdict in verdicts([fumble, fumble, fumble + crackle], :with_turn) {
       expect verdict.starts_with("bad swipe") or verdict.ends_with("so turn")
     }
   }
@@ -96,7 +86,7 @@ test "after any trouble, a swipe goes through at the eighth cell beyond a sound 
   }
 
   for cell in 260..416 {
-    for after in [noise[..0], noise[..]] {
+    for after in [crackle[..0], crackle[..]] {
       second = verdicts([swipe(card), lifted(card, cell) + after], :with_turn)[1]
       if cell < 392 {
         expect not second.starts_with("worn")
@@ -115,7 +105,7 @@ test "whatever has become of the closing mark, it takes 28 cells of margin to go
 
       // A flip can leave four zeros of the mark, which pass for margin.
       lift = if first == last and last == 383 { 407 } else { 411 }
-      expect verdicts([swipe(card), lifted(card, lift), lifted(card, 412) + noise], :with_turn)
+      expect verdicts([swipe(card), lifted(card, lift), lifted(card, 412) + crackle], :with_turn)
         == ["unsure: {missing_at_12}", "unsure: {missing_at_12}, so turn", "worn: {missing_at_12}"]
     }
   }
@@ -178,7 +168,7 @@ test "no swipe of a good card that ends before the closing mark backs up a lift"
   for lift in (at % 5)..376 by 5 {
     // Most stumbles that cost a swipe its start are in or near the first mark.
     fumble = with_lift(card, guest.stumbling_hand(stumble, at % 48), met(guest.direction, lift))
-    for signal in [fumble, noise + fumble + noise] {
+    for signal in [fumble, crackle + fumble + crackle] {
       found = verdicts([lifted(card, 200), signal, lifted(card, 200)], :with_turn)
       expect not found.any(verdict => verdict.starts_with("worn"))
     }
@@ -189,7 +179,7 @@ test "a half-wiped card's swipe from its wiped end counts from the eighth cell b
   for edge in 40..376 {
     card = erased(edge, 415)
     for (lift, outcome) in [(24, "unsure"), (23, "worn")] {
-      from_wiped_end = swipe(card, Hand { direction: :backward, mishap: :lift(lift) }) + noise
+      from_wiped_end = swipe(card, Hand { direction: :backward, mishap: :lift(lift) }) + crackle
       found = verdicts([swipe(card), from_wiped_end, swipe(card)], :with_turn)
       expect found[1] == no_start and found[2].starts_with(outcome)
     }

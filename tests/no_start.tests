@@ -2,8 +2,8 @@
 
 import keycard/simulator { Card, Hand, Speed, swipe }
 import ./helpers/answers { answer, answers, jerked, no_start, when_turned_twice }
-import ./helpers/cards { erase_as_met, fade_as_met }
-import ./helpers/guests { Guest, turned }
+import ./helpers/cards { erase_as_met, erased, fade_as_met }
+import ./helpers/guests { Guest, ending_at, turned }
 import ./helpers/ranges { DataCell, SpeedInRange, SpeedWellInRange, WildSpeed }
 
 type PulseCount = Int where 1 <= it <= 100
@@ -33,26 +33,20 @@ const found_worn: List<Text> = [
   "worn: the signal ended early at slot 21, going forward",
 ]
 
-fn half_wiped() -> Card {
-  var card = Card.new("Room 412")
-  card.erase(200, 415)
-  card
-}
-
 test "a half-wiped card is found worn after a slow hum" {
   hum = List.filled(12, u32(10_000))
-  expect when_turned_twice(half_wiped(), Hand { jitter_percent: 1 }, hum) == found_worn
+  expect when_turned_twice(erased(200, 415), Hand { jitter_percent: 1 }, hum) == found_worn
 }
 
 test "a half-wiped card is found worn after a fast hum" {
-  expect when_turned_twice(half_wiped(), Hand {}, List.filled(15, u32(60))) == found_worn
+  expect when_turned_twice(erased(200, 415), Hand {}, List.filled(15, u32(60))) == found_worn
 }
 
 test "a half-wiped card's swipe is still blamed if it's all outside the range" {
   fast = Hand { direction: :backward, speeds: [2200] }
   slow = Hand { direction: :backward, speeds: [21], jitter_percent: 3 }
-  expect answer(swipe(half_wiped(), fast)) == "bad swipe: the swipe was too fast"
-  expect answer(swipe(half_wiped(), slow)) == "bad swipe: the swipe was too slow"
+  expect answer(swipe(erased(200, 415), fast)) == "bad swipe: the swipe was too fast"
+  expect answer(swipe(erased(200, 415), slow)) == "bad swipe: the swipe was too slow"
 }
 
 test "a card that's wiped from anywhere in its data to one end is found worn after any hum" (
@@ -124,15 +118,10 @@ test "a good card's missed mark is still blamed on a hand that brakes to a stop 
   expect answer(swipe(Card.new("Room 412"), Hand { speeds })) == jerked
 }
 
-// The last of these 13 stretches is the far margin.
-fn ending_at(speed: Speed, last_speed: Speed) -> List<Speed> {
-  List<Speed>.filled(13, speed) + [last_speed]
-}
-
 test "a half-wiped card is found worn by a hand that only leaves the range in the far margin" {
   dashing = Hand { speeds: ending_at(1200, 2200) }
   braking = Hand { speeds: ending_at(60, 20), jitter_percent: 3 }
-  expect when_turned_twice(half_wiped(), each(dashing, braking)) == found_worn
+  expect when_turned_twice(erased(200, 415), each(dashing, braking)) == found_worn
 }
 
 test "a card with only its closing mark left isn't blamed on a hand that brakes after it" {

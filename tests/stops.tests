@@ -3,7 +3,7 @@
 import keycard/simulator { Card, Hand, swipe }
 import ./helpers/answers { answer, answers, jerked, missing_at_12 }
 import ./helpers/cards { met }
-import ./helpers/guests { Guest, Pulses }
+import ./helpers/guests { Guest, Pulses, lifted }
 import ./helpers/ranges { LongStop, TimePercent }
 
 // The data's intervals. Two cells take three of them, on average.
@@ -33,7 +33,7 @@ test "a scratch isn't taken for a tug because stray pulses outnumber the reversa
   // A hand has just one mishap, so each pulse is spliced in from a swipe of its own.
   var intervals = swipe(card)
   for cell in reverse 200..=340 by 20 {
-    before = swipe(card, Hand { mishap: :lift(cell) }).size
+    before = lifted(card, cell).size
     spiked = swipe(card, Hand { mishap: :spike(cell) })
     intervals = intervals[..before] + spiked[before..before + 2] + intervals[before + 1..]
   }
@@ -72,10 +72,10 @@ test "a snag is still a jerk after one pulse before the stripe" {
 
 test "a snag after one pulse doesn't back up a lift" {
   card = Card.new("Room 412")
-  lifted = swipe(card, Hand { mishap: :lift(200) })
   snagged = [u32(667)] + swipe(card, Hand { mishap: :snag(100, 20ms) })
   ended_early = "unsure: the signal ended early at slot 21, going forward"
-  expect answers([lifted, snagged, lifted]) == [ended_early, jerked, ended_early]
+  expect answers([lifted(card, 200), snagged, lifted(card, 200)])
+    == [ended_early, jerked, ended_early]
 }
 
 test "a stop in a good card's data is a jerk after any pulses, with or without a tug" (

@@ -2,8 +2,9 @@
 
 import keycard { Direction }
 import keycard/simulator { Card, Cell, Hand, swipe }
-import ./helpers/answers { failure_of, verdicts }
-import ./helpers/cards { Letters, card_of }
+import ./helpers/answers { verdicts }
+import ./helpers/cards { Letters, card_of, erased }
+import ./helpers/failures { failure_of }
 import ./helpers/guests { swipes, turned }
 import ./helpers/ranges { SpeedInRange, SpeedWellInRange }
 
@@ -26,11 +27,7 @@ fn wipe(edit card: Card, how: Wipe) {
   }
 }
 
-fn wiped_at_start() -> Card {
-  var card = Card.new("Room 504")
-  card.erase(0, 60)
-  card
-}
+fn wiped_at_start() -> Card { erased(0, 60, "Room 504") }
 
 test "a card that's wiped where it goes in has no start, at any speed in the range" {
   expect verdicts(swipes(wiped_at_start(), [Hand { speeds: [each(300, 1100, 1200, 1900)] }]), :full)

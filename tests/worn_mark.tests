@@ -3,8 +3,8 @@
 
 import keycard { Place }
 import keycard/simulator { Card, Hand, swipe }
-import ./helpers/answers { failure_of }
 import ./helpers/cards { erase_as_met, fade_as_met, met }
+import ./helpers/failures { failure_of }
 import ./helpers/guests { Guest }
 import ./helpers/ranges { EarlyDataCell, WipeWidth }
 

@@ -1,6 +1,6 @@
 // Shows what a new Reader or a new desk makes of some signals.
 
-import keycard { Desk, Diagnosis, Reader }
+import keycard { Desk, Reader }
 import keycard/simulator { Card, Hand, swipe }
 import ./guests { turned }
 
@@ -31,15 +31,6 @@ pub fn first_verdict(intervals: List<u32>) -> Text { verdicts([intervals])[0] }
 
 // Gives a new Reader the same signal twice, and returns its second verdict.
 pub fn when_repeated(intervals: List<u32>) -> Text { verdicts([intervals, intervals])[1] }
-
-// Returns none if the card is read.
-pub fn failure_of(intervals: [u32]) -> Diagnosis? {
-  var reader = Reader.new()
-  match reader.swipe(intervals) {
-    :read(_) => none
-    :bad_swipe(failure) | :unsure(failure) | :worn(failure) => failure
-  }
-}
 
 // Gives a new desk each signal in turn. Its answers are brief.
 pub fn answers(signals: [List<u32>]) -> List<Text> {

@@ -1,7 +1,7 @@
 // Hands and generated guests, for the tests.
 
 import keycard { Direction }
-import keycard/simulator { Card, Cell, Hand, swipe }
+import keycard/simulator { Card, Cell, Hand, Speed, swipe }
 import ./cards { Letters, card_of }
 import ./ranges { CalmSpeeds, SpeedWellInRange, TimePercent }
 
@@ -14,6 +14,17 @@ pub fn turned(hand: Hand) -> Hand {
 
 // Returns a card's signal from each hand in turn.
 pub fn swipes(card: Card, hands: [Hand]) -> List<List<u32>> { hands.map(hand => swipe(card, hand)) }
+
+pub fn lifted(card: Card, cell: Cell) -> List<u32> { swipe(card, Hand { mishap: :lift(cell) }) }
+
+// The last of these 13 stretches is the far margin.
+pub fn ending_at(speed: Speed, last_speed: Speed) -> List<Speed> {
+  List<Speed>.filled(13, speed) + [last_speed]
+}
+
+pub const crackle: List<u32> = [
+  5000, 90, 333, 2000, 70, 900, 150, 4000, 60, 1200, 300, 2500, 80, 700,
+]
 
 // Noise does most harm when it's about as long as a cell, which few random intervals are.
 type Pulse = like_cell | percent_of_cell(TimePercent) | micros(u32)

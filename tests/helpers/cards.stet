@@ -1,9 +1,10 @@
-// Cards with generated texts, and ways to damage them, for the other tests.
+// Cards with generated texts, and ways to damage them. test/limits.stet uses these too, and a
+// script can't import a .tests file.
 
 import keycard { Direction }
 import keycard/simulator { Card, Cell }
 
-const alphabet = " -/0123456789:ABCDEFGHIJKLMNOPQRSTUVWXYZabcdefghijklmnopqrstuvwxyz"
+pub const alphabet = " -/0123456789:ABCDEFGHIJKLMNOPQRSTUVWXYZabcdefghijklmnopqrstuvwxyz"
 
 pub const sample = "Room 412/2027-01-06 15:00"
 
@@ -15,6 +16,12 @@ pub fn text_of(letters: Letters) -> Text {
 }
 
 pub fn card_of(letters: Letters) -> Card { Card.new(text_of(letters)) }
+
+pub fn erased(first: Cell, last: Cell, text: Str = "Room 412") -> Card {
+  var card = Card.new(text)
+  card.erase(first, last)
+  card
+}
 
 // Erasing one cell only takes the reversal in its middle.
 pub fn fade(edit card: Card, first: Cell, last: Cell) {
