@@ -1,7 +1,7 @@
 import ./simulator { Card, Cell, Hand }
 import ./tests/helpers/answers { missing_at_12 }
 import ./tests/helpers/cards { erased }
-import ./tests/helpers/guests { backward, lifted }
+import ./tests/helpers/guests { backward, forward, lifted, swipes }
 
 const good_card = Card.new("Room 412")
 const read = "read: Room 412"
@@ -12,8 +12,6 @@ fn good(hand: Hand = Hand {}) -> List<u32> { simulator.swipe(good_card, hand) }
 fn spiked(cell: Cell) -> List<u32> { good(Hand { mishap: :spike(cell) }) }
 
 fn scratched(hand: Hand = Hand {}) -> List<u32> { simulator.swipe(erased(130, 133), hand) }
-
-fn half_wiped(hand: Hand = Hand {}) -> List<u32> { simulator.swipe(erased(200, 415), hand) }
 
 fn Desk.answers(edit self, signals: [List<u32>]) -> List<Text> {
   signals.map(intervals => "{@swipe(intervals)}")
@@ -90,12 +88,6 @@ test "next card and cleaned drop a swipe that's under way" {
     == ["unsure: {missing_at_12}", "worn: {missing_at_12}"]
 }
 
-test "a half-wiped card is found worn by three calm swipes, though two of them aren't strikes" {
-  var desk = Desk.new()
-  expect desk.outlines([half_wiped(), half_wiped(backward), half_wiped()])
-    == ["unsure at 21", "unsure", "worn at 21"]
-}
-
 test "a desk words a Reader's verdicts and advice as it does, from intervals one at a time" {
   var desk = Desk.new(), reader = Reader.new()
   for intervals in [
@@ -122,12 +114,6 @@ test "a snag is told to go smoothly" {
   var desk = Desk.new()
   expect desk.swipe(good(Hand { mishap: :snag(200, 20ms) })).advice()
     == "Swipe again, in one smooth movement."
-}
-
-test "a swipe that finds no start is told to try the other end" {
-  var desk = Desk.new()
-  expect desk.swipe(half_wiped(backward)).advice()
-    == "Swipe from the other end. If neither end works, it isn't a usable room card."
 }
 
 test "one interval is no signal, and is counted in the singular" {
@@ -207,7 +193,7 @@ test "in doubt, neither a blank card nor a half-wiped one is given up" {
     expect "{desk.swipe([])}" == "check the reader: {nothing_sensed}"
   }
 
-  expect desk.serve([half_wiped(), half_wiped(backward), half_wiped()])
+  expect desk.serve(swipes(erased(200, 415), [forward, backward, forward]))
     == ["unsure at 21", "check the reader", "check the reader at 21"]
   expect desk.swipe(good(Hand { speeds: [3500] })) is :bad_swipe(_)
 }

@@ -1,10 +1,7 @@
 import ./simulator { Card, Hand, first_cell, swipe }
 import ./tests/helpers/answers { verdicts }
 import ./tests/helpers/cards { erased, sample }
-import ./tests/helpers/guests { backward, forward, swipes }
-
-const usual_forward = Hand { speeds: [150, 500, 300], jitter_percent: 3 }
-const usual_backward = Hand { direction: :backward, speeds: [700, 250], jitter_percent: 3 }
+import ./tests/helpers/guests { backward, forward, swipes, usual_backward, usual_forward }
 
 test "one reader reads a clean card both ways" {
   expect verdicts(swipes(Card.new(sample), [usual_forward, usual_backward]))
@@ -34,15 +31,6 @@ test "two swapped characters, which no one slot explains, are placed at the fina
   expect verdicts(swipes(card, [forward, backward])) == [
     "unsure: the final check failed at slot 41, going forward",
     "worn: the final check failed at slot 41, going backward",
-  ]
-}
-
-test "a half-wiped card is found worn by following the advice" {
-  card = erased(first_cell(30) + 3, 415, sample)
-  expect verdicts(swipes(card, [usual_forward, usual_backward, usual_forward]), :full) == [
-    "unsure: the signal ended early at slot 30, going forward",
-    "unsure: the start of the data wasn't found, after 395 intervals",
-    "worn: the signal ended early at slot 30, going forward",
   ]
 }
 

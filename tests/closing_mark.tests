@@ -3,7 +3,8 @@
 import keycard/simulator { Card, Hand, swipe }
 import ./helpers/answers { answer, answers, jerked, no_start }
 import ./helpers/cards { erase_as_met, met }
-import ./helpers/guests { Guest, Pulses }
+import ./helpers/guests { Guest }
+import ./helpers/noise { Pulses, noise_at }
 import ./helpers/ranges { LongStop }
 
 type ScratchWidth = Int where 1 <= it <= 8
@@ -48,7 +49,7 @@ test "nothing beyond a scratch in the closing mark changes the answer" (
   alone = answer(swipe(card, guest.hand()))
   expect not alone.starts_with("bad swipe")
 
-  noise = guest.noise_at(415, pulses)
+  noise = noise_at(guest, 415, pulses)
   expect answer(swipe(card, guest.hand()) + noise) == alone
   for cell in flips {
     if cell >= from + width { card.flip(met(guest.direction, cell)) }
@@ -64,7 +65,7 @@ test "pulses after the stripe don't get the hand blamed for a scratch that runs 
   for from in 369..376 {
     var card = guest.card()
     erase_as_met(edit card, guest.direction, from, from + 7)
-    signal = swipe(card, guest.hand()) + guest.noise_at(415, pulses)
+    signal = swipe(card, guest.hand()) + noise_at(guest, 415, pulses)
     expect answer(signal).starts_with("unsure: reversals are missing")
   }
 }
@@ -89,6 +90,6 @@ test "a good card that stops for long in its closing mark has jerked, whatever p
     signal =
       swipe(guest.card(), Hand { ..guest.hand(), mishap: :snag(met(guest.direction, at), wait) })
     expect answer(signal).starts_with(jerked)
-    expect answer(signal + guest.noise_at(415, pulses)).starts_with(jerked)
+    expect answer(signal + noise_at(guest, 415, pulses)).starts_with(jerked)
   }
 }

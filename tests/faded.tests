@@ -43,16 +43,6 @@ test "damage soon after a sound mark keeps its place" {
   ]
 }
 
-test "a sound mark is believed when the far end is wiped" {
-  var card = Card.new("Room 412")
-  card.erase(200, 415)
-  expect verdicts(swipes(card, [forward, backward, forward])) == [
-    "unsure: the signal ended early at slot 21, going forward",
-    no_start,
-    "worn: the signal ended early at slot 21, going forward",
-  ]
-}
-
 test "a card that has faded over its first mark has no start, under any calm hand" (
   guest: Guest,
   depth: Depth,

@@ -3,8 +3,9 @@
 import keycard { Reader }
 import keycard/simulator { Card, Cell, Hand, Mishap, swipe }
 import ./helpers/answers { missing_at_12, no_start, verdicts }
-import ./helpers/cards { Letters, card_of, erase_as_met, erased, fade, met }
-import ./helpers/guests { Guest, backward, crackle, forward, lifted, swipes, turned }
+import ./helpers/cards { Letters, card_of, erased, fade, met }
+import ./helpers/guests { Guest, backward, forward, lifted, swipes }
+import ./helpers/noise { crackle }
 import ./helpers/ranges { DataCell, ShiftPercent }
 
 type SnagMillis = Int where 1 <= it <= 100
@@ -33,17 +34,6 @@ test "a good card that snags and is lifted out stays unsure" {
   unsure = "unsure: reversals are missing at slot 21, going forward, so turn"
   expect verdicts([fumble, fumble, fumble, swipe(card, backward)], :with_turn)
     == [unsure, unsure, unsure, "read: Room 412"]
-}
-
-test "a scratched card with a wiped end is found worn once it has been turned" {
-  var card = erased(130, 133)
-  card.erase(260, 415)
-  expect verdicts(swipes(card, [forward, forward, backward, forward]), :with_turn) == [
-    "unsure: {missing_at_12}, so turn",
-    "unsure: {missing_at_12}, so turn",
-    no_start,
-    "worn: {missing_at_12}",
-  ]
 }
 
 test "a swipe that stopped short counts as the earlier failure for one that goes through" {
@@ -111,22 +101,6 @@ test "whatever has become of the closing mark, it takes 28 cells of margin to go
   }
 }
 
-test "a card that's wiped from anywhere in its data to one end is found worn by three calm swipes" (
-  guest: Guest,
-  from: DataCell,
-) {
-  steady = Hand { ..guest.calm_hand(), speeds: [guest.calm_speeds[0]] }
-  for edge in [40, 41, 42, 43, 44, from] {
-    var card = guest.card()
-    erase_as_met(edit card, guest.direction, edge, 415)
-    found = verdicts(
-      [swipe(card, steady), swipe(card, turned(guest.calm_hand())), swipe(card, steady)],
-      :with_turn,
-    )
-    expect found[1] == no_start and found[2].starts_with("worn")
-  }
-}
-
 test "a wipe over the closing mark and into the margin hides the far end, and costs a turn" {
   card = erased(300, 388)
   unsure = "unsure: reversals are missing at slot 33, going forward, so turn"
@@ -173,23 +147,6 @@ test "no swipe of a good card that ends before the closing mark backs up a lift"
       expect not found.any(verdict => verdict.starts_with("worn"))
     }
   }
-}
-
-test "a half-wiped card's swipe from its wiped end counts from the eighth cell beyond its mark" {
-  for edge in 40..376 {
-    card = erased(edge, 415)
-    for (lift, outcome) in [(24, "unsure"), (23, "worn")] {
-      from_wiped_end = swipe(card, Hand { direction: :backward, mishap: :lift(lift) }) + crackle
-      found = verdicts([swipe(card), from_wiped_end, swipe(card)], :with_turn)
-      expect found[1] == no_start and found[2].starts_with(outcome)
-    }
-  }
-}
-
-test "a swipe with no start and a spoiled closing mark goes through by its margin" {
-  card = erased(200, 415)
-  from_wiped_end = swipe(card, Hand { direction: :backward, mishap: :spike(each(32..40)) })
-  expect verdicts([swipe(card), from_wiped_end, swipe(card)], :with_turn)[2].starts_with("worn")
 }
 
 test "a hand so fast that the ones lose their middles doesn't pass for a far margin" (

@@ -3,7 +3,8 @@
 import keycard/simulator { Card, Hand, swipe }
 import ./helpers/answers { answer, answers, jerked, missing_at_12 }
 import ./helpers/cards { met }
-import ./helpers/guests { Guest, Pulses, lifted }
+import ./helpers/guests { Guest, lifted }
+import ./helpers/noise { Pulses, noise_at }
 import ./helpers/ranges { LongStop, TimePercent }
 
 // The data's intervals. Two cells take three of them, on average.
@@ -85,7 +86,7 @@ test "a stop in a good card's data is a jerk after any pulses, with or without a
   back_to: DataInterval,
   cells: AnyStop,
 ) {
-  noise = guest.noise_at(0, pulses)
+  noise = noise_at(guest, 0, pulses)
   met_cell = min(32 + (at - 32) * 2 / 3, 375)
   cell = guest.micros_at(met_cell)
   snag = Hand { ..guest.hand(), mishap: :snag(met(guest.direction, met_cell), 1us * cells * cell) }
@@ -105,7 +106,7 @@ test "pulses before the stripe don't excuse a sudden change of speed" (
   var intervals = swipe(guest.card(), guest.hand())
   for edit interval in intervals[at..] { interval = interval * percent / 100 }
   if answer(intervals).starts_with("bad swipe") {
-    expect answer(guest.noise_at(0, pulses) + intervals).starts_with("bad swipe")
+    expect answer(noise_at(guest, 0, pulses) + intervals).starts_with("bad swipe")
   }
 }
 

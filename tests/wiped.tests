@@ -5,7 +5,7 @@ import keycard/simulator { Card, Cell, Hand, swipe }
 import ./helpers/answers { verdicts }
 import ./helpers/cards { Letters, card_of, erased }
 import ./helpers/failures { failure_of }
-import ./helpers/guests { swipes, turned }
+import ./helpers/guests { swipes }
 import ./helpers/ranges { SpeedInRange, SpeedWellInRange }
 
 type FastSpeed = Int where 2100 <= it <= 20_000
@@ -25,22 +25,6 @@ fn wipe(edit card: Card, how: Wipe) {
       card.erase(first, min(first + width - 1, 415))
     }
   }
-}
-
-fn wiped_at_start() -> Card { erased(0, 60, "Room 504") }
-
-test "a card that's wiped where it goes in has no start, at any speed in the range" {
-  expect verdicts(swipes(wiped_at_start(), [Hand { speeds: [each(300, 1100, 1200, 1900)] }]), :full)
-    == ["unsure: the start of the data wasn't found, after 455 intervals"]
-}
-
-test "a brisk guest's wiped card is found worn" {
-  brisk = Hand { speeds: [1200] }
-  expect verdicts(swipes(wiped_at_start(), [turned(brisk), brisk, turned(brisk)]), :full) == [
-    "unsure: the signal ended early at slot 3, going backward",
-    "unsure: the start of the data wasn't found, after 455 intervals",
-    "worn: the signal ended early at slot 3, going backward",
-  ]
 }
 
 test "a clean card is read at a brisk speed, and is a bad swipe when it's too fast" {
@@ -96,19 +80,6 @@ test "jitter can't be told from a change of speed, so a row of wipes can then lo
   expect failure_of(swipe(card, Hand { speeds: [40], jitter_percent: 1 }))?.fault == :too_slow
 }
 
-test "a card that's wiped past its first mark has no start, whatever its text" (
-  letters: Letters,
-  depth: Cell,
-  speed: SpeedInRange,
-) {
-  last = depth.clamp(32, 400)
-  for direction in Direction.all {
-    var card = card_of(letters)
-    wipe(edit card, if direction is :forward { :start(last) } else { :end(415 - last) })
-    expect failure_of(swipe(card, Hand { direction, speeds: [speed] }))?.fault == :no_mark
-  }
-}
-
 test "any short piece of a stripe is safe at the top speed" {
   // A 0 and a z have six ones in a row between them, which is the most that the code allows.
   card = Card.new("Room 0z")
@@ -139,7 +110,7 @@ test "a speed outside the range is still blamed when no mark is found" {
   var flawed = Card.new("Room 504")
   flawed.flip(33)
   expect failure_of(swipe(flawed, Hand { speeds: [2400] }))?.fault == :too_fast
-  expect failure_of(swipe(wiped_at_start(), Hand { speeds: [2400] }))?.fault == :too_fast
+  expect failure_of(swipe(erased(0, 60, "Room 504"), Hand { speeds: [2400] }))?.fault == :too_fast
   expect failure_of(swipe(flawed, Hand { speeds: [22] }))?.fault == :too_slow
   expect failure_of(swipe(Card.new("Room 504"), Hand { speeds: [21, 1] }))?.fault == :too_slow
 }

@@ -2,11 +2,15 @@
 
 import keycard { Direction }
 import keycard/simulator { Card, Cell, Hand, Speed, swipe }
-import ./cards { Letters, card_of }
-import ./ranges { CalmSpeeds, SpeedWellInRange, TimePercent }
+import ./cards { Letters, card_of, erase_as_met, fade_as_met, met }
+import ./ranges { CalmSpeeds, EarlyDataCell, SpeedWellInRange }
 
 pub const forward = Hand {}
 pub const backward = Hand { direction: :backward }
+
+// Two hands that change speed and jitter, as most do.
+pub const usual_forward = Hand { speeds: [150, 500, 300], jitter_percent: 3 }
+pub const usual_backward = Hand { direction: :backward, speeds: [700, 250], jitter_percent: 3 }
 
 pub fn turned(hand: Hand) -> Hand {
   Hand { ..hand, direction: if hand.direction is :forward { :backward } else { :forward } }
@@ -22,13 +26,8 @@ pub fn ending_at(speed: Speed, last_speed: Speed) -> List<Speed> {
   List<Speed>.filled(13, speed) + [last_speed]
 }
 
-pub const crackle: List<u32> = [
-  5000, 90, 333, 2000, 70, 900, 150, 4000, 60, 1200, 300, 2500, 80, 700,
-]
-
-// Noise does most harm when it's about as long as a cell, which few random intervals are.
-type Pulse = like_cell | percent_of_cell(TimePercent) | micros(u32)
-pub type Pulses = List<Pulse> where 1 <= it.size <= 8
+pub type FewCells = Int where 1 <= it <= 12
+pub type Damage = flip | fade | scratch(FewCells)
 
 // A good card, and the ways that its owner may swipe it. Each is smooth, and inside the range of
 // speeds.
@@ -43,6 +42,17 @@ pub data Guest {
 }
 
 pub fn Guest.card(self) -> Card { card_of(@letters) }
+
+pub fn Guest.damaged_card(self, damage: Damage, from: EarlyDataCell) -> Card {
+  var card = @card()
+  match damage {
+    :flip => card.flip(met(@direction, from))
+    :fade => fade_as_met(edit card, @direction, from, from + 7)
+    :scratch(width) => erase_as_met(edit card, @direction, from, min(from + width, 375))
+  }
+
+  card
+}
 
 // Keeps to one speed, apart from its jitter.
 pub fn Guest.steady_hand(self) -> Hand {
@@ -64,14 +74,4 @@ pub fn Guest.micros_at(self, cell: Cell) -> u32 {
   var zeros = @card()
   cards.fade(edit zeros, 32, 383)
   swipe(zeros, Hand { ..@hand(), jitter_percent: 0 })[cell] + 1
-}
-
-// Returns the intervals of some noise that's next to a cell.
-pub fn Guest.noise_at(self, cell: Cell, pulses: Pulses) -> List<u32> {
-  cell_micros = @micros_at(cell)
-  pulses.map(pulse => match pulse {
-    :like_cell => cell_micros
-    :percent_of_cell(percent) => cell_micros * percent / 100
-    :micros(micros) => micros
-  })
 }
