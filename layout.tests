@@ -1,7 +1,7 @@
+import ./tests/helpers/cards { sample }
+
 type DataSlot = Int where 1 <= it <= 42
 type Change = Int where 1 <= it < value_count
-
-const sample = "Room 412/2027-01-06 15:00"
 
 // Returns the words with one character changed to another that passes its own check.
 fn changed(words: Words, slot: DataSlot, change: Change) -> Words {
