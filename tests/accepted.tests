@@ -85,3 +85,14 @@ test "a reader that works one time in three isn't doubted" {
     expect not desk.is_in_doubt()
   }
 }
+
+test "noise can give a scratch in the closing mark the very look of a snag" {
+  var card = Card.new("")
+  card.erase(378, 381)
+  card.flip(386)
+  signal = swipe(card, Hand { speeds: [250] })
+  expect answer(signal) == "unsure: reversals are missing at slot 43, going forward"
+
+  // The flip and these pulses make up the count, and the signal ends in 32 that are alike.
+  expect answer(signal + [801, 801, 801]) == "{jerked} at slot 43, going forward"
+}
